@@ -1,0 +1,54 @@
+// These tests run the real server on a simulated network, disk and clock.
+import json
+import server/scenarios { Reply, TestClient, anonymous, as_user, kill, start }
+import ./sketch { described }
+
+with scenarios
+
+fn with_server(scene: fn()) {
+  scenarios.run(main, settings: ["ADMIN_NAME=ann", "ADMIN_PASSWORD=ann password"], scene)
+}
+
+fn log_in(name: Str) -> TestClient {
+  as_user(name)
+    .with_login(anonymous().post("/login", "name={name}&password={name}+password", :form))
+}
+
+fn upload(operator: TestClient, network: Str) -> Reply {
+  operator.put("/topology", json.encode(described(network)))
+}
+
+test "only an operator uploads, and versions go on rising after a crash" {
+  with_server(() => {
+    ann = log_in("ann")
+    expect upload(anonymous(), "A-B 1").status() == 401
+    expect upload(ann, "A-B 1").int_at("version") == 1
+    kill()
+    start([])
+    expect upload(ann, "A-B 2").int_at("version") == 2
+  })
+}
+
+test "a metric is a whole number from 1 to 65535, in either direction" {
+  with_server(() => {
+    ann = log_in("ann")
+    body = json.encode(described("A-B 111 222"))
+    for metric in ["111", "222"] {
+      for good in ["1", "65535"] {
+        expect ann.put("/topology", body.replace(metric, good)).status() == 200
+      }
+
+      for bad in ["0", "-1", "65536", "1.5", "99999999999999999999"] {
+        expect ann.put("/topology", body.replace(metric, bad)).status() == 400
+      }
+    }
+  })
+}
+
+test "a flawed topology is refused, with the place of the flaw" {
+  with_server(() => {
+    reply = upload(log_in("ann"), "A-B 1, B-B 1")
+    expect reply.status() == 400 and reply.text_at("error") == "link_to_itself"
+    expect reply.text_at("message") == "links[1] joins a router to itself"
+  })
+}

@@ -1,0 +1,71 @@
+// A network's routers and links, as an operator describes them and as a graph to search.
+import json { Json }
+
+pub const max_routers = 1_000
+pub const max_links = 10_000
+pub const max_metric = 65_535
+
+const name_characters = ascii_set_where(c => c.is_letter() or c.is_digit() or "._:-".has(c))
+
+// Names appear in paths, so one can't have a slash or be "..".
+pub type Name = Text
+  where 1 <= it.size <= 64 and it.skip(0, name_characters) == it.size and not it.starts_with("."),
+    "must be 1 to 64 letters, digits or ._:- and not begin with a dot"
+
+pub type Metric = Int where 1 <= it <= max_metric
+
+// A link carries traffic both ways. `metric` is its cost from `from` to `to`, and back too unless
+// there's a `reverse_metric`.
+pub data Link is Json { id: Name, from: Name, to: Name, metric: Metric, reverse_metric: Metric? }
+
+pub type RouterList = List<Name> where it.size <= max_routers
+pub type LinkList = List<Link> where it.size <= max_links
+
+pub data Description is Json { routers: RouterList, links: LinkList }
+
+// Each has the position of the router or the link that's at fault.
+pub type Flaw =
+  | repeated_router(Size)
+  | repeated_link(Size)
+  | unknown_router(Size)
+  | link_to_itself(Size)
+
+// One direction of a link. Its link and routers are positions in a Topology's lists.
+pub data Hop { link: Size, from: Size, to: Size, metric: Metric }
+
+pub type Topology {
+  pub readonly routers: List<Name>,
+  pub readonly links: List<Name>,
+  pub readonly hops: List<Hop>,
+}
+  claim @routers.size <= max_routers
+  claim every hop in @hops {
+    hop.link < @links.size and hop.from < @routers.size and hop.to < @routers.size
+  }
+
+pub fn Topology.of(description: Description) -> Topology {
+  var positions = Map<Text, Size>()
+  for at, name in description.routers {
+    invariant every _, position in positions { position < at }
+
+    if positions.has(name) { fail Flaw.repeated_router(at) }
+    positions[name] = at
+  }
+
+  var ids = Set<Text>(), hops = List<Hop>()
+  for at, link in description.links {
+    invariant every hop in hops {
+      hop.link < at and hop.from < description.routers.size and hop.to < description.routers.size
+    }
+
+    if ids.has(link.id) { fail Flaw.repeated_link(at) }
+    ids.add(link.id)
+    from = positions.get(link.from) else fail Flaw.unknown_router(at)
+    to = positions.get(link.to) else fail Flaw.unknown_router(at)
+    if from == to { fail Flaw.link_to_itself(at) }
+    hops.push(Hop { link: at, from, to, metric: link.metric })
+    hops.push(Hop { link: at, from: to, to: from, metric: link.reverse_metric else link.metric })
+  }
+
+  Topology { routers: description.routers, links: description.links.map(link => link.id), hops }
+}

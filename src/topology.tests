@@ -1,0 +1,26 @@
+import ./sketch { described, drawn }
+
+test "a link is a hop each way, with its own metric" {
+  expect drawn("A-B 5, B-C 1 9").hops == [
+    Hop { link: 0, from: 0, to: 1, metric: 5 },
+    Hop { link: 0, from: 1, to: 0, metric: 5 },
+    Hop { link: 1, from: 1, to: 2, metric: 1 },
+    Hop { link: 1, from: 2, to: 1, metric: 9 },
+  ]
+}
+
+test "two routers may share several links, but two links may not share an id" {
+  expect drawn("A-B 1, A-B.2 1").hops.size == 4
+  expect drawn("A-B 1, A-B 2") fails :repeated_link(1)
+}
+
+test "a link joins two different routers of the topology" {
+  expect drawn("A-A 1") fails :link_to_itself(0)
+  links = described("A-B 1").links
+  expect Topology.of(Description { routers: [each("A", "B")], links }) fails :unknown_router(0)
+}
+
+expect Topology.of(Description { routers: ["A", "B", "A"], links: [] }) fails :repeated_router(2)
+
+expect Name.of("core-1.fra:0_a") is not none and Name.of("a".repeat(64)) is not none
+expect ["", "..", "a/b", "a b", "é", "a".repeat(65)].all(name => Name.of(name) is none)
