@@ -10,7 +10,7 @@ pub fn described(sketch: Str) -> Description {
     ends = words[0].cut('.').0.split('-').list()
     for end in ends { routers.push_unique(end) }
     [from, to] = ends else continue
-    metrics = words[1..].map(word => word.to_int() else panic("a metric is a number"))
+    metrics = words[1..].map(word => u16(word.to_int() else panic("a metric is a number")))
     links.push(Link { id: words[0], from, to, metric: metrics[0], reverse_metric: metrics.get(1) })
   }
 
@@ -18,3 +18,26 @@ pub fn described(sketch: Str) -> Description {
 }
 
 pub fn drawn(sketch: Str) -> Topology { Topology.of(described(sketch)) }
+
+type Few = Int where 0 <= it < 6
+type Cheap = u16 where 1 <= it <= 3
+pub data Wire { from: Few, to: Few, metric: Cheap, reverse_metric: Cheap }
+
+// A small network to generate. With so few metrics, paths often tie.
+pub type Wiring = List<Wire> where it.size <= 12
+
+pub fn wired(wiring: Wiring) -> Description {
+  var links = List<Link>()
+  for at, wire in wiring {
+    if wire.from == wire.to { continue }
+    links.push(Link {
+      id: "L{at}",
+      from: "R{wire.from}",
+      to: "R{wire.to}",
+      metric: wire.metric,
+      reverse_metric: wire.reverse_metric,
+    })
+  }
+
+  Description { routers: ["R0", "R1", "R2", "R3", "R4", "R5"], links }
+}

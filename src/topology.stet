@@ -1,4 +1,6 @@
 // A network's routers and links, as an operator describes them and as a graph to search.
+must only panic explicitly
+
 import json { Json }
 
 pub const max_routers = 1_000
@@ -12,7 +14,7 @@ pub type Name = Text
   where 1 <= it.size <= 64 and it.skip(0, name_characters) == it.size and not it.starts_with("."),
     "must be 1 to 64 letters, digits or ._:- and not begin with a dot"
 
-pub type Metric = Int where 1 <= it <= max_metric
+pub type Metric = u16 where 1 <= it <= max_metric
 
 // A link carries traffic both ways. `metric` is its cost from `from` to `to`, and back too unless
 // there's a `reverse_metric`.
@@ -30,26 +32,33 @@ pub type Flaw =
   | unknown_router(Size)
   | link_to_itself(Size)
 
-// One direction of a link. Its link and routers are positions in a Topology's lists.
-pub data Hop { link: Size, from: Size, to: Size, metric: Metric }
+// One direction of a link. Its link and routers are positions in a Topology's lists. They're
+// small because a plan holds two hops for each pair of routers.
+pub data Hop { link: u16, from: u16, to: u16, metric: Metric }
 
 pub type Topology {
   pub readonly routers: List<Name>,
   pub readonly links: List<Name>,
   pub readonly hops: List<Hop>,
+  pub readonly hops_from: List<List<Hop>>,  // by router, in the order of the links
 }
   claim @routers.size <= max_routers
   claim every hop in @hops {
     hop.link < @links.size and hop.from < @routers.size and hop.to < @routers.size
   }
+  claim @hops_from.size == @routers.size
+  claim every hop in @hops { @hops_from[hop.from].has(hop) }
+  claim every router, leaving in @hops_from {
+    every hop in leaving { hop.from == router and @hops.has(hop) }
+  }
 
 pub fn Topology.of(description: Description) -> Topology {
-  var positions = Map<Text, Size>()
+  var positions = Map<Text, u16>()
   for at, name in description.routers {
     invariant every _, position in positions { position < at }
 
     if positions.has(name) { fail Flaw.repeated_router(at) }
-    positions[name] = at
+    positions[name] = u16(at)
   }
 
   var ids = Set<Text>(), hops = List<Hop>()
@@ -63,9 +72,16 @@ pub fn Topology.of(description: Description) -> Topology {
     from = positions.get(link.from) else fail Flaw.unknown_router(at)
     to = positions.get(link.to) else fail Flaw.unknown_router(at)
     if from == to { fail Flaw.link_to_itself(at) }
-    hops.push(Hop { link: at, from, to, metric: link.metric })
-    hops.push(Hop { link: at, from: to, to: from, metric: link.reverse_metric else link.metric })
+    hops.push(Hop { link: u16(at), from, to, metric: link.metric })
+    hops.push(Hop {
+      link: u16(at),
+      from: to,
+      to: from,
+      metric: link.reverse_metric else link.metric,
+    })
   }
 
-  Topology { routers: description.routers, links: description.links.map(link => link.id), hops }
+  hops_from = List.filled_by(description.routers.size, at => hops.filter(hop => hop.from == at))
+  links = description.links.map(link => link.id)
+  Topology { routers: description.routers, links, hops, hops_from }
 }

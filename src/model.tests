@@ -1,0 +1,44 @@
+// A slow model of routing, written from the spec. It works on names, and tries every path.
+import ./topology { Description }
+
+pub data Step { link: Text, to: Text, metric: Int }
+
+pub fn steps_from(network: Description, router: Str) -> List<Step> {
+  var steps = List<Step>()
+  for link in network.links {
+    back = link.reverse_metric else link.metric
+    if link.from == router {
+      steps.push(Step { link: link.id, to: link.to, metric: link.metric })
+    }
+
+    if link.to == router {
+      steps.push(Step { link: link.id, to: link.from, metric: back })
+    }
+  }
+
+  steps
+}
+
+fn all_paths(network: Description, from: Str, to: Str, visited: List<Text>) -> List<List<Step>> {
+  if from == to { return [[]] }
+  var found = List<List<Step>>(), behind = copy visited
+  behind.push(from)
+  for step in steps_from(network, from) {
+    if visited.has(step.to) { continue }
+    for rest in all_paths(network, step.to, to, behind) { found.push([copy step] + rest) }
+  }
+
+  found
+}
+
+fn cost(path: [Step]) -> Int { path.sum(step => step.metric) }
+
+pub fn shortest_paths(network: Description, from: Str, to: Str) -> List<List<Step>> {
+  paths = all_paths(network, from, to, [])
+  least = paths.map(path => cost(path)).min()
+  paths.filter(path => some(cost(path)) == least)
+}
+
+pub fn distance(network: Description, from: Str, to: Str) -> Int? {
+  shortest_paths(network, from, to).first().map(path => cost(path))
+}
