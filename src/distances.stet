@@ -109,12 +109,12 @@ proof fn is_bounded(topology: Topology, from: Int, row: [Int?], to: Int) {
 }
 
 // Wherever there's a path there's a distance, and the path is no shorter.
-pub proof fn no_path_is_shorter(distances: Distances, from: Int, to: Int, path: [Hop]) {
-  require 0 <= from < distances.topology.routers.size, is_path(distances.topology, from, to, path)
-  claim distances.at(from, to) is some(distance) and distance <= length(path)
+pub proof fn Distances.no_path_is_shorter(self, from: Int, to: Int, path: [Hop]) {
+  require 0 <= from < @topology.routers.size, is_path(@topology, from, to, path)
+  claim @at(from, to) is some(distance) and distance <= length(path)
 
   last = path.last() else return
-  no_path_is_shorter(distances, from, last.from, path[..path.size - 1])
+  @no_path_is_shorter(from, last.from, path[..path.size - 1])
 }
 
 // Wherever there's a distance, there's a path of just that length.
@@ -130,4 +130,10 @@ pub spec fn Distances.a_shortest_path(self, from: Int, to: Int) -> [Hop] {
     @topology.hops.first_where(hop => hop.to == to and is_tight(@rows[from], hop)) else return []
   proof is_bounded(@topology, from, @rows[from], last.from)
   @a_shortest_path(from, last.from) + [last]
+}
+
+pub spec fn Distances.is_shortest_path(self, from: Int, to: Int, path: [Hop]) -> Bool {
+  is_path(@topology, from, to, path)
+    and @at(from, to) is some(distance)
+    and length(path) == distance
 }

@@ -42,3 +42,15 @@ pub fn shortest_paths(network: Description, from: Str, to: Str) -> List<List<Ste
 pub fn distance(network: Description, from: Str, to: Str) -> Int? {
   shortest_paths(network, from, to).first().map(path => cost(path))
 }
+
+pub fn first_links(network: Description, from: Str, to: Str) -> Set<Text> {
+  Set.of(shortest_paths(network, from, to).filter_map(path => path.first()?.link))
+}
+
+// Whether traffic from one router gets to another, and no shortest path takes it through a third.
+pub fn stays_off(network: Description, from: Str, to: Str, avoided: Str) -> Bool {
+  paths = shortest_paths(network, from, to)
+  from != avoided
+    and not paths.is_empty()
+    and paths.all(path => path.all(step => step.to != avoided))
+}
