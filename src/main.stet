@@ -11,13 +11,15 @@ import server/config
 import server/http
 import server/members
 import server/saved_state
+import ./lookups
 import ./operators
-import ./state { database }
+import ./state { database, restore_plan }
 import ./uploads
 
 fn add_routes(edit router: http.Router<Text>) {
   operators.add_routes(edit router)
   uploads.add_routes(edit router)
+  lookups.add_routes(edit router)
   router.health("/healthz", () => true)
 }
 
@@ -34,6 +36,7 @@ fn main() {
   // Check the settings first, since opening the data may upgrade it, and that can't be undone.
   http_config.validate(host)
   with saved_state.Store = database.open() {
+    restore_plan()
     members.add_admin_from_env("ADMIN_NAME", "ADMIN_PASSWORD", database)
     cores.each(config.core_count(port), _ => {
       http.serve(

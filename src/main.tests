@@ -52,3 +52,38 @@ test "a flawed topology is refused, with the place of the flaw" {
     expect reply.text_at("message") == "links[1] joins a router to itself"
   })
 }
+
+test "a router's table has its backups and the destinations without one, even after a crash" {
+  with_server(() => {
+    ann = log_in("ann")
+    _ = upload(ann, "S-E 5, S-N 8, E-D 4, N-D 3, S-Leaf 1, Island")
+    table = ann.get("/routers/S/routes")
+    expect table.int_at("routes.size") == 4
+    expect table.json_at("routes.2")
+      == `{"destination":"D","distance":9,`
+        + `"primary":{"neighbor":"E","link":"S-E"},`
+        + `"backup":{"neighbor":"N","link":"S-N","node_protecting":true}}`
+    expect table.json_at("routes.3.backup") == "null"
+    expect table.json_at("unprotected") == `["Leaf"]`
+    expect table.json_at("unreachable") == `["Island"]`
+    expect ann.get("/coverage").json_at("routers.0")
+      == `{"router":"S","node_protected":1,"link_protected":2,"unprotected":1,"unreachable":1}`
+
+    kill()
+    start([])
+    expect ann.get("/routers/S/routes").body == table.body
+  })
+}
+
+test "one route is shown with its path and its equal-cost hops" {
+  with_server(() => {
+    ann = log_in("ann")
+    expect ann.get("/routers/S/routes").text_at("error") == "unknown_router"
+    _ = upload(ann, "S-E 1, E-D 1, S-N 1, N-D 1, Island")
+    detail = ann.get("/routers/S/routes/D")
+    expect detail.json_at("path") == `[{"neighbor":"E","link":"S-E"},{"neighbor":"D","link":"E-D"}]`
+    expect detail.json_at("equal_cost") == `[{"neighbor":"N","link":"S-N"}]`
+    expect ann.get("/routers/S/routes/Island").text_at("error") == "no_route"
+    expect ann.get("/routers/S/routes/Nowhere").text_at("error") == "unknown_router"
+  })
+}

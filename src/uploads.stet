@@ -3,6 +3,7 @@ import error
 import json { Json }
 import server/http { Request, Response, SignedIn }
 import server/verbs { Verbs }
+import ./plan { Plan }
 import ./state { database }
 import ./topology { Description, Flaw, Topology }
 
@@ -30,8 +31,10 @@ fn refusal(flaw: Flaw) -> error.Error {
 data Uploaded is Json { version: Int }
 
 fn upload(operator: SignedIn<Text>, request: Request, description: Description) -> Response {
-  _ = Topology.of(description) catch flaw { fail refusal(flaw) }
+  topology = Topology.of(description) catch flaw { fail refusal(flaw) }
+  plan = request.compute(() => Frozen.of(Plan.of(topology)))
   database.write(request, operator, (state, _) => {
-    http.json_of(200, Uploaded { version: state.upload(description) })
+    state.upload(description, plan)
+    http.json_of(200, Uploaded { version: state.last_version })
   })
 }

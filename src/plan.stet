@@ -1,0 +1,35 @@
+// Every router's route to every destination, worked out ahead of any failure.
+must only panic explicitly
+
+import ./alternates { Route, is_right_route, route_for }
+import ./distances { Distances }
+import ./topology { Topology }
+
+pub type Plan { pub readonly distances: Distances, pub readonly routes: List<List<Route?>> }
+  claim @routes.size == @distances.topology.routers.size
+  claim every router, row in @routes { is_right_row(@distances, router, row) }
+
+// A router has a route to every other router that it can reach.
+spec fn is_right_row(distances: Distances, router: Int, row: [Route?]) -> Bool {
+  row.size == distances.topology.routers.size and every destination, entry in row {
+    match entry {
+      some(route) => is_right_route(distances, router, destination, route)
+      none => router == destination or distances.at(router, destination) is none
+    }
+  }
+}
+
+pub fn Plan.of(topology: Topology) -> Plan {
+  claim result.distances.topology == topology
+
+  distances = Distances.of(topology)
+  routes = List.filled_by(topology.routers.size, router => routes_from(distances, router))
+  Plan { distances, routes }
+}
+
+fn routes_from(distances: Distances, router: Size) -> List<Route?> {
+  require router < distances.topology.routers.size
+  claim is_right_row(distances, router, result)
+
+  List.filled_by(distances.topology.routers.size, to => route_for(distances, router, to))
+}

@@ -1,0 +1,99 @@
+// A plan as operators read it, with names in place of positions.
+import json { Json }
+import ./alternates { Route, first_hops }
+import ./plan { Plan }
+import ./topology { Hop, Name, Topology }
+
+pub data NextHop is Json { neighbor: Name, link: Name }
+
+pub fn next_hop(topology: Topology, hop: Hop) -> NextHop {
+  NextHop { neighbor: topology.routers[hop.to], link: topology.links[hop.link] }
+}
+
+pub data Backup is Json { neighbor: Name, link: Name, node_protecting: Bool }
+pub data RouteView { destination: Name, distance: Int, primary: NextHop, backup: Backup? }
+pub RouteView is Json { writes_null = true }
+
+fn route_view(plan: Plan, destination: Size, route: Route) -> RouteView {
+  topology = plan.distances.topology
+  RouteView {
+    destination: topology.routers[destination],
+    distance: plan.distances.between(route.primary.from, destination)
+      else panic("a route has a distance"),
+    primary: next_hop(topology, route.primary),
+    backup: route.backup.map(backup => Backup {
+      neighbor: topology.routers[backup.hop.to],
+      link: topology.links[backup.hop.link],
+      node_protecting: backup.is_node_protecting,
+    }),
+  }
+}
+
+pub data RouteTable is Json {
+  version: Int,
+  routes: List<RouteView> = [],
+  unprotected: List<Name> = [],  // the destinations that have a route but no backup
+  unreachable: List<Name> = [],
+}
+
+pub fn route_table(version: Int, plan: Plan, router: Size) -> RouteTable {
+  var table = RouteTable { version }
+  for destination, name in plan.distances.topology.routers {
+    if plan.routes[router][destination] is some(route) {
+      table.routes.push(route_view(plan, destination, route))
+      if route.backup is none { table.unprotected.push(name) }
+    } else if destination != router {
+      table.unreachable.push(name)
+    }
+  }
+
+  table
+}
+
+pub data RouteDetail is Json {
+  version: Int,
+  route: RouteView,
+  path: List<NextHop>,        // each router's primary hop, as far as the destination
+  equal_cost: List<NextHop>,  // the first hops of the other shortest paths
+}
+
+pub fn route_detail(version: Int, plan: Plan, router: Size, destination: Size) -> RouteDetail? {
+  topology = plan.distances.topology
+  route = try plan.routes[router][destination]
+  var path = List<NextHop>(), at = router
+  while plan.routes[at][destination] is some(onward) {
+    path.push(next_hop(topology, onward.primary))
+    at = onward.primary.to
+  }
+
+  equal_cost = first_hops(plan.distances, router, destination)
+    .filter(hop => hop != route.primary)
+    .map(hop => next_hop(topology, hop))
+  RouteDetail { version, route: route_view(plan, destination, route), path, equal_cost }
+}
+
+// How many of a router's destinations have each kind of backup.
+pub data RouterCoverage is Json {
+  router: Name,
+  node_protected: Int,
+  link_protected: Int,
+  unprotected: Int,
+  unreachable: Int,
+}
+
+pub data Coverage is Json { version: Int, routers: List<RouterCoverage> }
+
+pub fn coverage(version: Int, plan: Plan) -> Coverage {
+  routers = List.filled_by(plan.routes.size, router => {
+    row = plan.routes[router]
+    RouterCoverage {
+      router: plan.distances.topology.routers[router],
+      node_protected: row.count(route => route?.backup?.is_node_protecting == true),
+      link_protected: row.count(route => route?.backup?.is_node_protecting == false),
+      unprotected: row.count(entry => entry is some(route) and route.backup is none),
+      unreachable: row.count(route => route is none) - 1,  // It has no route to itself either.
+    }
+  })
+
+  Coverage { version, routers }
+}
