@@ -18,13 +18,13 @@ fn position(plan: Plan, router: Name) -> Size {
 }
 
 fn show_coverage(_: SignedIn<Text>, request: Request) -> Coverage {
-  database.read(request, state => views.coverage(state.last_version, state.plan()))
+  database.read(request, state => views.coverage(state.version_in_use, state.plan()))
 }
 
 fn list_routes(_: SignedIn<Text>, request: Request, router: Name) -> RouteTable {
   database.read(request, state => {
     plan = state.plan()
-    views.route_table(state.last_version, plan, position(plan, router))
+    views.route_table(state.version_in_use, plan, position(plan, router))
   })
 }
 
@@ -32,7 +32,7 @@ fn show_route(_: SignedIn<Text>, request: Request, router: Name, destination: Na
   database.read(request, state => {
     plan = state.plan()
     (from, to) = (position(plan, router), position(plan, destination))
-    views.route_detail(state.last_version, plan, from, to)
+    views.route_detail(state.version_in_use, plan, from, to)
       else fail error.new(404, code: "no_route")
   })
 }

@@ -11,8 +11,10 @@ import server/config
 import server/http
 import server/members
 import server/saved_state
+import server/work_queue
 import ./lookups
 import ./operators
+import ./planner { Planners }
 import ./state { database, restore_plan }
 import ./uploads
 
@@ -20,6 +22,7 @@ fn add_routes(edit router: http.Router<Text>) {
   operators.add_routes(edit router)
   uploads.add_routes(edit router)
   lookups.add_routes(edit router)
+  planner.add_workers(edit router)
   router.health("/healthz", () => true)
 }
 
@@ -35,7 +38,7 @@ fn main() {
 
   // Check the settings first, since opening the data may upgrade it, and that can't be undone.
   http_config.validate(host)
-  with saved_state.Store = database.open() {
+  with saved_state.Store = database.open(), Planners = work_queue.new(planner.max_waiting) {
     restore_plan()
     members.add_admin_from_env("ADMIN_NAME", "ADMIN_PASSWORD", database)
     cores.each(config.core_count(port), _ => {

@@ -1,6 +1,7 @@
 // These tests run the real server on a simulated network, disk and clock.
 import json
-import server/scenarios { Reply, TestClient, anonymous, as_user, kill, start }
+import tasks
+import server/scenarios { Reply, TestClient, anonymous, as_user, becomes_true, kill, start, wait }
 import ./sketch { described }
 
 with scenarios
@@ -85,5 +86,61 @@ test "one route is shown with its path and its equal-cost hops" {
     expect detail.json_at("equal_cost") == `[{"neighbor":"N","link":"S-N"}]`
     expect ann.get("/routers/S/routes/Island").text_at("error") == "no_route"
     expect ann.get("/routers/S/routes/Nowhere").text_at("error") == "unknown_router"
+  })
+}
+
+// Adds enough routers to a network that it's planned in the background.
+fn enlarged(network: Str) -> Text { network + List.filled_by(320, at => ", X{at}").join("") }
+
+fn await_plan(operator: TestClient) {
+  expect becomes_true(1m, () => operator.get("/topology/status").json_at("recomputing") == "false")
+}
+
+test "a small topology is in use at once, and a large one once it's been planned" {
+  with_server(() => {
+    ann = log_in("ann")
+    small = upload(ann, "A-B 1")
+    expect small.status() == 200
+    expect small.body == `{"version":1,"version_in_use":1,"recomputing":false}`
+
+    large = upload(ann, enlarged("A-B 7"))
+    expect large.status() == 202
+    expect large.body == `{"version":2,"version_in_use":1,"recomputing":true}`
+    expect ann.get("/topology").body == json.encode(described(enlarged("A-B 7")))
+    await_plan(ann)
+    expect ann.get("/routers/A/routes/B").int_at("route.distance") == 7
+  })
+}
+
+test "of uploads that race, the one with the last version ends up in use" {
+  set_time_limit(5m)
+  with_server(() => {
+    ann = log_in("ann")
+    networks = [enlarged("A-B 1"), "A-B 2", enlarged("A-B 3")]
+    versions = simulate(only: [], () => {
+      tasks.map(networks, network => upload(ann, network).int_at("version"))
+    })
+
+    await_plan(ann)
+    winner = versions.find(3) else panic("each upload gets its own version")
+    expect ann.get("/routers/A/routes/B").int_at("route.distance") == winner + 1
+  })
+}
+
+test "whatever fails, an accepted upload gets its plan" {
+  set_time_limit(5m)
+  with_server(() => {
+    ann = log_in("ann")
+    _ = upload(ann, "A-B 1")
+    reply = simulate(() => {
+      sent = upload(ann, enlarged("A-B 7"))
+      wait(1s)
+      sent
+    })
+
+    await_plan(ann)
+    metric = ann.get("/topology").int_at("links.0.metric")
+    if reply.end is :status(202) { expect metric == 7 }
+    expect ann.get("/routers/A/routes/B").int_at("route.distance") == metric
   })
 }

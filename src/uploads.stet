@@ -3,11 +3,14 @@ import error
 import json { Json }
 import server/http { Request, Response, SignedIn }
 import server/verbs { Verbs }
-import ./plan { Plan }
-import ./state { database }
+import ./planner
+import ./state { State, database }
 import ./topology { Description, Flaw, Topology }
 
 pub fn add_routes(edit router: http.Router<Text>) {
+  router.read("GET /topology", show_topology)
+  router.read("GET /topology/status", show_status)
+
   // The largest topology takes 3 MB, and this leaves room to indent it.
   router.with(http.Options { max_body: 8 << 20, cpu: 2s }, group => {
     // allow(mass-assignment): a description is the operator's own, in every field
@@ -28,13 +31,35 @@ fn refusal(flaw: Flaw) -> error.Error {
   }
 }
 
-data Uploaded is Json { version: Int }
+// `version` is the last upload's.
+data Status is Json { version: Int, version_in_use: Int, recomputing: Bool }
+
+fn status_of(state: State) -> Status {
+  Status {
+    version: state.last_version,
+    version_in_use: state.version_in_use,
+    recomputing: state.is_recomputing(),
+  }
+}
 
 fn upload(operator: SignedIn<Text>, request: Request, description: Description) -> Response {
   topology = Topology.of(description) catch flaw { fail refusal(flaw) }
-  plan = request.compute(() => Frozen.of(Plan.of(topology)))
-  database.write(request, operator, (state, _) => {
-    state.upload(description, plan)
-    http.json_of(200, Uploaded { version: state.last_version })
+  ready = if planner.is_large(topology) { none } else { some(planner.plan_now(topology)) }
+  database.write(request, operator, (state, tx) => {
+    version = state.upload(description)
+    match ready {
+      some(plan) => state.adopt(version, plan)
+      none => planner.plan_later(edit tx, version)
+    }
+
+    http.json_of(if state.is_recomputing() { 202 } else { 200 }, status_of(state))
   })
+}
+
+fn show_topology(_: SignedIn<Text>, request: Request) -> Description {
+  database.read(request, state => state.description(state.last_version))
+}
+
+fn show_status(_: SignedIn<Text>, request: Request) -> Status {
+  database.read(request, state => status_of(state))
 }
