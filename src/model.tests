@@ -54,3 +54,15 @@ pub fn stays_off(network: Description, from: Str, to: Str, avoided: Str) -> Bool
     and not paths.is_empty()
     and paths.all(path => path.all(step => step.to != avoided))
 }
+
+pub data Down { links: Set<Text>, routers: Set<Text> }
+
+pub fn Down.hits(self, step: Step) -> Bool { @links.has(step.link) or @routers.has(step.to) }
+
+// Whether traffic that takes this step then gets to the destination by any shortest path.
+pub fn is_safe(network: Description, down: Down, step: Step, destination: Str) -> Bool {
+  paths = shortest_paths(network, step.to, destination)
+  not down.hits(step)
+    and not paths.is_empty()
+    and paths.all(path => not path.any(next => down.hits(next)))
+}

@@ -1,0 +1,118 @@
+import ./model { Down }
+import ./sketch { Wiring, drawn, wired }
+import ./topology { Description, Topology }
+
+// Describes a router's repair for D by its link. `failed` has links and routers, as in "S-E N".
+fn repair_in(network: Str, failed: Str, at: Str = "S") -> Text {
+  plan = Plan.of(drawn(network))
+  Topology { routers, links, .. } = plan.distances.topology
+  var outage = Outage {}
+  for name in failed.words() {
+    if name.has('-') { outage.links.add(name) } else { outage.routers.add(name) }
+  }
+
+  repairs = repairs_at(plan, outage, routers.find(at) else panic("there's no such router"))
+  repair = repairs.first_where(each => routers[each.destination] == "D") else return "not needed"
+  links[(repair.via else return "unrepairable").link]
+}
+
+const square = "S-E 1, E-D 1, S-N 2, N-D 2"
+
+expect repair_in(square, "S-E") == "S-N" and repair_in(square, "E") == "S-N"
+
+expect ["", "S-N", "E-D", "Unknown", "No-Such"].all(
+  failed => repair_in(square, failed) == "not needed"
+)
+
+expect repair_in(square, "D", at: "E") == "unrepairable"
+expect repair_in(square, "S") == "unrepairable"
+
+test "a backup isn't used if anything on its way has failed too" {
+  expect repair_in(square, "S-E {each("S-N", "N", "N-D")}") == "unrepairable"
+  expect repair_in("{square}, S-M 9, M-D 9", "S-E N-D") == "S-M"
+}
+
+test "two routers that back each other up don't loop when their next router dies" {
+  network = "S-E 1, N-E 1, S-N 1, E-D 1"
+  expect repair_in(network, "S-E") == "S-N" and repair_in(network, "N-E", at: "N") == "S-N"
+  expect repair_in(network, each("E", "S-E N-E"), at: each("S", "N")) == "unrepairable"
+}
+
+test "a neighbor isn't safe if just one of its equal-cost paths is broken" {
+  network = "S-D 1, S-N 5, N-A 1, N-B 1, A-D 1, B-D 1"
+  expect repair_in(network, "S-D") == "S-N"
+  expect repair_in(network, "S-D {each("A", "B", "A-D", "N-B")}") == "unrepairable"
+}
+
+test "traffic moves to what's left of equal-cost hops and parallel links" {
+  expect repair_in("S-E 1, E-D 1, S-N 1, N-D 1", "S-N") == "S-E"
+  expect repair_in("S-E 1, S-E.2 5, E-D 1", "S-E") == "S-E.2"
+  expect repair_in("S-E 1, S-E.2 5, E-D 1", "E") == "unrepairable"
+}
+
+type Pick = Int where 0 <= it < 18
+type Picks = List<Pick> where 1 <= it.size <= 3
+
+fn outage_of(picks: [Pick]) -> Outage {
+  var outage = Outage {}
+  for pick in picks {
+    if pick < 12 { outage.links.add("L{pick}") } else { outage.routers.add("R{pick - 12}") }
+  }
+
+  outage
+}
+
+test "a router repairs just what it must and can" (wiring: Wiring, picks: Picks) {
+  (network, outage) = (wired(wiring), outage_of(picks))
+  down = Down { links: outage.links, routers: outage.routers }
+  plan = Plan.of(Topology.of(network))
+  for router, source in network.routers {
+    if down.routers.has(source) { continue }
+    repairs = repairs_at(plan, outage, router)
+    for to, destination in network.routers {
+      is_needed = model.shortest_paths(network, source, destination)
+        .any(path => path.first() is some(step) and down.hits(step))
+      expect repairs.count(repair => repair.destination == to) == Int(is_needed)
+
+      repair = repairs.first_where(each => each.destination == to) else continue
+      safe = model.steps_from(network, source)
+        .filter(step => model.is_safe(network, down, step, destination))
+      match repair.via {
+        some(hop) => expect safe.any(step => step.link == network.links[hop.link].id)
+        none => expect safe.is_empty()
+      }
+    }
+  }
+}
+
+// Follows a packet along every choice that the routers have, and fails the test if it loops.
+fn forward(network: Description, tables: [List<Repair>], at: Str, to: Size, hops_left: Int) {
+  expect hops_left > 0
+  router = network.routers.find(at) else panic("there's no such router")
+  if tables[router].first_where(repair => repair.destination == to)?.via is some(hop) {
+    return forward(network, tables, network.routers[hop.to], to, hops_left - 1)
+  }
+
+  firsts = model.first_links(network, at, network.routers[to])
+  for step in model.steps_from(network, at) {
+    if firsts.has(step.link) { forward(network, tables, step.to, to, hops_left - 1) }
+  }
+}
+
+type Lag = Int where 0 <= it <= 3
+
+test "no packet loops, even if some routers haven't heard of the latest failures" (
+  wiring: Wiring,
+  picks: Picks,
+  lags: [Lag; 6],
+) {
+  network = wired(wiring)
+  plan = Plan.of(Topology.of(network))
+  tables = List.filled_by(6, router => {
+    repairs_at(plan, outage_of(picks[..max(picks.size - lags[router], 0)]), router)
+  })
+
+  for source in network.routers {
+    for to in 0..6 { forward(network, tables, source, to, 6) }
+  }
+}
