@@ -1,6 +1,9 @@
 // What a path is, for claims. Nothing here is built into the program.
 import ./topology { Hop, Topology }
 
+// For claims about every path, since a plain list's size is limited.
+pub spec data Walk { hops: List<Hop> }
+
 // Whether these hops of the topology lead from one router to the other.
 pub spec fn is_path(topology: Topology, from: Int, to: Int, path: [Hop]) -> Bool {
   last = path.last() else return from == to
