@@ -108,6 +108,12 @@ proof fn is_bounded(topology: Topology, from: Int, row: [Int?], to: Int) {
   is_bounded(topology, from, row, last.from)
 }
 
+pub proof fn Distances.is_never_negative(self, from: Int, to: Int) {
+  claim if @at(from, to) is some(distance) { distance >= 0 }
+
+  if @at(from, to) is not none { is_bounded(@topology, from, @rows[from], to) }
+}
+
 // Wherever there's a path there's a distance, and the path is no shorter.
 pub proof fn Distances.no_path_is_shorter(self, from: Int, to: Int, path: [Hop]) {
   require 0 <= from < @topology.routers.size, is_path(@topology, from, to, path)

@@ -2,48 +2,210 @@
 //
 // A repair hands traffic to a neighbor whose shortest paths to the destination are all intact. So
 // it relies on no other router's repair, and from there on the traffic never meets one.
-import ./alternates { Route, best_alternate, first_hops }
+must only panic explicitly
+
+part proofs/repairs
+
+import ./alternates {
+  Route, best_alternate, first_hops, is_first_hop, is_loop_free, is_right_route,
+}
+import ./distances { Distances }
 import ./outage { Outage }
 import ./plan { Plan }
 import ./topology { Hop }
+import ./walks { Walk, is_path, length, paths_join }
 
 // `via` is none if no neighbor is safe.
 pub data Repair { destination: Size, via: Hop? }
 
-// Returns a repair for each destination to which one of the router's own first hops is broken.
+// Whether the router itself would hand traffic to something that has failed.
+pub spec fn needs_repair(
+  distances: Distances,
+  outage: Outage,
+  router: Int,
+  destination: Int,
+) -> Bool {
+  any hop in distances.topology.hops {
+    hop.from == router
+      and is_first_hop(distances, hop, destination)
+      and not outage.spares(distances.topology, hop)
+  }
+}
+
+// Whether traffic that takes this hop goes on to the destination without meeting a failure.
+pub spec fn is_safe(distances: Distances, outage: Outage, hop: Hop, destination: Int) -> Bool {
+  outage.spares(distances.topology, hop)
+    and distances.at(hop.to, destination) is not none
+    and not outage.endangers(distances, hop.to, destination)
+}
+
+pub spec fn is_right_repair(
+  distances: Distances,
+  outage: Outage,
+  router: Int,
+  repair: Repair,
+) -> Bool {
+  needs_repair(distances, outage, router, repair.destination) and match repair.via {
+    some(hop) => hop.from == router
+      and is_safe(distances, outage, hop, repair.destination)
+      and is_loop_free(distances, hop, repair.destination)
+    none => every hop in distances.topology.hops {
+      if hop.from == router { not is_safe(distances, outage, hop, repair.destination) }
+    }
+  }
+}
+
+// Returns a repair for each destination that needs one at this router.
 pub fn repairs_at(plan: Plan, outage: Outage, router: Size) -> List<Repair> {
   require router < plan.distances.topology.routers.size
+  claim every repair in result { is_right_repair(plan.distances, outage, router, repair) }
+  claim every destination in 0..plan.routes.size {
+    if needs_repair(plan.distances, outage, router, destination) {
+      any repair in result { repair.destination == destination }
+    }
+  }
 
-  distances = plan.distances
+  topology = plan.distances.topology
+  if not topology.hops_from[router].any(hop => outage.breaks(topology, hop)) { return [] }
+
+  exits = Exits.of(plan.distances, outage, router)
+  var repairs = List<Repair>()
+  for destination in 0..plan.routes.size {
+    invariant every repair in repairs { is_right_repair(plan.distances, outage, router, repair) }
+    invariant every done in 0..destination {
+      if needs_repair(plan.distances, outage, router, done) {
+        any repair in repairs { repair.destination == done }
+      }
+    }
+
+    if repair_for(plan, outage, router, destination, exits) is some(repair) { repairs.push(repair) }
+  }
+
+  repairs
+}
+
+// A router's working hops, and the destinations that are endangered from each neighbor that they
+// lead to. Any other router's list is empty.
+data Exits { hops: List<Hop>, endangered: List<List<Bool>> }
+
+spec fn Exits.are_of(self, distances: Distances, outage: Outage, router: Int) -> Bool {
   topology = distances.topology
-  working = topology.hops_from[router].filter(hop => not outage.breaks(topology, hop))
-  if working.size == topology.hops_from[router].size { return [] }
+  @endangered.size == topology.routers.size
+    and (every hop in topology.hops {
+      if hop.from == router and outage.spares(topology, hop) { @hops.has(hop) }
+    })
+    and every hop in @hops {
+      hop.from == router
+        and outage.spares(topology, hop)
+        and @endangered[hop.to].size == topology.routers.size
+        and every to in 0..topology.routers.size {
+          @endangered[hop.to][to] == outage.endangers(distances, hop.to, to)
+        }
+    }
+}
 
+fn Exits.of(distances: Distances, outage: Outage, router: Size) -> Exits {
+  require router < distances.topology.routers.size
+  claim result.are_of(distances, outage, router)
+
+  topology = distances.topology
+  hops = topology.hops_from[router].filter(hop => not outage.breaks(topology, hop))
   endangered = List.filled_by(topology.routers.size, neighbor => {
-    if working.any(hop => hop.to == neighbor) {
+    if hops.any(hop => hop.to == neighbor) {
       outage.endangered_from(distances, neighbor)
     } else {
       []
     }
   })
 
-  var repairs = List<Repair>()
-  for destination, entry in plan.routes[router] {
-    route = entry else continue
-    if not first_hops(distances, router, destination).any(hop => outage.breaks(topology, hop)) {
-      continue
-    }
+  Exits { hops, endangered }
+}
 
-    safe = working.filter(hop => not endangered[hop.to][destination])
-    repairs.push(Repair { destination, via: choose(plan, route, destination, safe) })
+fn repair_for(
+  plan: Plan,
+  outage: Outage,
+  router: Size,
+  destination: Size,
+  exits: Exits,
+) -> Repair? {
+  require max(router, destination) < plan.distances.topology.routers.size
+  proved require exits.are_of(plan.distances, outage, router)
+  claim (result is not none) == needs_repair(plan.distances, outage, router, destination)
+  claim if result is some(repair) {
+    repair.destination == destination and is_right_repair(plan.distances, outage, router, repair)
   }
 
-  repairs
+  distances = plan.distances
+  firsts = first_hops(distances, router, destination)
+  if not firsts.any(hop => outage.breaks(distances.topology, hop)) { return none }
+
+  route =
+    plan.routes[router][destination] else panic("there's a route wherever there's a first hop")
+  safe = exits.hops.filter(hop => not exits.endangered[hop.to][destination])
+  prove every hop in distances.topology.hops {
+    if hop.from == router and is_safe(distances, outage, hop, destination) {
+      safe.has(hop) and is_loop_free(distances, hop, destination)
+    }
+  } by {
+    safe_is_loop_free(distances, outage, hop, destination)
+  }
+
+  Repair { destination, via: choose(distances, route, destination, safe) }
 }
 
 // Keeps to the plan where that's safe. The primary can be, if what broke is an equal-cost hop.
-fn choose(plan: Plan, route: Route, destination: Size, safe: [Hop]) -> Hop? {
+fn choose(distances: Distances, route: Route, destination: Size, safe: [Hop]) -> Hop? {
+  require destination < distances.topology.routers.size
+  proved require is_right_route(distances, route.primary.from, destination, route)
+  proved require every hop in safe { distances.topology.hops.has(hop) }
+  claim match result {
+    some(hop) => safe.has(hop) and is_loop_free(distances, hop, destination)
+    none => every hop in safe { not is_loop_free(distances, hop, destination) }
+  }
+
+  proof distances.is_never_negative(route.primary.to, route.primary.from)
   if safe.has(route.primary) { return route.primary }
   if route.backup is some(backup) and safe.has(backup.hop) { return backup.hop }
-  best_alternate(plan.distances, route.primary, destination, safe)?.hop
+  best_alternate(distances, route.primary, destination, safe)?.hop
+}
+
+// Whether a router may send the destination's traffic over this hop, by routing or by a repair.
+// Either is allowed, since its agent may not have installed the repair yet.
+pub spec fn may_forward(distances: Distances, outage: Outage, destination: Size, hop: Hop) -> Bool {
+  is_first_hop(distances, hop, destination)
+    or is_right_repair(distances, outage, hop.from, Repair { destination, via: hop })
+}
+
+// A packet that's been repaired meets no failure, however the routers forward it from there.
+pub proof fn repaired_traffic_is_spared(
+  distances: Distances,
+  outage: Outage,
+  destination: Size,
+  repaired: Hop,
+  trail: [Hop],
+  end: Int,
+) {
+  require is_right_repair(distances, outage, repaired.from, Repair { destination, via: repaired })
+  require is_path(distances.topology, repaired.to, end, trail)
+  require every hop in trail { may_forward(distances, outage, destination, hop) }
+  claim outage.spares(distances.topology, repaired)
+  claim every hop in trail { outage.spares(distances.topology, hop) }
+
+  trail_makes_progress(distances, outage, destination, repaired.to, end, trail)
+}
+
+// No packet comes back to a router that it has left.
+pub proof fn traffic_never_loops(
+  distances: Distances,
+  outage: Outage,
+  destination: Size,
+  start: Int,
+  end: Int,
+  trail: [Hop],
+) {
+  require not trail.is_empty(), is_path(distances.topology, start, end, trail)
+  require every hop in trail { may_forward(distances, outage, destination, hop) }
+  claim end != start
+
+  trail_makes_progress(distances, outage, destination, start, end, trail)
 }

@@ -1,0 +1,128 @@
+// Why traffic that's been repaired meets no failure, and never comes back.
+part of repairs
+
+// Danger to a router is a danger to any other that has a shortest path through it.
+proof fn danger_reaches_back(
+  distances: Distances,
+  outage: Outage,
+  from: Int,
+  via: Int,
+  to: Int,
+  lead: [Hop],
+) {
+  require is_path(distances.topology, from, via, lead)
+  require distances.at(from, to) is some(whole)
+    and distances.at(via, to) is some(rest)
+    and whole == length(lead) + rest
+  require outage.cuts(distances.topology, lead) or outage.endangers(distances, via, to)
+  claim outage.endangers(distances, from, to)
+
+  danger_on(distances, outage, from, via, to, lead, distances.a_shortest_path(via, to))
+  prove every walk: Walk {
+    if distances.is_shortest_path(via, to, walk.hops)
+        and outage.cuts(distances.topology, walk.hops) {
+      outage.endangers(distances, from, to)
+    }
+  } by {
+    danger_on(distances, outage, from, via, to, lead, walk.hops)
+  }
+}
+
+proof fn danger_on(
+  distances: Distances,
+  outage: Outage,
+  from: Int,
+  via: Int,
+  to: Int,
+  lead: [Hop],
+  rest: [Hop],
+) {
+  require is_path(distances.topology, from, via, lead), distances.is_shortest_path(via, to, rest)
+  require distances.at(from, to) is some(whole) and whole == length(lead) + length(rest)
+  claim if outage.cuts(distances.topology, lead) or outage.cuts(distances.topology, rest) {
+    outage.endangers(distances, from, to)
+  }
+
+  paths_join(distances.topology, from, via, to, lead, rest)
+  if outage.cuts(distances.topology, lead) or outage.cuts(distances.topology, rest) {
+    outage.shows_danger(distances, from, to, Walk { hops: lead + rest })
+  }
+}
+
+proof fn repairer_is_endangered(
+  distances: Distances,
+  outage: Outage,
+  router: Int,
+  destination: Int,
+) {
+  require needs_repair(distances, outage, router, destination)
+  claim outage.endangers(distances, router, destination)
+
+  hop = distances.topology.hops.first_where(hop => {
+    hop.from == router
+      and is_first_hop(distances, hop, destination)
+      and not outage.spares(distances.topology, hop)
+  }) else return
+
+  danger_reaches_back(distances, outage, router, hop.to, destination, [hop])
+}
+
+proof fn safe_is_loop_free(distances: Distances, outage: Outage, hop: Hop, destination: Int) {
+  require needs_repair(distances, outage, hop.from, destination)
+  require is_safe(distances, outage, hop, destination)
+  claim is_loop_free(distances, hop, destination)
+
+  if is_loop_free(distances, hop, destination) { return }
+  repairer_is_endangered(distances, outage, hop.from, destination)
+  back = distances.a_shortest_path(hop.to, hop.from)
+  onward = distances.a_shortest_path(hop.from, destination)
+  paths_join(distances.topology, hop.to, hop.from, destination, back, onward)
+  distances.no_path_is_shorter(hop.to, destination, back + onward)
+  danger_reaches_back(distances, outage, hop.to, hop.from, destination, back)
+}
+
+// Traffic either gets nearer or gets out of danger, and never gets back into danger.
+spec fn is_progress(
+  distances: Distances,
+  outage: Outage,
+  destination: Int,
+  from: Int,
+  to: Int,
+) -> Bool {
+  before = distances.at(from, destination) else return false
+  after = distances.at(to, destination) else return false
+  was_in_danger = outage.endangers(distances, from, destination)
+  is_in_danger = outage.endangers(distances, to, destination)
+  if was_in_danger == is_in_danger { after < before } else { was_in_danger }
+}
+
+proof fn hop_makes_progress(distances: Distances, outage: Outage, destination: Size, hop: Hop) {
+  require distances.topology.hops.has(hop), may_forward(distances, outage, destination, hop)
+  claim is_progress(distances, outage, destination, hop.from, hop.to)
+  claim outage.spares(distances.topology, hop) or outage.endangers(distances, hop.from, destination)
+
+  if not is_first_hop(distances, hop, destination) {
+    repairer_is_endangered(distances, outage, hop.from, destination)
+  } else if not outage.spares(distances.topology, hop)
+      or outage.endangers(distances, hop.to, destination) {
+    danger_reaches_back(distances, outage, hop.from, hop.to, destination, [hop])
+  }
+}
+
+proof fn trail_makes_progress(
+  distances: Distances,
+  outage: Outage,
+  destination: Size,
+  from: Int,
+  to: Int,
+  trail: [Hop],
+) {
+  require is_path(distances.topology, from, to, trail)
+  require every hop in trail { may_forward(distances, outage, destination, hop) }
+  claim trail.is_empty() or is_progress(distances, outage, destination, from, to)
+  claim if outage.cuts(distances.topology, trail) { outage.endangers(distances, from, destination) }
+
+  last = trail.last() else return
+  trail_makes_progress(distances, outage, destination, from, last.from, trail[..trail.size - 1])
+  hop_makes_progress(distances, outage, destination, last)
+}
