@@ -144,3 +144,21 @@ test "whatever fails, an accepted upload gets its plan" {
     expect ann.get("/routers/A/routes/B").int_at("route.distance") == metric
   })
 }
+
+test "the admin adds and removes operators, who choose their own passwords" {
+  with_server(() => {
+    ann = log_in("ann")
+    id = ann.post("/operators", `{"name":"bob","password":"a first password"}`).text_at("id")
+    first = as_user("bob")
+      .with_login(anonymous().post("/login", "name=bob&password=a+first+password", :form))
+    change = `{"password":"a first password","new_password":"bob password"}`
+    expect first.put("/password", change).status() == 200 and first.get("/topology").status() == 401
+
+    bob = log_in("bob")
+    expect upload(bob, "A-B 1").status() == 200
+    expect bob.post("/operators", `{"name":"cy","password":"a first password"}`).status() == 403
+    expect ann.get("/operators").int_at("operators.size") == 2
+    expect ann.delete("/operators/{id}").status() == 204 and bob.get("/topology").status() == 401
+    expect ann.post("/logout", "").status() == 204 and ann.get("/topology").status() == 401
+  })
+}

@@ -1,15 +1,61 @@
-// Operators' accounts. Nobody signs up: the first operator comes from main's settings.
-import server/http { Anyone, NoLimit, Request, Response }
+// Operators' accounts. Nobody signs up: main's settings name an admin, who adds the others.
+import error
+import json { Json }
+import server/account
+import server/http { Anyone, NoLimit, Request, Response, SignedIn, Staff }
 import server/members
 import server/verbs { Verbs }
 import ./state { database }
 
 pub fn add_routes(edit router: http.Router<Text>) {
-  // This hashes a password, so it gets a longer time limit.
-  router.with(members.slow, group => group.write("POST /login", log_in))
+  router.write("POST /logout", log_out)
+  router.read("GET /operators", list)
+  router.write("DELETE /operators/:id", remove)
+
+  // These hash a password, so they get a longer time limit.
+  router.with(members.slow, group => {
+    group.write("POST /login", log_in)
+    group.write("PUT /password", change_password)
+    group.write("POST /operators", add)
+  })
 }
 
 // server/members limits the rate of this itself.
 fn log_in(_: Anyone<NoLimit>, request: Request) -> Response {
   members.log_in_by_name(request, database)
+}
+
+fn log_out(operator: SignedIn<Text>, request: Request) -> Response {
+  members.log_out(request, operator, database)
+}
+
+fn change_password(operator: SignedIn<Text>, request: Request) -> Response {
+  current = account.password_in(request)
+  wanted = account.password_in(request, "new_password")
+  members.new_password(request, operator, current, wanted, database, (_, member) => {
+    member.to_response()
+  })
+}
+
+data OperatorList is Json { operators: List<members.Member> }
+
+fn list(_: Staff<Text>) -> OperatorList {
+  OperatorList { operators: database.members().list().items }
+}
+
+data NewOperator is Json { name: Text, password: Text }
+
+fn add(admin: Staff<Text>, request: Request, new: NewOperator) -> Response {
+  hash = members.hash_password(new.password, database)
+  database.write(request, admin, (_, tx) => {
+    members.add_account(edit tx, new.name, hash, database).to_member().to_response(201)
+  })
+}
+
+fn remove(admin: Staff<Text>, request: Request, id: Str) -> Response {
+  database.write(request, admin, (_, tx) => {
+    _ = error.found(tx.members.get(id))
+    members.remove_account(edit tx, id, members.as_staff(admin), database)
+    http.empty(204)
+  })
 }
