@@ -12,6 +12,7 @@ import server/http
 import server/members
 import server/saved_state
 import server/work_queue
+import ./keys
 import ./lookups
 import ./operators
 import ./planner { Planners }
@@ -20,6 +21,7 @@ import ./uploads
 
 fn add_routes(edit router: http.Router<Text>) {
   operators.add_routes(edit router)
+  keys.add_routes(edit router)
   uploads.add_routes(edit router)
   lookups.add_routes(edit router)
   planner.add_workers(edit router)

@@ -162,3 +162,38 @@ test "the admin adds and removes operators, who choose their own passwords" {
     expect ann.post("/logout", "").status() == 204 and ann.get("/topology").status() == 401
   })
 }
+
+// `owner` is "/monitors" or a router's path.
+fn new_key(operator: TestClient, owner: Str) -> Reply {
+  operator.post("{owner}/keys", `{"label":"a machine"}`)
+}
+
+fn holder_of(key: Reply) -> TestClient {
+  as_user("machine").with_header("authorization", "Bearer {key.text_at("key")}")
+}
+
+test "a key is shown once, is revoked through its owner, and isn't an operator" {
+  with_server(() => {
+    ann = log_in("ann")
+    owner = each("/monitors", "/routers/S")
+    key = new_key(ann, owner)
+    listed = ann.get("{owner}/keys")
+    id = listed.text_at("keys.0.id")
+    expect not listed.contains(key.text_at("key"))
+    expect upload(holder_of(key), "A-B 1").status() == 401
+    expect new_key(holder_of(key), owner).status() == 401
+
+    expect ann.delete("/routers/N/keys/{id}").status() == 404
+    expect ann.delete("{owner}/keys/{id}").status() == 204
+    expect ann.get("{owner}/keys").int_at("keys.size") == 0
+  })
+}
+
+test "an old session needs the password to make a key" {
+  with_server(() => {
+    ann = log_in("ann")
+    wait(11m)
+    expect new_key(ann, "/monitors").status() == 403
+    expect ann.post("/monitors/keys", `{"label":"a","password":"ann password"}`).status() == 201
+  })
+}
