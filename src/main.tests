@@ -1,7 +1,9 @@
 // These tests run the real server on a simulated network, disk and clock.
 import json
 import tasks
-import server/scenarios { Reply, TestClient, anonymous, as_user, becomes_true, kill, start, wait }
+import server/scenarios {
+  Reply, TestClient, anonymous, as_user, becomes_true, kill, power_loss, start, wait,
+}
 import ./sketch { described }
 
 with scenarios
@@ -195,5 +197,46 @@ test "an old session needs the password to make a key" {
     wait(11m)
     expect new_key(ann, "/monitors").status() == 403
     expect ann.post("/monitors/keys", `{"label":"a","password":"ann password"}`).status() == 201
+  })
+}
+
+test "a monitor reports failures, which stand until they're cleared" {
+  with_server(() => {
+    ann = log_in("ann")
+    monitor = holder_of(new_key(ann, "/monitors"))
+    _ = upload(ann, "A-B 1")
+    for path in ["link/A", "router/A-B", "cable/A-B"] {
+      expect monitor.put("/failures/{path}", "").status() == 404
+    }
+
+    expect monitor.put("/failures/link/A-B", "").status() == 204
+    expect monitor.put("/failures/router/B", "").status() == 204
+    reported = monitor.get("/failures")
+    expect reported.text_at("links.0.name") == "A-B" and reported.text_at("routers.0.name") == "B"
+
+    wait(1s)
+    _ = upload(ann, "C-D 1")
+    expect monitor.put("/failures/link/A-B", "").status() == 204
+    power_loss()
+    start([])
+    expect monitor.get("/failures").body == reported.body
+
+    expect monitor.delete("/failures/link/A-B").status() == 204
+    expect ann.delete("/failures/router/B").status() == 204
+    expect monitor.get("/failures").body == `{"links":[],"routers":[]}`
+  })
+}
+
+test "an agent or a revoked monitor can't report or clear a failure" {
+  with_server(() => {
+    ann = log_in("ann")
+    _ = upload(ann, "monitors-B 1")
+    agent = holder_of(new_key(ann, "/routers/monitors"))
+    expect agent.put("/failures/router/B", "").status() == 403
+    expect agent.delete("/failures/router/B").status() == 403
+
+    key = new_key(ann, "/monitors")
+    _ = ann.delete("/monitors/keys/{key.text_at("id")}")
+    expect holder_of(key).put("/failures/router/B", "").status() == 401
   })
 }

@@ -1,4 +1,5 @@
 // The stored data, and the rules that it follows.
+import json { Json }
 import server/rules
 import server/saved_state { Tx }
 import server/store
@@ -13,6 +14,9 @@ pub type State {
   pub readonly version_in_use: Int = 0,
   // A plan takes tens of megabytes and follows from its upload, so each start makes it again.
   plans: store.Table<Int, Frozen<Plan>, store.Unsaved> = store.Table(),
+  // When each was first reported, by name.
+  pub readonly failed_links: store.Table<Text, Moment> = store.Table(),
+  pub readonly failed_routers: store.Table<Text, Moment> = store.Table(),
 }
 
 pub State is store.Tables
@@ -51,11 +55,56 @@ pub fn State.adopt(edit self, version: Int, plan: Frozen<Plan>) {
   @plans.put(version, plan)
 }
 
+pub type Kind = link | router
+pub Kind is Json
+
+// Whether the topology in use has this link or router, or the one that's being planned does.
+pub fn State.knows(self, kind: Kind, name: Str) -> Bool {
+  [@version_in_use, @last_version].any(version => {
+    found = @uploads.read(version, upload => match kind {
+      :link => upload.links.any(link => link.id[..] == name)
+      :router => upload.routers.any(router => router[..] == name)
+    })
+
+    found == true
+  })
+}
+
+pub fn State.has_failed(self, kind: Kind, name: Str) -> Bool {
+  match kind {
+    :link => @failed_links.has(name)
+    :router => @failed_routers.has(name)
+  }
+}
+
+pub fn State.report(edit self, kind: Kind, name: Str, now: Moment) {
+  claim @has_failed(kind, name)
+
+  if @has_failed(kind, name) { return }
+  match kind {
+    :link => @failed_links.put(name, now)
+    :router => @failed_routers.put(name, now)
+  }
+}
+
+pub fn State.clear(edit self, kind: Kind, name: Str) {
+  if not @has_failed(kind, name) { return }
+  match kind {
+    :link => @failed_links.remove(name)
+    :router => @failed_routers.remove(name)
+  }
+}
+
 // Call this at the start, before any other change.
 pub fn restore_plan() {
   saved = database.state()
   plan = Frozen.of(Plan.of(saved.topology(saved.version_in_use)))
   database.change(rules.no_caller(), (state, _) => state.plans.put(state.version_in_use, plan))
+}
+
+fn State.has_failures_of(self, before: State) -> Bool {
+  @failed_links.all_changes(before.failed_links, (_, _, _) => false)
+    and @failed_routers.all_changes(before.failed_routers, (_, _, _) => false)
 }
 
 pub State is saved_state.Stored {
@@ -69,5 +118,14 @@ pub State is saved_state.Stored {
     is_latest = after.version_in_use == before.version_in_use or not after.is_recomputing()
     kept_latest = tx.keeps_rule("an overtaken upload is never put to use", is_latest)
     proved require kept_latest
+
+    is_same_network =
+      after.last_version == before.last_version and after.version_in_use == before.version_in_use
+    kept_failures = tx.keeps_rule(
+      "an upload or a recomputation leaves the failures as they were",
+      is_same_network or after.has_failures_of(before),
+    )
+
+    proved require kept_failures
   }
 }

@@ -25,3 +25,26 @@ test "the rules refuse an overtaken upload and a reused version" {
   expect not is_allowed(before, State { last_version: 3, version_in_use: 2 })
   expect not is_allowed(before, State { last_version: 2, version_in_use: 1 })
 }
+
+test "a failure may name what's in use or what's being planned, and outlasts both" {
+  var state = State {}
+  state.adopt(state.upload(described("A-B 1")), planned("A-B 1"))
+  pending = state.upload(described("C-D 1"))
+  expect state.knows(:link, "A-B") and state.knows(:link, "C-D") and state.knows(:router, "D")
+  expect not state.knows(:link, "A") and not state.knows(:router, "A-B")
+
+  state.report(:link, "A-B", Moment.epoch())
+  state.adopt(pending, planned("C-D 1"))
+  expect state.has_failed(:link, "A-B") and not state.knows(:link, "A-B")
+}
+
+test "the rules refuse an upload that loses a failure" {
+  var before = State {}
+  kind = each(Kind.all)
+  before.report(kind, "A", Moment.epoch())
+  var after = copy before
+  after.clear(kind, "A")
+  expect is_allowed(before, after)
+  _ = after.upload(described("A-B 1"))
+  expect not is_allowed(before, after)
+}

@@ -1,0 +1,50 @@
+// The routes by which monitors report failures, and clear them.
+import error
+import json { Json }
+import server/http { Request, Response }
+import server/store
+import server/verbs { Verbs }
+import ./access { Monitor, for_machines }
+import ./state { Kind, database }
+import ./topology { Name }
+
+pub fn add_routes(edit router: http.Router<Text>) {
+  router.with(for_machines, group => {
+    group.read("GET /failures", list)
+    group.write("PUT /failures/:kind/:name", report)
+    group.write("DELETE /failures/:kind/:name", clear)
+  })
+}
+
+data Failure is Json { name: Text, reported_at: Moment }
+data Failures is Json { links: List<Failure>, routers: List<Failure> }
+
+fn listed(failed: store.Table<Text, Moment>) -> List<Failure> {
+  failed.all().map(row => Failure { name: row.key(), reported_at: row.value() })
+}
+
+fn list(_: Monitor, request: Request) -> Failures {
+  database.read(request, state => {
+    Failures { links: listed(state.failed_links), routers: listed(state.failed_routers) }
+  })
+}
+
+// Several monitors may report one failure, so a repeat succeeds.
+fn report(monitor: Monitor, request: Request, kind: Kind, name: Name) -> Response {
+  database.write(request, monitor.by, (state, tx) => {
+    if not state.has_failed(kind, name) and not state.knows(kind, name) {
+      fail error.new(404, code: "not_in_topology")
+    }
+
+    tx.allow_when_full()  // Traffic depends on it, and the topology limits how many there are.
+    state.report(kind, name, tx.now)
+    http.empty(204)
+  })
+}
+
+fn clear(monitor: Monitor, request: Request, kind: Kind, name: Name) -> Response {
+  database.write(request, monitor.by, (state, _) => {
+    state.clear(kind, name)
+    http.empty(204)
+  })
+}
