@@ -30,3 +30,16 @@ pub Monitor is verbs.Caller<Text> {
     Monitor { by }
   }
 }
+
+// A caller who may read the repairs of the router in the path.
+pub check Agent { pub readonly by: SignedIn<Text>, pub readonly router: Name }
+
+pub data OfRouter { router: Name }
+
+pub Agent is verbs.Caller<Text> {
+  checks = ["operator or the router's agent"]
+  fn admit(take by: SignedIn<Text>, given: OfRouter, edit _tx: verbs.NoDatabase) -> Agent {
+    require_operator_or(agent_team(given.router), by)
+    Agent { by, router: given.router }
+  }
+}

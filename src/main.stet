@@ -12,6 +12,7 @@ import server/http
 import server/members
 import server/saved_state
 import server/work_queue
+import ./agents
 import ./failures
 import ./keys
 import ./lookups
@@ -26,6 +27,7 @@ fn add_routes(edit router: http.Router<Text>) {
   uploads.add_routes(edit router)
   lookups.add_routes(edit router)
   failures.add_routes(edit router)
+  agents.add_routes(edit router)
   planner.add_workers(edit router)
   router.health("/healthz", () => true)
 }

@@ -2,7 +2,7 @@
 import json
 import tasks
 import server/scenarios {
-  Reply, TestClient, anonymous, as_user, becomes_true, kill, power_loss, start, wait,
+  Reply, TestClient, anonymous, as_user, becomes_true, kill, power_loss, send_sigterm, start, wait,
 }
 import ./sketch { described }
 
@@ -238,5 +238,93 @@ test "an agent or a revoked monitor can't report or clear a failure" {
     key = new_key(ann, "/monitors")
     _ = ann.delete("/monitors/keys/{key.text_at("id")}")
     expect holder_of(key).put("/failures/router/B", "").status() == 401
+  })
+}
+
+// S reaches D through E. Its backup is N, and M is a dearer way round.
+const three_ways = "S-E 1, E-D 1, S-N 2, N-D 2, S-M 5, M-D 5"
+const stream_path = "/routers/S/repairs/stream"
+
+fn fail_link(monitor: TestClient, link: Str) {
+  expect monitor.put("/failures/link/{link}", "").status() == 204
+}
+
+// The neighbor that a table sends D's traffic to.
+fn way_to_d(table: Reply) -> Text? {
+  for at in 0..table.int_at("repairs.size") {
+    if table.text_at("repairs.{at}.destination") == "D" {
+      return table.text_at("repairs.{at}.neighbor")
+    }
+  }
+
+  none
+}
+
+test "an agent is sent its repairs as failures come and go, and nothing else" {
+  with_server(() => {
+    ann = log_in("ann")
+    monitor = holder_of(new_key(ann, "/monitors"))
+    _ = upload(ann, "{three_ways}, D-Far 1")
+    live = holder_of(new_key(ann, "/routers/S")).stream(stream_path)
+    expect live.next(1s).body == `{"version":1,"repairs":[],"unrepairable":[]}`
+
+    fail_link(monitor, "D-Far")
+    expect live.read_for(20s).is_empty()
+
+    // N and M would both send some of E's traffic back through S.
+    fail_link(monitor, "S-E")
+    expect live.next(1s).body
+      == `{"version":1,"repairs":[`
+        + `{"destination":"D","neighbor":"N","link":"S-N"}],"unrepairable":["E","Far"]}`
+
+    _ = monitor.put("/failures/router/N", "")
+    expect way_to_d(live.next(1s)) == "M"
+    _ = monitor.delete("/failures/link/S-E")
+    expect way_to_d(live.next(1s)) is none
+    _ = upload(ann, "A-B 1")
+    expect live.next(1s).body == `{"version":2,"repairs":[],"unrepairable":[]}`
+  })
+}
+
+test "an agent resumes after a restart, and isn't sent a repair that has gone stale" {
+  with_server(() => {
+    ann = log_in("ann")
+    agent = holder_of(new_key(ann, "/routers/S"))
+    _ = upload(ann, three_ways)
+    first = agent.stream(stream_path)
+    resuming = agent.with_header("last-event-id", first.next(1s).header("id"))
+    send_sigterm()
+    _ = first.wait_for_close(1s)
+    start([])
+
+    second = resuming.stream(stream_path)
+    expect second.read_for(20s).is_empty()
+    second.close()
+
+    fail_link(ann, "S-E")
+    fail_link(ann, "N-D")
+    missed = resuming.stream(stream_path).read_for(20s)
+    expect missed.size == 1 and way_to_d(missed[0]) == "M"
+    expect missed[0].body == agent.get("/routers/S/repairs").body
+    expect agent.with_header("last-event-id", "junk").stream(stream_path).next(1s).body
+      == missed[0].body
+  })
+}
+
+test "a stream is for its own router's agent, until its key is revoked" {
+  with_server(() => {
+    ann = log_in("ann")
+    for owner in ["/monitors", "/routers/N"] {
+      stranger = holder_of(new_key(ann, owner))
+      expect stranger.get(stream_path).status() == 403
+      expect stranger.get("/routers/S/repairs").status() == 403
+    }
+
+    key = new_key(ann, "/routers/S")
+    live = holder_of(key).stream(stream_path)
+    _ = live.next(1s)
+    _ = ann.delete("/routers/S/keys/{key.text_at("id")}")
+    _ = upload(ann, three_ways)
+    expect live.next(20s).is_closed()
   })
 }

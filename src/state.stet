@@ -3,6 +3,7 @@ import json { Json }
 import server/rules
 import server/saved_state { Tx }
 import server/store
+import ./outage { Outage }
 import ./plan { Plan }
 import ./topology { Description, Topology }
 
@@ -17,6 +18,7 @@ pub type State {
   // When each was first reported, by name.
   pub readonly failed_links: store.Table<Text, Moment> = store.Table(),
   pub readonly failed_routers: store.Table<Text, Moment> = store.Table(),
+  pub readonly revision: Int = 0,  // Streams work their repairs out again when this changes.
 }
 
 pub State is store.Tables
@@ -53,6 +55,7 @@ pub fn State.adopt(edit self, version: Int, plan: Frozen<Plan>) {
   @plans.remove(@version_in_use)
   @version_in_use = version
   @plans.put(version, plan)
+  @revision += 1
 }
 
 pub type Kind = link | router
@@ -85,6 +88,8 @@ pub fn State.report(edit self, kind: Kind, name: Str, now: Moment) {
     :link => @failed_links.put(name, now)
     :router => @failed_routers.put(name, now)
   }
+
+  @revision += 1
 }
 
 pub fn State.clear(edit self, kind: Kind, name: Str) {
@@ -92,6 +97,20 @@ pub fn State.clear(edit self, kind: Kind, name: Str) {
   match kind {
     :link => @failed_links.remove(name)
     :router => @failed_routers.remove(name)
+  }
+
+  @revision += 1
+}
+
+pub fn State.outage(self) -> Outage {
+  claim every name: Text {
+    result.links.has(name) == @has_failed(:link, name)
+      and result.routers.has(name) == @has_failed(:router, name)
+  }
+
+  Outage {
+    links: Set.of(@failed_links.all().keys()),
+    routers: Set.of(@failed_routers.all().keys()),
   }
 }
 
@@ -127,5 +146,13 @@ pub State is saved_state.Stored {
     )
 
     proved require kept_failures
+
+    is_no_news = after.version_in_use == before.version_in_use and after.has_failures_of(before)
+    kept_news = tx.keeps_rule(
+      "streams hear of each new plan and each change to the failures",
+      after.revision > before.revision or (after.revision == before.revision and is_no_news),
+    )
+
+    proved require kept_news
   }
 }

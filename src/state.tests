@@ -21,8 +21,8 @@ test "a plan that's finished after a later upload is dropped" {
 
 test "the rules refuse an overtaken upload and a reused version" {
   before = State { last_version: 3, version_in_use: 1 }
-  expect is_allowed(before, State { last_version: 3, version_in_use: 3 })
-  expect not is_allowed(before, State { last_version: 3, version_in_use: 2 })
+  expect is_allowed(before, State { last_version: 3, version_in_use: 3, revision: 1 })
+  expect not is_allowed(before, State { last_version: 3, version_in_use: 2, revision: 1 })
   expect not is_allowed(before, State { last_version: 2, version_in_use: 1 })
 }
 
@@ -47,4 +47,13 @@ test "the rules refuse an upload that loses a failure" {
   expect is_allowed(before, after)
   _ = after.upload(described("A-B 1"))
   expect not is_allowed(before, after)
+}
+
+test "the rules refuse a change that streams wouldn't hear of" {
+  var after = State {}
+  after.report(each(Kind.all), "A", Moment.epoch())
+  expect is_allowed(State {}, after)
+  after.revision = 0
+  expect not is_allowed(State {}, after)
+  expect not is_allowed(State { last_version: 1 }, State { last_version: 1, version_in_use: 1 })
 }
