@@ -1,8 +1,11 @@
 // These tests run the real server on a simulated network, disk and clock.
 import json
 import tasks
+import server/access_test { Customer }
+import server/request_search
 import server/scenarios {
-  Reply, TestClient, anonymous, as_user, becomes_true, kill, power_loss, send_sigterm, start, wait,
+  Reply, TestClient, anonymous, as_user, becomes_true, kill, power_loss, send_sigterm,
+  set_disk_fault, start, wait,
 }
 import ./sketch { described }
 
@@ -327,4 +330,106 @@ test "a stream is for its own router's agent, until its key is revoked" {
     _ = upload(ann, three_ways)
     expect live.next(20s).is_closed()
   })
+}
+
+test "a failure that's reported during a recomputation is applied to its result" {
+  set_time_limit(5m)
+  with_server(() => {
+    ann = log_in("ann")
+    monitor = holder_of(new_key(ann, "/monitors"))
+    _ = upload(ann, "S-E 1, E-D 1")
+    live = holder_of(new_key(ann, "/routers/S")).stream(stream_path)
+
+    // The slow disk holds the plan up, so that the reports come before it. N-D is a new link.
+    set_disk_fault(:slow(1s))
+    _ = tasks.all(
+      () => upload(ann, enlarged(three_ways)),
+      () => {
+        wait(500ms)
+        tasks.each_index(2, at => fail_link(monitor, ["S-E", "N-D"][at]))
+      },
+    )
+
+    expect ann.get("/topology/status").json_at("recomputing") == "true"
+    tables = live.read_for(30s)
+    expect tables.map(table => table.int_at("version")) == [1, 1, 2]
+    expect tables[1].json_at("unrepairable") == `["E","D"]` and way_to_d(tables[2]) == "M"
+  })
+}
+
+test "whatever order an upload and reports take, an agent ends with a repair that avoids them all" {
+  set_time_limit(5m)
+  with_server(() => {
+    ann = log_in("ann")
+    monitor = holder_of(new_key(ann, "/monitors"))
+    _ = upload(ann, three_ways)
+    live = holder_of(new_key(ann, "/routers/S")).stream(stream_path)
+    _ = simulate(
+      only: [],
+      () => tasks.all(
+        () => upload(ann, enlarged("{three_ways}, S-K 3, K-D 3")),
+        () => fail_link(monitor, "S-E"),
+        () => fail_link(monitor, "N-D"),
+      ),
+    )
+
+    await_plan(ann)
+    last = live.read_for(5s).last() else panic("a stream begins with a table")
+    expect last.int_at("version") == 2 and way_to_d(last) == "K"
+  })
+}
+
+test "whatever fails, a report that was acknowledged reaches an agent that resumes" {
+  set_time_limit(5m)
+  with_server(() => {
+    ann = log_in("ann")
+    agent = holder_of(new_key(ann, "/routers/S"))
+    _ = upload(ann, three_ways)
+    live = agent.stream(stream_path)
+    id = live.next(1s).header("id")
+    live.close()
+
+    reply = simulate(() => ann.put("/failures/router/E", ""))
+    is_saved = ann.get("/failures").int_at("routers.size") == 1
+    expect is_saved or reply.end is not :status(204)
+    missed = agent.with_header("last-event-id", id).stream(stream_path).read_for(5s)
+    expect missed.map(table => way_to_d(table)) == if is_saved { [some("N")] } else { [] }
+  })
+}
+
+// Everyone shares one network, so what the next two tests keep apart is the roles.
+fn set_up_roles(name: Str) -> Customer {
+  admin = log_in("ann")
+  login = json.object().put("name", name).put("password", "a first password").finish()
+  _ = admin.post("/operators", login)
+  _ = as_user(name)
+    .with_login(anonymous().post("/login", login))
+    .put("/password", "password=a+first+password&new_password={name}+password", :form)
+  operator = log_in(name)
+  _ = upload(operator, "{three_ways}, M-N 7 9")
+  monitor = as_user("{name} monitor")
+    .with_header("authorization", "Bearer {new_key(operator, "/monitors").text_at("key")}")
+  agent = as_user("{name} agent")
+    .with_header("authorization", "Bearer {new_key(operator, "/routers/S").text_at("key")}")
+  fail_link(monitor, "S-E")
+  _ = operator.get("/routers/S/routes/D")
+  _ = agent.get("/routers/S/repairs")
+  Customer {
+    people: [operator, monitor, agent],
+    staff: [admin],
+    staff_only: ["/operators/*"],
+    refused: [
+      (monitor, "/* except /failures/* /login /healthz"),
+      (agent, "/* except /routers/:router/repairs/* /login /healthz"),
+    ],
+  }
+}
+
+test "each route refuses the machines that it isn't for" {
+  set_time_limit(5m)
+  access_test.run(with_server, set_up_roles, [:shared("/*")])
+}
+
+test "no sequence of requests breaks a rule or gets a 500" (seed: request_search.Seed) {
+  request_search.run(with_server, seed, set_up_roles)
 }
