@@ -1,0 +1,191 @@
+#!/usr/bin/env python3
+"""Runs the largest topologies through the built server, and checks its answers independently."""
+import heapq
+import http.client
+import json
+import os
+import random
+import resource
+import subprocess
+import time
+
+ROUTERS, LINKS = 1000, 10000
+PORT = int(os.environ["PORT"])
+LOGIN = {"name": "ann", "password": "a long password"}
+NAMES = [f"R{at}".ljust(64, "x") for at in range(ROUTERS)]
+server = token = None
+
+
+def start():
+    global server
+    settings = {"ADMIN_NAME": LOGIN["name"], "ADMIN_PASSWORD": LOGIN["password"]}
+    server = subprocess.Popen(
+        [os.environ["PROGRAM"]], env=os.environ | settings, stdout=subprocess.PIPE
+    )
+    assert server.stdout.readline(), "the server didn't start"
+
+
+def send(method, path, body=None, headers={}):
+    connection = http.client.HTTPConnection("127.0.0.1", PORT, timeout=60)
+    signed = {"Authorization": f"Bearer {token}"} if token else {}
+    text = None if body is None else json.dumps(body, indent=2)
+    connection.request(method, path, text, {"Content-Type": "application/json"} | signed | headers)
+    return connection.getresponse()
+
+
+def call(method, path, body=None, status=200):
+    reply = send(method, path, body)
+    text = reply.read()
+    assert reply.status == status, (method, path, reply.status, text[:200])
+    return json.loads(text) if text else None
+
+
+def next_event(stream):
+    fields = {}
+    while (line := stream.readline()) != b"\n" or "data" not in fields:
+        assert line, "the stream ended"
+        name, _, value = line.decode().strip().partition(": ")
+        fields[name] = value
+    return fields["id"], json.loads(fields["data"])
+
+
+def network(wires):
+    links = [
+        {"id": f"L{at}".ljust(64, "x"), "from": NAMES[a], "to": NAMES[b], "metric": metric}
+        for at, (a, b, metric) in enumerate(wires)
+    ]
+    return {"routers": NAMES, "links": links}
+
+
+def await_plan():
+    deadline = time.monotonic() + 60
+    while call("GET", "/topology/status")["recomputing"]:
+        assert time.monotonic() < deadline, "the plan never came"
+        time.sleep(0.02)
+
+
+def search(links, origin, failed):
+    """Gives each router's distance from origin, and whether all of its shortest paths are intact."""
+    ways = {name: [] for name in NAMES}
+    for link in links:
+        ways[link["from"]].append((link["to"], link))
+        ways[link["to"]].append((link["from"], link))
+
+    found, waiting = {}, [(0, origin not in failed, origin)]
+    while waiting:
+        distance, is_intact, router = heapq.heappop(waiting)  # In a tie, a broken path is first.
+        if router not in found:
+            found[router] = (distance, is_intact)
+            for to, link in ways[router]:
+                works = is_intact and to not in failed and link["id"] not in failed
+                heapq.heappush(waiting, (distance + link["metric"], works, to))
+    return found
+
+
+def check_repairs(links, table, failed):
+    assert table["repairs"], "nothing was repaired"
+    searches = {}
+    for repair in table["repairs"]:
+        neighbor = repair["neighbor"]
+        if neighbor not in searches:
+            searches[neighbor] = search(links, neighbor, failed)
+        assert repair["link"] not in failed and searches[neighbor][repair["destination"]][1], repair
+
+
+def mesh_with_a_failure_and_a_crash(draw):
+    mesh = network((*draw.sample(range(ROUTERS), 2), draw.randint(1, 65535)) for _ in range(LINKS))
+    cheapest = min(mesh["links"], key=lambda link: link["metric"])
+    router, failed = cheapest["from"], {cheapest["id"]}
+    path = f"/routers/{router}/repairs/stream"
+    live = send("GET", path)
+    assert next_event(live)[1]["version"] == 0
+
+    # Only the topology that's being planned has this link.
+    call("PUT", "/topology", mesh, status=202)
+    call("PUT", f"/failures/link/{cheapest['id']}", status=204)
+    last_id, table = next_event(live)
+    check_repairs(mesh["links"], table, failed)
+    assert call("GET", "/topology") == mesh
+
+    distances = search(mesh["links"], router, set())
+    routes = call("GET", f"/routers/{router}/routes")["routes"]
+    assert len(routes) == ROUTERS - 1
+    assert all(route["distance"] == distances[route["destination"]][0] for route in routes)
+
+    server.kill()
+    server.wait()
+    start()
+    live = send("GET", path, headers={"Last-Event-ID": last_id})
+    failed.add(table["repairs"][0]["neighbor"])
+    call("PUT", f"/failures/router/{table['repairs'][0]['neighbor']}", status=204)
+    check_repairs(mesh["links"], next_event(live)[1], failed)
+    call("DELETE", f"/failures/router/{table['repairs'][0]['neighbor']}", status=204)
+    call("DELETE", f"/failures/link/{cheapest['id']}", status=204)
+
+
+def longest_chain():
+    call("PUT", "/topology", network((at, at + 1, 65535) for at in range(ROUTERS - 1)), status=202)
+    await_plan()
+    detail = call("GET", f"/routers/{NAMES[0]}/routes/{NAMES[-1]}")
+    assert detail["route"]["distance"] == 999 * 65535 and len(detail["path"]) == 999
+    assert all(each["unprotected"] == 999 for each in call("GET", "/coverage")["routers"])
+
+
+def parallel_links():
+    bundle = network([(0, 1, 1)] * (LINKS - 998) + [(1, at, 1) for at in range(2, ROUTERS)])
+    call("PUT", "/topology", bundle, status=202)
+    await_plan()
+    first = bundle["links"][0]["id"]
+    call("PUT", f"/failures/link/{first}", status=204)
+    table = call("GET", f"/routers/{NAMES[0]}/repairs")
+    assert len(table["repairs"]) == 999
+    check_repairs(bundle["links"], table, {first})
+    call("DELETE", f"/failures/link/{first}", status=204)
+
+
+def hub_that_every_agent_sees_fail(draw):
+    spokes = [(0, at, 1) for at in range(1, ROUTERS)]
+    rim = [(*draw.sample(range(1, ROUTERS), 2), 1) for _ in range(LINKS - len(spokes))]
+    hub = network(spokes + rim)
+    call("PUT", "/topology", hub, status=202)
+    await_plan()
+
+    streams = []
+    for name in NAMES:
+        key = call("POST", f"/routers/{name}/keys", {"label": "agent"}, status=201)["key"]
+        headers = {"Authorization": f"Bearer {key}"}
+        streams.append(send("GET", f"/routers/{name}/repairs/stream", headers=headers))
+        next_event(streams[-1])
+
+    began = time.monotonic()
+    call("PUT", f"/failures/router/{NAMES[0]}", status=204)
+    tables = [next_event(stream)[1] for stream in streams]
+    print(f"every agent had its repairs after {time.monotonic() - began:.1f} s")
+    assert all(NAMES[0] in table["unrepairable"] for table in tables[1:])
+    check_repairs(hub["links"], tables[1], {NAMES[0]})
+
+    # The hub's own repairs take the most work, as it has the most neighbors.
+    call("DELETE", f"/failures/router/{NAMES[0]}", status=204)
+    call("PUT", f"/failures/router/{NAMES[1]}", status=204)
+    assert call("GET", f"/routers/{NAMES[0]}/repairs")["unrepairable"] == [NAMES[1]]
+
+
+def past_the_limits():
+    call("PUT", "/topology", network([(0, 1, 1)] * (LINKS + 1)), status=400)
+    call("PUT", "/topology", {"routers": NAMES + ["extra"], "links": []}, status=400)
+
+
+most_files = resource.getrlimit(resource.RLIMIT_NOFILE)[1]
+resource.setrlimit(resource.RLIMIT_NOFILE, (min(most_files, 8192), most_files))
+start()
+try:
+    token = call("POST", "/login", LOGIN)["token"]
+    mesh_with_a_failure_and_a_crash(random.Random(1))
+    longest_chain()
+    parallel_links()
+    hub_that_every_agent_sees_fail(random.Random(2))
+    past_the_limits()
+    server.terminate()
+    assert server.wait(30) == 0, "the server didn't stop cleanly"
+finally:
+    server.kill()
