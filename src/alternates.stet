@@ -68,11 +68,9 @@ proof fn has_first_hop(distances: Distances, router: Int, destination: Int) {
   path = distances.a_shortest_path(router, destination)
   path_splits(distances.topology, router, destination, path, 0)
   hop = path[0]
-  distances.no_path_is_shorter(hop.to, destination, path[1..])
   rest = distances.a_shortest_path(hop.to, destination)
   paths_join(distances.topology, router, hop.to, destination, [hop], rest)
   distances.no_path_is_shorter(router, destination, [hop] + rest)
-  prove is_first_hop(distances, hop, destination)
 }
 
 // The hops by which a router's shortest paths to the destination begin, in the order of the links.

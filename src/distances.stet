@@ -104,6 +104,8 @@ proof fn is_bounded(topology: Topology, from: Int, row: [Int?], to: Int) {
   far = row[to] else return
   if to == from { return }
   last = topology.hops.first_where(hop => hop.to == to and is_tight(row, hop)) else return
+
+  // The router before this one has fewer that are nearer, so the induction ends.
   count_nearer_rises(row, far - last.metric, far)
   is_bounded(topology, from, row, last.from)
 }

@@ -72,9 +72,6 @@ pub fn Outage.endangered_from(self, distances: Distances, origin: Size) -> List<
   topology = distances.topology
   var is_flagged = List.filled(topology.routers.size, false)
   var to_follow = taken_from(distances, origin, topology.hops).filter(hop => @breaks(topology, hop))
-  prove every hop in topology.hops {
-    if is_last_hop(distances, origin, hop) and not @spares(topology, hop) { to_follow.has(hop) }
-  }
 
   loop {
     invariant is_flagged.size == topology.routers.size

@@ -28,7 +28,6 @@ pub proof fn paths_join(
   last = second.last() else return
   rest = second[..second.size - 1]
   paths_join(topology, from, via, last.from, first, rest)
-  prove (first + second)[..first.size + rest.size] == first + rest
 }
 
 // A path can be cut after any number of hops, at the router that it has reached by then.

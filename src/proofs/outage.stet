@@ -7,6 +7,8 @@ proof fn Outage.danger_spreads(self, distances: Distances, origin: Int, hop: Hop
   claim @endangers(distances, origin, hop.to)
 
   @path_extends(distances, origin, hop, distances.a_shortest_path(origin, hop.from))
+
+  // If the hop itself works, it extends whichever broken path endangers the router that it leaves.
   prove every walk: Walk {
     if distances.is_shortest_path(origin, hop.from, walk.hops)
         and @cuts(distances.topology, walk.hops) {
@@ -28,7 +30,7 @@ proof fn Outage.path_extends(self, distances: Distances, origin: Int, hop: Hop, 
   }
 }
 
-pub proof fn Outage.shows_danger(self, distances: Distances, from: Int, to: Int, walk: Walk) {
+proof fn Outage.shows_danger(self, distances: Distances, from: Int, to: Int, walk: Walk) {
   require distances.is_shortest_path(from, to, walk.hops), @cuts(distances.topology, walk.hops)
   claim @endangers(distances, from, to)
 }
@@ -79,7 +81,5 @@ proof fn Outage.is_intact(
   last = path.last() else return
   before = path[..path.size - 1]
   distances.no_path_is_shorter(origin, last.from, before)
-  prove length(path) == length(before) + last.metric
-  prove is_last_hop(distances, origin, last)
   @is_intact(distances, origin, is_flagged, last.from, before)
 }

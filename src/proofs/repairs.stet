@@ -44,9 +44,6 @@ proof fn danger_on(
   }
 
   paths_join(distances.topology, from, via, to, lead, rest)
-  if outage.cuts(distances.topology, lead) or outage.cuts(distances.topology, rest) {
-    outage.shows_danger(distances, from, to, Walk { hops: lead + rest })
-  }
 }
 
 proof fn repairer_is_endangered(
