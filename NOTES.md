@@ -4,12 +4,27 @@
 - **Who ends a failure?** The spec only has reports. Here a failure stands until a monitor or an operator clears it, even across uploads.
 - **Is there more than one network?** Here a server has one topology, which all of its operators share.
 - **Must an agent see every change that it missed?** Here it doesn't. A repair that it missed may cross something that has failed since, so it's only sent what holds now.
+- **Should agents confirm their repairs?** They don't, so the server can't put their changes in order. That's safe while failures only add up. But once a failure is cleared or the topology changes, an agent that's behind can loop with one that isn't, until it catches up.
 
 ## Rules that must always hold
 1. A backup never sends my traffic back. N is offered for destination D at router S only if distance(N, D) < distance(N, S) + distance(S, D).
 2. A backup that's called node-protecting never needs the next router. It meets the same inequality with the primary next router in place of S.
 3. No repair sends my traffic over a link or through a router that's reported as failed, at its first hop or at any later one.
-4. Repairs never send my traffic round in a loop.
+4. Repairs never send my traffic round in a loop, however many failures add up.
 5. Metrics are 1 to 65535, and a distance is the exact length of a shortest path, with no overflow.
 6. A failure that I reported is never forgotten, even if it came during a recomputation or just before a crash.
 7. An agent that reconnects ends up with the same repairs as one that never left.
+
+## Other rules
+- Of equal-cost paths, the primary is the one whose first link comes first in the upload. Routers are assumed to use any of them, so a repair is needed if any first hop fails, and may name the primary itself.
+- Of several backups, a node-protecting one comes first, then the one with the cheapest path, and then the earliest link. A parallel link to the same neighbor can be a backup.
+- A repair uses the primary if that's safe, then the precomputed backup, and then the best other safe neighbor. It never relies on another router's repair.
+- Only a router next to a failure gets repairs. For an `unrepairable` destination, its agent installs nothing and leaves it to routing. A failed router's own destinations are all unrepairable.
+- Routes and coverage are for the whole topology, whatever has failed.
+- A topology is large if routers × (routers + links) is over 100,000. Until its plan is ready, routes and repairs come from the one before. If another upload comes first, it's dropped.
+- Before any upload the topology is empty, and its version is 0.
+- A failure goes by a link's id or a router's name, so it doesn't follow one that an upload renames. A link fails in both directions.
+- A new report gets 404 unless the topology in use or the one being planned has that name. Repeating a report, or clearing what hasn't failed, succeeds and changes nothing.
+- A name or a link's id has 1 to 64 ASCII letters, digits or `._:-`, and doesn't begin with a dot. Case matters.
+- A router that isn't in the topology can have keys, and its table of repairs is empty. Removing a router or an operator revokes no key.
+- Each router may have 1,000 keys, and so may the monitors together.
