@@ -4,7 +4,7 @@ must only panic explicitly
 part proofs/outage
 
 import ./distances { Distances }
-import ./topology { Hop, Topology }
+import ./topology { Description, Hop, Topology }
 import ./walks { Walk, length }
 
 // Failures go by name, so they apply to any topology. A name that it lacks has no effect.
@@ -15,6 +15,19 @@ pub spec fn Outage.spares(self, topology: Topology, hop: Hop) -> Bool {
     and not @links.has(topology.links[hop.link])
     and not @routers.has(topology.routers[hop.from])
     and not @routers.has(topology.routers[hop.to])
+}
+
+// In the upload's own words: a hop is spared unless its link or one of that link's ends has failed.
+pub proof fn Outage.goes_by_uploaded_names(
+  self,
+  topology: Topology,
+  upload: Description,
+  hop: Hop,
+) {
+  require topology.is_graph_of(upload), topology.hops.has(hop)
+  claim upload.links.get(hop.link) is some(link)
+    and @spares(topology, hop)
+      == not (@links.has(link.id) or @routers.has(link.from) or @routers.has(link.to))
 }
 
 pub fn Outage.breaks(self, topology: Topology, hop: Hop) -> Bool {

@@ -43,6 +43,8 @@ pub type Topology {
   pub readonly hops_from: List<List<Hop>>,  // by router, in the order of the links
 }
   claim @routers.size <= max_routers
+  // Failures and repairs go by name, so each name stands for one router or one link.
+  claim @routers.all_distinct(name => name) and @links.all_distinct(id => id)
   claim every hop in @hops {
     hop.link < @links.size and hop.from < @routers.size and hop.to < @routers.size
   }
@@ -52,10 +54,48 @@ pub type Topology {
     every hop in leaving { hop.from == router and @hops.has(hop) }
   }
 
+// Whether this has just the upload's routers and links, and two hops for each link: there and back.
+pub fn Topology.is_graph_of(self, upload: Description) -> Bool {
+  @routers == upload.routers
+    and @links.size == upload.links.size
+    and @hops.size == 2 * upload.links.size
+    and (every at, link in upload.links { @links[at] == link.id })
+    and every at, hop in @hops {
+      hop.link == at / 2 and is_direction(upload, hop, at % 2 == 1)
+    }
+}
+
+// Whether the hop has the ends of its link, and the metric for that direction.
+fn is_direction(upload: Description, hop: Hop, is_back: Bool) -> Bool {
+  link = upload.links.get(hop.link) else return false
+  from = upload.routers.get(hop.from) else return false
+  to = upload.routers.get(hop.to) else return false
+  if is_back {
+    from == link.to and to == link.from and hop.metric == (link.reverse_metric else link.metric)
+  } else {
+    from == link.from and to == link.to and hop.metric == link.metric
+  }
+}
+
+spec fn Description.is_flawless(self) -> Bool {
+  @routers.all_distinct(name => name)
+    and @links.all_distinct(link => link.id)
+    and every link in @links {
+      @routers.has(link.from) and @routers.has(link.to) and link.from != link.to
+    }
+}
+
 pub fn Topology.of(description: Description) -> Topology {
+  claim succeeds == description.is_flawless()
+  claim if succeeds { result.is_graph_of(description) }
+
   var positions = Map<Text, u16>()
   for at, name in description.routers {
-    invariant every _, position in positions { position < at }
+    invariant every known, position in positions {
+      position < at and description.routers[position] == known
+    }
+
+    invariant every done in 0..at { positions.get(description.routers[done]) == some(u16(done)) }
 
     if positions.has(name) { fail Flaw.repeated_router(at) }
     positions[name] = u16(at)
@@ -65,6 +105,23 @@ pub fn Topology.of(description: Description) -> Topology {
   for at, link in description.links {
     invariant every hop in hops {
       hop.link < at and hop.from < description.routers.size and hop.to < description.routers.size
+    }
+
+    invariant hops.size == 2 * at
+    invariant every done, hop in hops {
+      hop.link == done / 2 and is_direction(description, hop, done % 2 == 1)
+    }
+
+    invariant every id in ids {
+      any done in 0..at { description.links[done].id == id }
+    }
+
+    invariant every done in 0..at { ids.has(description.links[done].id) }
+    invariant description.links[..at].all_distinct(link => link.id)
+    invariant every done in description.links[..at] {
+      description.routers.has(done.from)
+        and description.routers.has(done.to)
+        and done.from != done.to
     }
 
     if ids.has(link.id) { fail Flaw.repeated_link(at) }

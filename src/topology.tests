@@ -9,6 +9,27 @@ test "a link is a hop each way, with its own metric" {
   ]
 }
 
+test "a graph isn't that of an upload that differs in any one way" {
+  topology = drawn("A-B 5, B-C 1 9")
+  expect topology.is_graph_of(described("A-B 5 5, B-C 1 9"))
+
+  other = each(
+    "A-B 5, B-C 2 9",
+    "A-B 5, B-C 1 8",
+    "A-B 5, B-C 9 1",
+    "A-B 5, B-C.2 1 9",
+    "A-B 5, B-C 1 9, D",
+    "A-B 5, B-C 1 9, A-C 1",
+    "A-B 5, C",
+  )
+
+  expect not topology.is_graph_of(described(other))
+
+  var moved = described("A-B 5, B-C 1 9")
+  moved.links[1].from = "A"
+  expect not topology.is_graph_of(moved)
+}
+
 test "two routers may share several links, but two links may not share an id" {
   expect drawn("A-B 1, A-B.2 1").hops.size == 4
   expect drawn("A-B 1, A-B 2") fails :repeated_link(1)
