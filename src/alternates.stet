@@ -2,7 +2,7 @@
 must only panic explicitly
 
 import ./distances { Distances }
-import ./topology { Hop }
+import ./topology { Hop, is_in_link_order }
 import ./walks { path_splits, paths_join }
 
 pub data Alternate { hop: Hop, is_node_protecting: Bool }
@@ -82,6 +82,8 @@ pub fn first_hops(distances: Distances, router: Size, destination: Size) -> List
         and is_first_hop(distances, hop, destination))
   }
 
+  claim is_in_link_order(result)
+
   whole = distances.between(router, destination) else return []
   distances.topology.hops_from[router].filter(hop => {
     distances.between(hop.to, destination) is some(rest) and whole == hop.metric + rest
@@ -93,8 +95,26 @@ pub spec fn is_loop_free(distances: Distances, hop: Hop, destination: Int) -> Bo
   distances.topology.hops.has(hop) and is_nearer_than_via(distances, hop.to, hop.from, destination)
 }
 
-// Picks from `candidates` an alternate to the primary hop. One that protects against the loss of
-// the next router comes first, then the one with the cheapest path, and then the earliest.
+// Whether one alternate to the primary hop ranks at least as high as another. One that protects
+// against the loss of the next router comes first, then the cheapest path, then the earliest link.
+pub spec fn is_preferred(
+  distances: Distances,
+  primary: Hop,
+  destination: Int,
+  one: Hop,
+  other: Hop,
+) -> Bool {
+  one_protects = is_nearer_than_via(distances, one.to, primary.to, destination)
+  other_protects = is_nearer_than_via(distances, other.to, primary.to, destination)
+  one_rest = distances.at(one.to, destination) else return false
+  other_rest = distances.at(other.to, destination) else return true
+  (one_cost, other_cost) = (one.metric + one_rest, other.metric + other_rest)
+  if one_protects != other_protects { return one_protects }
+  if one_cost != other_cost { return one_cost < other_cost }
+  one.link <= other.link
+}
+
+// Picks from `candidates` the best alternate to the primary hop.
 pub fn best_alternate(
   distances: Distances,
   primary: Hop,
@@ -104,6 +124,7 @@ pub fn best_alternate(
   require destination < distances.topology.routers.size
   proved require distances.topology.hops.has(primary)
   proved require every hop in candidates { distances.topology.hops.has(hop) }
+  proved require is_in_link_order(candidates)
   claim match result {
     some(chosen) => candidates.has(chosen.hop)
       and is_loop_free(distances, chosen.hop, destination)
@@ -114,9 +135,7 @@ pub fn best_alternate(
 
   claim every hop in candidates {
     if is_loop_free(distances, hop, destination) {
-      result is some(chosen)
-        and (chosen.is_node_protecting
-          or not is_nearer_than_via(distances, hop.to, primary.to, destination))
+      result is some(chosen) and is_preferred(distances, primary, destination, chosen.hop, hop)
     }
   }
 
@@ -140,6 +159,11 @@ pub spec fn is_right_route(
   distances.topology.hops.has(primary)
     and primary.from == router
     and is_first_hop(distances, primary, destination)
+    and (every hop in distances.topology.hops {
+      if hop.from == router and is_first_hop(distances, hop, destination) {
+        primary.link <= hop.link
+      }
+    })
     and (if route.backup is some(backup) {
       backup.hop != primary
         and backup.hop.from == router
@@ -147,12 +171,13 @@ pub spec fn is_right_route(
         and backup.is_node_protecting
           == is_nearer_than_via(distances, backup.hop.to, primary.to, destination)
     })
-    // No protection that's available is missed.
+    // No protection that's available is missed, and no better backup is passed over.
     and every hop in distances.topology.hops {
       if hop.from == router and hop != primary and is_loop_free(distances, hop, destination) {
         route.backup is some(backup)
           and (backup.is_node_protecting
             or not is_nearer_than_via(distances, hop.to, primary.to, destination))
+          and is_preferred(distances, primary, destination, backup.hop, hop)
       }
     }
 }

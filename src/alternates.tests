@@ -42,6 +42,11 @@ test "node protection comes first, then the cheaper path, and then the earlier l
   expect route_in("S-D 1, S-N 2, N-D 2, S-M 2, M-D 2") == "S-D, backup S-N"
 }
 
+test "of equal-cost hops the primary is the earliest link, whichever router is listed first" {
+  expect route_in("E, S-N 2, N-D 1, S-E 1, E-D 2") == "S-N, backup S-E, node-protecting"
+  expect route_in("N, E-S 1, E-D 2, S-N 2, N-D 1") == "E-S, backup S-N, node-protecting"
+}
+
 expect route_in("S-E 1, D") == "no route"
 
 test "routes agree with following every shortest path" (wiring: Wiring) {
@@ -50,27 +55,15 @@ test "routes agree with following every shortest path" (wiring: Wiring) {
   Topology { routers, links, .. } = distances.topology
   for from, source in routers {
     for to, destination in routers {
-      firsts = model.first_links(network, source, destination)
-      route = route_for(distances, from, to) else {
-        expect firsts.is_empty()
-        continue
+      route = route_for(distances, from, to)
+      primary = model.primary(network, source, destination)
+      backup = model.backup(network, source, destination)
+      expect route.map(it => links[it.primary.link]) == primary?.link
+      expect route?.backup.map(it => links[it.hop.link]) == backup?.link
+      if backup is some(step) and primary is some(first) {
+        expect route?.backup?.is_node_protecting
+          == model.stays_off(network, step.to, destination, first.to)
       }
-
-      (primary, next_router) = (links[route.primary.link], routers[route.primary.to])
-      expect firsts.has(primary)
-      loop_free = model.steps_from(network, source).filter(
-        step => step.link != primary and model.stays_off(network, step.to, destination, source)
-      )
-      protecting =
-        loop_free.filter(step => model.stays_off(network, step.to, destination, next_router))
-      backup = route.backup else {
-        expect loop_free.is_empty()
-        continue
-      }
-
-      best = if protecting.is_empty() { loop_free } else { protecting }
-      expect backup.is_node_protecting == not protecting.is_empty()
-      expect best.any(step => step.link == links[backup.hop.link])
     }
   }
 }

@@ -55,6 +55,27 @@ pub fn stays_off(network: Description, from: Str, to: Str, avoided: Str) -> Bool
     and paths.all(path => path.all(step => step.to != avoided))
 }
 
+// `steps_from` lists the links in the upload's order, so here and below the first wins a tie.
+pub fn primary(network: Description, from: Str, to: Str) -> Step? {
+  firsts = first_links(network, from, to)
+  steps_from(network, from).first_where(step => firsts.has(step.link))
+}
+
+// Narrows the steps to those that stay off the next router, if any do, and then to the cheapest.
+fn best_of(network: Description, steps: [Step], next_router: Str, to: Str) -> Step? {
+  protecting = steps.filter(step => stays_off(network, step.to, to, next_router))
+  left = if protecting.is_empty() { copy steps } else { protecting }
+  costs = left.map(step => step.metric + (distance(network, step.to, to) else panic("no path")))
+  left[try costs.find(try costs.min())]
+}
+
+pub fn backup(network: Description, from: Str, to: Str) -> Step? {
+  first = try primary(network, from, to)
+  loop_free = steps_from(network, from)
+    .filter(step => step != first and stays_off(network, step.to, to, from))
+  best_of(network, loop_free, first.to, to)
+}
+
 pub data Down { links: Set<Text>, routers: Set<Text> }
 
 pub fn Down.hits(self, step: Step) -> Bool { @links.has(step.link) or @routers.has(step.to) }

@@ -4,7 +4,7 @@ must only panic explicitly
 part proofs/outage
 
 import ./distances { Distances }
-import ./topology { Description, Hop, Topology }
+import ./topology { Description, Hop, Topology, is_in_link_order }
 import ./walks { Walk, length }
 
 // Failures go by name, so they apply to any topology. A name that it lacks has no effect.
@@ -37,6 +37,18 @@ pub fn Outage.breaks(self, topology: Topology, hop: Hop) -> Bool {
   @links.has(topology.links[hop.link])
     or @routers.has(topology.routers[hop.from])
     or @routers.has(topology.routers[hop.to])
+}
+
+pub fn Outage.working_hops(self, topology: Topology, router: Size) -> List<Hop> {
+  require router < topology.routers.size
+  claim every hop in result { hop.from == router and @spares(topology, hop) }
+  claim every hop in topology.hops {
+    if hop.from == router and @spares(topology, hop) { result.has(hop) }
+  }
+
+  claim is_in_link_order(result)
+
+  topology.hops_from[router].filter(hop => not @breaks(topology, hop))
 }
 
 pub spec fn Outage.cuts(self, topology: Topology, path: [Hop]) -> Bool {

@@ -12,7 +12,7 @@ import ./alternates {
 import ./distances { Distances }
 import ./outage { Outage }
 import ./plan { Plan }
-import ./topology { Hop }
+import ./topology { Hop, is_in_link_order }
 import ./walks { Walk, is_path, length, paths_join }
 
 // `via` is none if no neighbor is safe.
@@ -91,6 +91,7 @@ data Exits { hops: List<Hop>, endangered: List<List<Bool>> }
 spec fn Exits.are_of(self, distances: Distances, outage: Outage, router: Int) -> Bool {
   topology = distances.topology
   @endangered.size == topology.routers.size
+    and is_in_link_order(@hops)
     and (every hop in topology.hops {
       if hop.from == router and outage.spares(topology, hop) { @hops.has(hop) }
     })
@@ -109,7 +110,7 @@ fn Exits.of(distances: Distances, outage: Outage, router: Size) -> Exits {
   claim result.are_of(distances, outage, router)
 
   topology = distances.topology
-  hops = topology.hops_from[router].filter(hop => not outage.breaks(topology, hop))
+  hops = outage.working_hops(topology, router)
   endangered = List.filled_by(topology.routers.size, neighbor => {
     if hops.any(hop => hop.to == neighbor) {
       outage.endangered_from(distances, neighbor)
@@ -142,14 +143,12 @@ fn repair_for(
   route =
     plan.routes[router][destination] else panic("there's a route wherever there's a first hop")
   safe = exits.hops.filter(hop => not exits.endangered[hop.to][destination])
+  prove needs_repair(distances, outage, router, destination)
   prove every hop in distances.topology.hops {
-    if hop.from == router and is_safe(distances, outage, hop, destination) {
-      safe.has(hop) and is_loop_free(distances, hop, destination)
-    }
-  } by {
-    safe_is_loop_free(distances, outage, hop, destination)
+    if hop.from == router and is_safe(distances, outage, hop, destination) { safe.has(hop) }
   }
 
+  proof safe_is_loop_free(distances, outage, router, destination)
   Repair { destination, via: choose(distances, route, destination, safe) }
 }
 
@@ -158,6 +157,7 @@ fn choose(distances: Distances, route: Route, destination: Size, safe: [Hop]) ->
   require destination < distances.topology.routers.size
   proved require is_right_route(distances, route.primary.from, destination, route)
   proved require every hop in safe { distances.topology.hops.has(hop) }
+  proved require is_in_link_order(safe)
   claim match result {
     some(hop) => safe.has(hop) and is_loop_free(distances, hop, destination)
     none => every hop in safe { not is_loop_free(distances, hop, destination) }

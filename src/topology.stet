@@ -40,7 +40,7 @@ pub type Topology {
   pub readonly routers: List<Name>,
   pub readonly links: List<Name>,
   pub readonly hops: List<Hop>,
-  pub readonly hops_from: List<List<Hop>>,  // by router, in the order of the links
+  pub readonly hops_from: List<List<Hop>>,  // by router
 }
   claim @routers.size <= max_routers
   // Failures and repairs go by name, so each name stands for one router or one link.
@@ -53,6 +53,14 @@ pub type Topology {
   claim every router, leaving in @hops_from {
     every hop in leaving { hop.from == router and @hops.has(hop) }
   }
+  claim every leaving in @hops_from { is_in_link_order(leaving) }
+
+// Ties between hops go to the link that comes first in the upload.
+pub spec fn is_in_link_order(hops: [Hop]) -> Bool {
+  every later in 0..hops.size {
+    every earlier in 0..later { hops[earlier].link < hops[later].link }
+  }
+}
 
 // Whether this has just the upload's routers and links, and two hops for each link: there and back.
 pub fn Topology.is_graph_of(self, upload: Description) -> Bool {
@@ -108,6 +116,12 @@ pub fn Topology.of(description: Description) -> Topology {
     }
 
     invariant hops.size == 2 * at
+    invariant every later in 0..hops.size {
+      every earlier in 0..later {
+        if hops[earlier].from == hops[later].from { hops[earlier].link < hops[later].link }
+      }
+    }
+
     invariant every done, hop in hops {
       hop.link == done / 2 and is_direction(description, hop, done % 2 == 1)
     }

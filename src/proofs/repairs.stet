@@ -64,7 +64,18 @@ proof fn repairer_is_endangered(
   danger_reaches_back(distances, outage, router, hop.to, destination, [hop])
 }
 
-proof fn safe_is_loop_free(distances: Distances, outage: Outage, hop: Hop, destination: Int) {
+proof fn safe_is_loop_free(distances: Distances, outage: Outage, router: Int, destination: Int) {
+  require needs_repair(distances, outage, router, destination)
+  claim every hop in distances.topology.hops {
+    if hop.from == router and is_safe(distances, outage, hop, destination) {
+      is_loop_free(distances, hop, destination)
+    }
+  } by {
+    safe_hop_is_loop_free(distances, outage, hop, destination)
+  }
+}
+
+proof fn safe_hop_is_loop_free(distances: Distances, outage: Outage, hop: Hop, destination: Int) {
   require needs_repair(distances, outage, hop.from, destination)
   require is_safe(distances, outage, hop, destination)
   claim is_loop_free(distances, hop, destination)
