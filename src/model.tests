@@ -87,3 +87,25 @@ pub fn is_safe(network: Description, down: Down, step: Step, destination: Str) -
     and not paths.is_empty()
     and paths.all(path => not path.any(next => down.hits(next)))
 }
+
+// `via` is none if the destination is unrepairable.
+pub data Repair { destination: Text, via: Step? }
+
+pub fn repairs(network: Description, down: Down, router: Str) -> List<Repair> {
+  is_dead = down.routers.has(router)
+  var found = List<Repair>()
+  for to in network.routers {
+    first = primary(network, router, to) else continue
+    if not is_dead and not shortest_paths(network, router, to).any(path => down.hits(path[0])) {
+      continue
+    }
+
+    safe =
+      steps_from(network, router).filter(step => not is_dead and is_safe(network, down, step, to))
+    planned = [some(first), backup(network, router, to)].filter_map(step => step)
+    via = planned.first_where(step => safe.has(step)) else best_of(network, safe, first.to, to)
+    found.push(Repair { destination: to, via })
+  }
+
+  found
+}

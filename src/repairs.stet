@@ -7,7 +7,7 @@ must only panic explicitly
 part proofs/repairs
 
 import ./alternates {
-  Route, best_alternate, first_hops, is_first_hop, is_loop_free, is_right_route,
+  Route, best_alternate, first_hops, is_first_hop, is_loop_free, is_preferred, is_right_route,
 }
 import ./distances { Distances }
 import ./outage { Outage }
@@ -55,10 +55,42 @@ pub spec fn is_right_repair(
   }
 }
 
-// Returns a repair for each destination that needs one at this router.
+// Of the safe hops, a repair takes the primary, then the plan's backup, and then the best other.
+spec fn is_first_choice(
+  distances: Distances,
+  outage: Outage,
+  route: Route,
+  destination: Int,
+  hop: Hop,
+) -> Bool {
+  if is_safe(distances, outage, route.primary, destination) { return hop == route.primary }
+  if route.backup is some(backup) and is_safe(distances, outage, backup.hop, destination) {
+    return hop == backup.hop
+  }
+
+  every other in distances.topology.hops {
+    if other.from == route.primary.from and is_safe(distances, outage, other, destination) {
+      is_preferred(distances, route.primary, destination, hop, other)
+    }
+  }
+}
+
+pub spec fn is_best_repair(plan: Plan, outage: Outage, router: Int, repair: Repair) -> Bool {
+  is_right_repair(plan.distances, outage, router, repair)
+    and if repair.via is some(hop) {
+      plan.routes.get(router)?.get(repair.destination) is some(some(route))
+        and is_first_choice(plan.distances, outage, route, repair.destination, hop)
+    }
+}
+
+// Returns one repair for each destination that needs one at this router, in the routers' order.
 pub fn repairs_at(plan: Plan, outage: Outage, router: Size) -> List<Repair> {
   require router < plan.distances.topology.routers.size
-  claim every repair in result { is_right_repair(plan.distances, outage, router, repair) }
+  claim every repair in result { is_best_repair(plan, outage, router, repair) }
+  claim every later in 0..result.size {
+    every earlier in 0..later { result[earlier].destination < result[later].destination }
+  }
+
   claim every destination in 0..plan.routes.size {
     if needs_repair(plan.distances, outage, router, destination) {
       any repair in result { repair.destination == destination }
@@ -71,7 +103,14 @@ pub fn repairs_at(plan: Plan, outage: Outage, router: Size) -> List<Repair> {
   exits = Exits.of(plan.distances, outage, router)
   var repairs = List<Repair>()
   for destination in 0..plan.routes.size {
-    invariant every repair in repairs { is_right_repair(plan.distances, outage, router, repair) }
+    invariant every repair in repairs {
+      repair.destination < destination and is_best_repair(plan, outage, router, repair)
+    }
+
+    invariant every later in 0..repairs.size {
+      every earlier in 0..later { repairs[earlier].destination < repairs[later].destination }
+    }
+
     invariant every done in 0..destination {
       if needs_repair(plan.distances, outage, router, done) {
         any repair in repairs { repair.destination == done }
@@ -133,7 +172,7 @@ fn repair_for(
   proved require exits.are_of(plan.distances, outage, router)
   claim (result is not none) == needs_repair(plan.distances, outage, router, destination)
   claim if result is some(repair) {
-    repair.destination == destination and is_right_repair(plan.distances, outage, router, repair)
+    repair.destination == destination and is_best_repair(plan, outage, router, repair)
   }
 
   distances = plan.distances
@@ -161,6 +200,18 @@ fn choose(distances: Distances, route: Route, destination: Size, safe: [Hop]) ->
   claim match result {
     some(hop) => safe.has(hop) and is_loop_free(distances, hop, destination)
     none => every hop in safe { not is_loop_free(distances, hop, destination) }
+  }
+
+  claim if safe.has(route.primary) {
+    result == some(route.primary)
+  } else if route.backup is some(backup) and safe.has(backup.hop) {
+    result == some(backup.hop)
+  } else {
+    every hop in safe {
+      if is_loop_free(distances, hop, destination) {
+        result is some(chosen) and is_preferred(distances, route.primary, destination, chosen, hop)
+      }
+    }
   }
 
   proof distances.is_never_negative(route.primary.to, route.primary.from)

@@ -50,6 +50,16 @@ test "traffic moves to what's left of equal-cost hops and parallel links" {
   expect repair_in("S-E 1, S-E.2 5, E-D 1", "E") == "unrepairable"
 }
 
+test "a safe primary comes before the backup" {
+  expect repair_in("S-E 1, E-D 1, S-N 1, N-D 1, S-M 1, M-D 1", "S-M") == "S-E"
+}
+
+test "past the backup, node protection comes first, then the cheaper path, then the earlier link" {
+  expect repair_in("{square}, S-K 1, K-E 1, S-M 9, M-D 9", "S-E S-N") == "S-M"
+  expect repair_in("{square}, S-K 4, K-D 4, S-M 3, M-D 3", "S-E S-N") == "S-M"
+  expect repair_in("M, {square}, S-K 3, K-D 3, S-M 3, M-D 3", "S-E S-N") == "S-K"
+}
+
 type Pick = Int where 0 <= it < 18
 type Picks = List<Pick> where 1 <= it.size <= 3
 
@@ -62,26 +72,17 @@ fn outage_of(picks: [Pick]) -> Outage {
   outage
 }
 
-test "a router repairs just what it must and can" (wiring: Wiring, picks: Picks) {
+test "a router repairs just what it must and can, by the best hop" (wiring: Wiring, picks: Picks) {
   (network, outage) = (wired(wiring), outage_of(picks))
   down = Down { links: outage.links, routers: outage.routers }
   plan = Plan.of(Topology.of(network))
   for router, source in network.routers {
-    if down.routers.has(source) { continue }
-    repairs = repairs_at(plan, outage, router)
-    for to, destination in network.routers {
-      is_needed = model.shortest_paths(network, source, destination)
-        .any(path => path.first() is some(step) and down.hits(step))
-      expect repairs.count(repair => repair.destination == to) == Int(is_needed)
-
-      repair = repairs.first_where(each => each.destination == to) else continue
-      safe = model.steps_from(network, source)
-        .filter(step => model.is_safe(network, down, step, destination))
-      match repair.via {
-        some(hop) => expect safe.any(step => step.link == network.links[hop.link].id)
-        none => expect safe.is_empty()
-      }
-    }
+    made = repairs_at(plan, outage, router)
+    expected = model.repairs(network, down, source)
+    expect made.map(repair => Text(network.routers[repair.destination]))
+      == expected.map(repair => repair.destination)
+    expect made.map(repair => repair.via.map(hop => Text(network.links[hop.link].id)))
+      == expected.map(repair => repair.via?.link)
   }
 }
 
