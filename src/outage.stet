@@ -10,6 +10,11 @@ import ./walks { Walk, length }
 // Failures go by name, so they apply to any topology. A name that it lacks has no effect.
 pub data Outage { links: Set<Text> = Set(), routers: Set<Text> = Set() }
 
+pub spec fn Outage.is_within(self, other: Outage) -> Bool {
+  (every id in @links { other.links.has(id) })
+    and every name in @routers { other.routers.has(name) }
+}
+
 pub spec fn Outage.spares(self, topology: Topology, hop: Hop) -> Bool {
   topology.hops.has(hop)
     and not @links.has(topology.links[hop.link])
@@ -60,6 +65,12 @@ pub spec fn Outage.cuts(self, topology: Topology, path: [Hop]) -> Bool {
 pub spec fn Outage.endangers(self, distances: Distances, from: Int, to: Int) -> Bool {
   any walk: Walk {
     distances.is_shortest_path(from, to, walk.hops) and @cuts(distances.topology, walk.hops)
+  }
+}
+
+pub proof fn Outage.danger_grows(self, larger: Outage, distances: Distances, from: Int, to: Int) {
+  claim if @is_within(larger) and @endangers(distances, from, to) {
+    larger.endangers(distances, from, to)
   }
 }
 

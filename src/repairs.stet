@@ -13,7 +13,7 @@ import ./distances { Distances }
 import ./outage { Outage }
 import ./plan { Plan }
 import ./topology { Hop, is_in_link_order }
-import ./walks { Walk, is_path, length, paths_join }
+import ./walks { Walk, is_path, length, path_splits, paths_join }
 
 // `via` is none if no neighbor is safe.
 pub data Repair { destination: Size, via: Hop? }
@@ -227,10 +227,29 @@ pub spec fn may_forward(distances: Distances, outage: Outage, destination: Size,
     or is_right_repair(distances, outage, hop.from, Repair { destination, via: hop })
 }
 
-// A packet that's been repaired meets no failure, however the routers forward it from there.
+// Agents don't hear of a failure at the same moment. So each hop of a packet's trail has an outage
+// of its own: the one that its router's repairs were for as the packet passed.
+pub spec fn is_forwarded(
+  distances: Distances,
+  known: [Outage],
+  destination: Size,
+  trail: [Hop],
+) -> Bool {
+  known.size == trail.size
+    and every at in 0..trail.size { may_forward(distances, known[at], destination, trail[at]) }
+}
+
+// While failures only add up, one of any two outages has all of the other's failures.
+pub spec fn are_nested(one: Outage, other: Outage) -> Bool {
+  one.is_within(other) or other.is_within(one)
+}
+
+// A packet that's been repaired meets none of the failures that the repair was for, however far
+// behind or ahead the routers are that forward it from there.
 pub proof fn repaired_traffic_is_spared(
   distances: Distances,
   outage: Outage,
+  known: [Outage],
   destination: Size,
   repaired: Hop,
   trail: [Hop],
@@ -238,25 +257,51 @@ pub proof fn repaired_traffic_is_spared(
 ) {
   require is_right_repair(distances, outage, repaired.from, Repair { destination, via: repaired })
   require is_path(distances.topology, repaired.to, end, trail)
-  require every hop in trail { may_forward(distances, outage, destination, hop) }
+  require is_forwarded(distances, known, destination, trail)
+  require every other in known { are_nested(outage, other) }
   claim outage.spares(distances.topology, repaired)
   claim every hop in trail { outage.spares(distances.topology, hop) }
 
-  trail_makes_progress(distances, outage, destination, repaired.to, end, trail)
+  trail_stays_clear(distances, outage, known, destination, repaired.to, end, trail)
 }
 
-// No packet comes back to a router that it has left.
+// No packet comes back to a router that it has left, however far behind each agent is.
 pub proof fn traffic_never_loops(
   distances: Distances,
-  outage: Outage,
+  known: [Outage],
   destination: Size,
   start: Int,
   end: Int,
   trail: [Hop],
 ) {
   require not trail.is_empty(), is_path(distances.topology, start, end, trail)
-  require every hop in trail { may_forward(distances, outage, destination, hop) }
+  require is_forwarded(distances, known, destination, trail)
+  require every one in known {
+    every other in known { are_nested(one, other) }
+  }
+
   claim end != start
 
-  trail_makes_progress(distances, outage, destination, start, end, trail)
+  at = trail.find_where(hop => not is_first_hop(distances, hop, destination)) else {
+    routing_gets_nearer(distances, destination, start, end, trail)
+    return
+  }
+
+  if end != start { return }
+
+  // A repair takes the packet from a router that's in danger to one that isn't. A loop would take
+  // it back into danger.
+  (repaired, outage) = (trail[at], known[at])
+  repairer_is_endangered(distances, outage, repaired.from, destination)
+  path_splits(distances.topology, start, end, trail, at)
+  trail_stays_clear(
+    distances,
+    outage,
+    known[at + 1..],
+    destination,
+    repaired.to,
+    end,
+    trail[at + 1..],
+  )
+  trail_stays_clear(distances, outage, known[..at], destination, start, repaired.from, trail[..at])
 }

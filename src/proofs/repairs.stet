@@ -89,48 +89,67 @@ proof fn safe_hop_is_loop_free(distances: Distances, outage: Outage, hop: Hop, d
   danger_reaches_back(distances, outage, hop.to, hop.from, destination, back)
 }
 
-// Traffic either gets nearer or gets out of danger, and never gets back into danger.
-spec fn is_progress(
+proof fn routing_gets_nearer(
   distances: Distances,
-  outage: Outage,
-  destination: Int,
-  from: Int,
-  to: Int,
-) -> Bool {
-  before = distances.at(from, destination) else return false
-  after = distances.at(to, destination) else return false
-  was_in_danger = outage.endangers(distances, from, destination)
-  is_in_danger = outage.endangers(distances, to, destination)
-  if was_in_danger == is_in_danger { after < before } else { was_in_danger }
-}
-
-proof fn hop_makes_progress(distances: Distances, outage: Outage, destination: Size, hop: Hop) {
-  require distances.topology.hops.has(hop), may_forward(distances, outage, destination, hop)
-  claim is_progress(distances, outage, destination, hop.from, hop.to)
-  claim outage.spares(distances.topology, hop) or outage.endangers(distances, hop.from, destination)
-
-  if not is_first_hop(distances, hop, destination) {
-    repairer_is_endangered(distances, outage, hop.from, destination)
-  } else if not outage.spares(distances.topology, hop)
-      or outage.endangers(distances, hop.to, destination) {
-    danger_reaches_back(distances, outage, hop.from, hop.to, destination, [hop])
-  }
-}
-
-proof fn trail_makes_progress(
-  distances: Distances,
-  outage: Outage,
   destination: Size,
   from: Int,
   to: Int,
   trail: [Hop],
 ) {
   require is_path(distances.topology, from, to, trail)
-  require every hop in trail { may_forward(distances, outage, destination, hop) }
-  claim trail.is_empty() or is_progress(distances, outage, destination, from, to)
-  claim if outage.cuts(distances.topology, trail) { outage.endangers(distances, from, destination) }
+  require every hop in trail { is_first_hop(distances, hop, destination) }
+  claim trail.is_empty()
+    or (distances.at(from, destination) is some(before)
+      and distances.at(to, destination) is some(after)
+      and after < before)
 
   last = trail.last() else return
-  trail_makes_progress(distances, outage, destination, from, last.from, trail[..trail.size - 1])
-  hop_makes_progress(distances, outage, destination, last)
+  routing_gets_nearer(distances, destination, from, last.from, trail[..trail.size - 1])
+}
+
+// A router that `outage` doesn't endanger only has a repair if it knows of more failures, and then
+// that repair avoids these ones too.
+proof fn hop_stays_clear(
+  distances: Distances,
+  outage: Outage,
+  known: Outage,
+  destination: Size,
+  hop: Hop,
+) {
+  require distances.topology.hops.has(hop), may_forward(distances, known, destination, hop)
+  require are_nested(outage, known), not outage.endangers(distances, hop.from, destination)
+  claim outage.spares(distances.topology, hop)
+  claim not outage.endangers(distances, hop.to, destination)
+
+  if not is_first_hop(distances, hop, destination) {
+    repairer_is_endangered(distances, known, hop.from, destination)
+    known.danger_grows(outage, distances, hop.from, destination)
+    outage.danger_grows(known, distances, hop.to, destination)
+  } else if not outage.spares(distances.topology, hop)
+      or outage.endangers(distances, hop.to, destination) {
+    danger_reaches_back(distances, outage, hop.from, hop.to, destination, [hop])
+  }
+}
+
+// Traffic that's out of danger never gets back into it.
+proof fn trail_stays_clear(
+  distances: Distances,
+  outage: Outage,
+  known: [Outage],
+  destination: Size,
+  from: Int,
+  to: Int,
+  trail: [Hop],
+) {
+  require is_path(distances.topology, from, to, trail)
+  require is_forwarded(distances, known, destination, trail)
+  require every other in known { are_nested(outage, other) }
+  require not outage.endangers(distances, from, destination)
+  claim not outage.cuts(distances.topology, trail)
+  claim not outage.endangers(distances, to, destination)
+
+  last = trail.last() else return
+  at = trail.size - 1
+  trail_stays_clear(distances, outage, known[..at], destination, from, last.from, trail[..at])
+  hop_stays_clear(distances, outage, known[at], destination, last)
 }
