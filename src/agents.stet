@@ -3,7 +3,7 @@
 // An event has all of a router's repairs as they are now. There's no log of earlier events to
 // replay, since one of those may use something that has failed since.
 import codec
-import json { Json }
+import json
 import sha256
 import sse
 import server/http { Request }
@@ -11,7 +11,7 @@ import server/rules
 import server/updates
 import server/verbs { Verbs }
 import ./access { Agent, for_machines }
-import ./repairs { repairs_at }
+import ./repair_table { RepairTable }
 import ./state { State, database }
 import ./topology { Name }
 
@@ -23,42 +23,20 @@ pub fn add_routes(edit router: http.Router<Text>) {
   })
 }
 
-data Redirection is Json { destination: Name, neighbor: Name, link: Name }
+fn table_for(state: State, router: Name) -> RepairTable {
+  claim result.version == state.version_in_use
+  claim result.is_right(state.plan(), state.outage(), router)
 
-data RepairTable is Json {
-  version: Int,
-  repairs: List<Redirection> = [],
-  unrepairable: List<Name> = [],
-}
-
-// A router that isn't in the topology has no repairs, which withdraws any that it had.
-fn repair_table(state: State, name: Name) -> RepairTable {
-  // `repairs_at` speaks for the rest of each path.
+  // `is_right` speaks for the rest of each path.
   claim every sent in result.repairs {
     not state.has_failed(:link, sent.link) and not state.has_failed(:router, sent.neighbor)
   }
 
-  plan = state.plan()
-  topology = plan.distances.topology
-  var table = RepairTable { version: state.version_in_use }
-  router = topology.routers.find(name) else return table
-  for repair in repairs_at(plan, state.outage(), router) {
-    destination = topology.routers[repair.destination]
-    match repair.via {
-      some(hop) => table.repairs.push(Redirection {
-        destination,
-        neighbor: topology.routers[hop.to],
-        link: topology.links[hop.link],
-      })
-      none => table.unrepairable.push(destination)
-    }
-  }
-
-  table
+  RepairTable.of(state.version_in_use, state.plan(), state.outage(), router)
 }
 
 fn show(agent: Agent, request: Request) -> RepairTable {
-  database.read(request, state => repair_table(state, agent.router))
+  database.read(request, state => table_for(state, agent.router))
 }
 
 // How far a stream has got: the revision that it last looked at, and the event that its agent has.
@@ -84,7 +62,7 @@ fn stream(agent: Agent, edit out: http.Stream, request: Request) {
 fn next_event(state: State, router: Name, edit position: Position) -> sse.Event? {
   if position.revision == state.revision { return none }
   position.revision = state.revision
-  table = json.encode(repair_table(state, router))
+  table = json.encode(table_for(state, router))
   id = codec.hex(sha256.sha256(table)[..16])
   if position.event_id == id { return none }
   position.event_id = id
