@@ -126,6 +126,19 @@ fn State.has_failures_of(self, before: State) -> Bool {
     and @failed_routers.all_changes(before.failed_routers, (_, _, _) => false)
 }
 
+// Whether the plan in use, and the upload that it's for, are still the same.
+fn State.has_network_of(self, before: State) -> Bool {
+  @version_in_use == before.version_in_use
+    and @plans.all_changes(before.plans, (version, _, _) => version != @version_in_use)
+    and @uploads.all_changes(before.uploads, (version, _, _) => version != @version_in_use)
+}
+
+fn State.has_right_plan(self) -> Bool {
+  plan = @plans.get(@version_in_use) else return false
+  (@version_in_use == 0 or @uploads.has(@version_in_use))
+    and plan.distances.topology.is_graph_of(@description(@version_in_use))
+}
+
 pub State is saved_state.Stored {
   keeps_members = true
   keeps_jobs = true
@@ -154,5 +167,11 @@ pub State is saved_state.Stored {
     )
 
     proved require kept_news
+
+    // A plan comes back through the workers' queue, which a proof can't follow.
+    tx.guard_rule(
+      "the plan in use is that of the upload in use",
+      after.has_network_of(before) or after.has_right_plan(),
+    )
   }
 }

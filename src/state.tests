@@ -2,10 +2,17 @@ import ./sketch { described, drawn }
 
 fn planned(network: Str) -> Frozen<Plan> { Frozen.of(Plan.of(drawn(network))) }
 
-fn is_allowed(before: State, after: State) -> Bool {
+// Returns the name of the rule that refuses a change.
+fn refusal(before: State, after: State) -> Text? {
   var tx = saved_state.fake_tx("", Moment.epoch())
   saved_state.run_rules(before, after, edit tx)
-  tx.broken_rule is none
+  tx.broken_rule.map(broken => Text(broken.text()))
+}
+
+fn in_use(network: Str) -> State {
+  var state = State {}
+  state.adopt(state.upload(described(network)), planned(network))
+  state
 }
 
 test "a plan that's finished after a later upload is dropped" {
@@ -20,15 +27,35 @@ test "a plan that's finished after a later upload is dropped" {
 }
 
 test "the rules refuse an overtaken upload and a reused version" {
-  before = State { last_version: 3, version_in_use: 1 }
-  expect is_allowed(before, State { last_version: 3, version_in_use: 3, revision: 1 })
-  expect not is_allowed(before, State { last_version: 3, version_in_use: 2, revision: 1 })
-  expect not is_allowed(before, State { last_version: 2, version_in_use: 1 })
+  var before = in_use("A-B 1")
+  (overtaken, latest) = (before.upload(described("A-B 2")), before.upload(described("A-B 3")))
+  var after = copy before
+  after.adopt(latest, planned("A-B 3"))
+  expect refusal(before, after) is none
+  after.version_in_use = overtaken
+  expect refusal(before, after) == "an overtaken upload is never put to use"
+  rewound = State { ..copy before, last_version: overtaken }
+  expect refusal(before, rewound) == "a version is never reused"
+}
+
+test "the rules refuse a plan that isn't the upload's" {
+  wrong_plan = "the plan in use is that of the upload in use"
+  var before = in_use("A-B 1")
+  version = before.upload(described("A-B 2"))
+  var after = copy before
+  match each(0..4) {
+    0 => after.adopt(version, planned("A-B 1"))
+    1 => after.uploads.put(1, described("A-B 9"))
+    2 => after.uploads.remove(1)
+    else => after.plans.remove(1)
+  }
+
+  after.revision += 1
+  expect refusal(before, after) == wrong_plan
 }
 
 test "a failure may name what's in use or what's being planned, and outlasts both" {
-  var state = State {}
-  state.adopt(state.upload(described("A-B 1")), planned("A-B 1"))
+  var state = in_use("A-B 1")
   pending = state.upload(described("C-D 1"))
   expect state.knows(:link, "A-B") and state.knows(:link, "C-D") and state.knows(:router, "D")
   expect not state.knows(:link, "A") and not state.knows(:router, "A-B")
@@ -44,16 +71,17 @@ test "the rules refuse an upload that loses a failure" {
   before.report(kind, "A", Moment.epoch())
   var after = copy before
   after.clear(kind, "A")
-  expect is_allowed(before, after)
+  expect refusal(before, after) is none
   _ = after.upload(described("A-B 1"))
-  expect not is_allowed(before, after)
+  expect refusal(before, after) == "an upload or a recomputation leaves the failures as they were"
 }
 
 test "the rules refuse a change that streams wouldn't hear of" {
   var after = State {}
   after.report(each(Kind.all), "A", Moment.epoch())
-  expect is_allowed(State {}, after)
+  expect refusal(State {}, after) is none
   after.revision = 0
-  expect not is_allowed(State {}, after)
-  expect not is_allowed(State { last_version: 1 }, State { last_version: 1, version_in_use: 1 })
+  unheard = "streams hear of each new plan and each change to the failures"
+  expect refusal(State {}, after) == unheard
+  expect refusal(State {}, State { ..in_use("A-B 1"), revision: 0 }) == unheard
 }
