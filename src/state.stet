@@ -80,8 +80,19 @@ pub fn State.has_failed(self, kind: Kind, name: Str) -> Bool {
   }
 }
 
+// Whether every link and router but this one is as it was.
+spec fn State.has_other_failures_of(self, before: State, kind: Kind, name: Str) -> Bool {
+  every other_kind: Kind {
+    every other: Text {
+      (other_kind == kind and other == name)
+        or @has_failed(other_kind, other) == before.has_failed(other_kind, other)
+    }
+  }
+}
+
 pub fn State.report(edit self, kind: Kind, name: Str, now: Moment) {
   claim @has_failed(kind, name)
+  claim @has_other_failures_of(old self, kind, name)
 
   if @has_failed(kind, name) { return }
   match kind {
@@ -93,6 +104,9 @@ pub fn State.report(edit self, kind: Kind, name: Str, now: Moment) {
 }
 
 pub fn State.clear(edit self, kind: Kind, name: Str) {
+  claim not @has_failed(kind, name)
+  claim @has_other_failures_of(old self, kind, name)
+
   if not @has_failed(kind, name) { return }
   match kind {
     :link => @failed_links.remove(name)
@@ -173,5 +187,10 @@ pub State is saved_state.Stored {
       "the plan in use is that of the upload in use",
       after.has_network_of(before) or after.has_right_plan(),
     )
+
+    // A proof doesn't know that a caller's id is never empty.
+    forgets_nothing = after.failed_links.all_old_rows(before.failed_links, _ => false)
+      and after.failed_routers.all_old_rows(before.failed_routers, _ => false)
+    tx.guard_rule("no job or restart ends a failure", forgets_nothing or tx.user_id != "")
   }
 }

@@ -3,8 +3,8 @@ import ./sketch { described, drawn }
 fn planned(network: Str) -> Frozen<Plan> { Frozen.of(Plan.of(drawn(network))) }
 
 // Returns the name of the rule that refuses a change.
-fn refusal(before: State, after: State) -> Text? {
-  var tx = saved_state.fake_tx("", Moment.epoch())
+fn refusal(before: State, after: State, caller: Str = "ann") -> Text? {
+  var tx = saved_state.fake_tx(caller, Moment.epoch())
   saved_state.run_rules(before, after, edit tx)
   tx.broken_rule.map(broken => Text(broken.text()))
 }
@@ -74,6 +74,15 @@ test "the rules refuse an upload that loses a failure" {
   expect refusal(before, after) is none
   _ = after.upload(described("A-B 1"))
   expect refusal(before, after) == "an upload or a recomputation leaves the failures as they were"
+}
+
+test "the rules refuse to let the server end a failure by itself" {
+  var before = State {}
+  kind = each(Kind.all)
+  before.report(kind, "A", Moment.epoch())
+  var after = copy before
+  after.clear(kind, "A")
+  expect refusal(before, after, caller: "") == "no job or restart ends a failure"
 }
 
 test "the rules refuse a change that streams wouldn't hear of" {
