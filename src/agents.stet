@@ -2,6 +2,8 @@
 //
 // An event has all of a router's repairs as they are now. There's no log of earlier events to
 // replay, since one of those may use something that has failed since.
+part proofs/agents
+
 import codec
 import json
 import sha256
@@ -42,13 +44,15 @@ fn show(agent: Agent, request: Request) -> RepairTable {
 // How far a stream has got: the revision that it last looked at, and the event that its agent has.
 data Position { revision: Int? = none, event_id: Text? }
 
+fn Position.resuming(last_event_id: Text?) -> Position { Position { event_id: last_event_id } }
+
 fn stream(agent: Agent, edit out: http.Stream, request: Request) {
   updates.stream(
     request,
     rules.caller(agent.by),
     updates.Options {},
     edit out,
-    Position { event_id: request.header("last-event-id") },
+    Position.resuming(request.header("last-event-id")),
     () => (database.state(), database.members()),
     (state, position, events) => {
       if next_event(state, agent.router, edit position) is some(event) { events.push(event) }
@@ -58,12 +62,23 @@ fn stream(agent: Agent, edit out: http.Stream, request: Request) {
 }
 
 // An event's id is a hash of its table, so it says what the agent has even after a restart or a
-// restore from a backup. Returns none if the agent is up to date.
+// restore from a backup.
+fn id_of(table: Str) -> Text { codec.hex(sha256.sha256(table)[..16]) }
+
+// Returns none if the agent is up to date.
 fn next_event(state: State, router: Name, edit position: Position) -> sse.Event? {
+  claim if result is some(event) { json.means(event.data, table_for(state, router)) }
+
+  // The position only moves to a table that the agent is sent.
+  claim match result {
+    some(event) => event.id == id_of(event.data) and position.event_id == event.id
+    none => position.event_id == old position.event_id
+  }
+
   if position.revision == state.revision { return none }
   position.revision = state.revision
   table = json.encode(table_for(state, router))
-  id = codec.hex(sha256.sha256(table)[..16])
+  id = id_of(table)
   if position.event_id == id { return none }
   position.event_id = id
   sse.Event { name: "repairs", id, data: table }

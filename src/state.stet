@@ -128,11 +128,32 @@ pub fn State.outage(self) -> Outage {
   }
 }
 
+// Whether a stream that looked at `earlier` can trust the revision: either it has risen, or all
+// that repairs are made from is the same. `rules` proves this of every change.
+pub spec fn State.follows(self, earlier: State) -> Bool {
+  @revision > earlier.revision
+    or (@revision == earlier.revision
+      and @version_in_use == earlier.version_in_use
+      and identical(@failed_links, earlier.failed_links)
+      and identical(@failed_routers, earlier.failed_routers)
+      and if earlier.plans.row(@version_in_use) is some(plan) {
+        identical(@plans.row(@version_in_use), some(plan))
+      })
+}
+
+// A stream doesn't look after every change.
+pub proof fn following_is_transitive(first: State, second: State, third: State) {
+  require second.follows(first), third.follows(second)
+  claim third.follows(first)
+}
+
 // Call this at the start, before any other change.
 pub fn restore_plan() {
   saved = database.state()
   plan = Frozen.of(Plan.of(saved.topology(saved.version_in_use)))
-  database.change(rules.no_caller(), (state, _) => state.plans.put(state.version_in_use, plan))
+  database.change(rules.no_caller(), (state, _) => {
+    if not state.plans.has(state.version_in_use) { state.plans.put(state.version_in_use, plan) }
+  })
 }
 
 fn State.has_failures_of(self, before: State) -> Bool {
@@ -181,6 +202,9 @@ pub State is saved_state.Stored {
     )
 
     proved require kept_news
+    if not tx.skips_proof {
+      proved require after.follows(before)
+    }
 
     // A plan comes back through the workers' queue, which a proof can't follow.
     tx.guard_rule(
