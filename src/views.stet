@@ -14,7 +14,32 @@ pub data Backup is Json { neighbor: Name, link: Name, node_protecting: Bool }
 pub data RouteView { destination: Name, distance: Int, primary: NextHop, backup: Backup? }
 pub RouteView is Json { writes_null = true }
 
+spec fn names_hop(topology: Topology, hop: Hop, neighbor: Name, link: Name) -> Bool {
+  topology.routers.get(hop.to) == some(neighbor) and topology.links.get(hop.link) == some(link)
+}
+
+// Whether this shows the plan's route from the router, under the name of its own destination.
+spec fn RouteView.is_planned(self, plan: Plan, router: Int) -> Bool {
+  topology = plan.distances.topology
+  destination = topology.routers.find(@destination) else return false
+  route = plan.routes.get(router)?.get(destination) else return false
+  route is some(planned)
+    and plan.distances.at(router, destination) == some(@distance)
+    and names_hop(topology, planned.primary, @primary.neighbor, @primary.link)
+    and match @backup {
+      some(shown) => planned.backup is some(backup)
+        and names_hop(topology, backup.hop, shown.neighbor, shown.link)
+        and shown.node_protecting == backup.is_node_protecting
+      none => planned.backup is none
+    }
+}
+
 fn route_view(plan: Plan, destination: Size, route: Route) -> RouteView {
+  claim plan.distances.topology.routers.get(destination) == some(result.destination)
+  claim if plan.routes.get(route.primary.from)?.get(destination) == some(some(route)) {
+    result.is_planned(plan, route.primary.from)
+  }
+
   topology = plan.distances.topology
   RouteView {
     destination: topology.routers[destination],
@@ -36,9 +61,37 @@ pub data RouteTable is Json {
   unreachable: List<Name> = [],
 }
 
+spec fn RouteTable.has_route_to(self, name: Name) -> Bool {
+  any view in @routes { view.destination == name }
+}
+
+// Whether a destination is in each of the lists that it belongs in, and in no other.
+spec fn RouteTable.lists_rightly(self, plan: Plan, router: Int, destination: Int) -> Bool {
+  name = plan.distances.topology.routers.get(destination) else return false
+  route = plan.routes.get(router)?.get(destination) else return false
+  @has_route_to(name) == (route is not none)
+    and @unprotected.has(name) == (route is some(planned) and planned.backup is none)
+    and @unreachable.has(name) == (plan.distances.at(router, destination) is none)
+}
+
 pub fn route_table(version: Int, plan: Plan, router: Size) -> RouteTable {
+  require router < plan.routes.size
+  claim result.version == version
+  claim every view in result.routes { view.is_planned(plan, router) }
+  claim every to in 0..plan.routes.size { result.lists_rightly(plan, router, to) }
+
+  spec names = plan.distances.topology.routers
   var table = RouteTable { version }
   for destination, name in plan.distances.topology.routers {
+    invariant table.version == version
+    invariant every view in table.routes { view.is_planned(plan, router) }
+    invariant every done in 0..destination { table.lists_rightly(plan, router, done) }
+    invariant every left in destination..names.size {
+      not table.has_route_to(names[left])
+        and not table.unprotected.has(names[left])
+        and not table.unreachable.has(names[left])
+    }
+
     if plan.routes[router][destination] is some(route) {
       table.routes.push(route_view(plan, destination, route))
       if route.backup is none { table.unprotected.push(name) }
@@ -58,6 +111,12 @@ pub data RouteDetail is Json {
 }
 
 pub fn route_detail(version: Int, plan: Plan, router: Size, destination: Size) -> RouteDetail? {
+  claim (result is none) == (plan.routes.get(router)?.get(destination) is not some(some(_)))
+  claim if result is some(detail) {
+    plan.distances.topology.routers.get(destination) == some(detail.route.destination)
+      and detail.route.is_planned(plan, router)
+  }
+
   topology = plan.distances.topology
   route = try plan.routes[router][destination]
   var path = List<NextHop>(), at = router
