@@ -4,10 +4,13 @@ import tasks
 import server/access_test { Customer }
 import server/request_search
 import server/scenarios {
-  Reply, TestClient, anonymous, as_user, becomes_true, kill, power_loss, send_sigterm,
+  OpenStream, Reply, TestClient, anonymous, as_user, becomes_true, kill, power_loss, send_sigterm,
   set_disk_fault, start, wait,
 }
+import ./model { Down }
+import ./repair_table { Redirection, RepairTable }
 import ./sketch { described }
+import ./topology { Description }
 
 with scenarios
 
@@ -394,6 +397,143 @@ test "whatever fails, a report that was acknowledged reaches an agent that resum
     expect is_saved or reply.end is not :status(204)
     missed = agent.with_header("last-event-id", id).stream(stream_path).read_for(5s)
     expect missed.map(table => way_to_d(table)) == if is_saved { [some("N")] } else { [] }
+  })
+}
+
+// The same names in each, so that a failure carries over from one to the next.
+table Network | sketch: Str {
+  plain       | "S-E 1, E-D 1, S-N 2, N-D 2, S-M 5, M-D 5"
+  reordered   | "M-D 1, N-D 2 9, S-M 2, S-N 1 4, E-D 2, S-E 1, N-E 1"
+  without_s   | "E-D 1, N-D 2"
+}
+
+table Part    | kind: Str | id: Str {
+  first_link  | "link"    | "S-E"
+  backup_link | "link"    | "S-N"
+  far_link    | "link"    | "N-D"
+  next_router | "router"  | "E"
+  own_router  | "router"  | "S"
+}
+
+type Action = upload(Network) | upload_large(Network) | report(Part) | clear(Part) | roam | crash
+type Actions = List<Action> where it.size <= 16
+
+// What the server should hold.
+data World { version: Int, network: Description, down: Down }
+
+fn World.upload(edit self, operator: TestClient, network: Str) {
+  expect upload(operator, network).int_at("version") == @version + 1
+  @version += 1
+  @network = described(network)
+}
+
+fn World.set(edit self, monitor: TestClient, part: Part, is_down: Bool) {
+  is_link = part.kind == "link"
+  is_known = if is_link {
+    @network.links.any(link => link.id == part.id)
+  } else {
+    @network.routers.has(part.id)
+  }
+
+  edit names = if is_link { @down.links } else { @down.routers }
+  path = "/failures/{part.kind}/{part.id}"
+  if not is_down {
+    expect monitor.delete(path).status() == 204
+    _ = names.swap_remove(part.id)
+  } else if is_known or names.has(part.id) {
+    expect monitor.put(path, "").status() == 204
+    names.add(part.id)
+  } else {
+    expect monitor.put(path, "").status() == 404
+  }
+}
+
+fn World.table_of(self, router: Str) -> Text {
+  var table = RepairTable { version: @version }
+  for repair in model.repairs(@network, @down, router) {
+    destination = repair.destination
+    match repair.via {
+      some(step) =>
+        table.repairs.push(Redirection { destination, neighbor: step.to, link: step.link })
+      none => table.unrepairable.push(destination)
+    }
+  }
+
+  json.encode(table)
+}
+
+// S's agent. It keeps the last event that it read, and comes back with that one's id.
+type Follower { client: TestClient, live: OpenStream? = none, last: Reply? = none }
+
+fn Follower.leave(edit self) {
+  if @live.take() is some(live) { live.close() }
+}
+
+fn Follower.lose_server(edit self) {
+  if @live.take() is some(live) { _ = live.wait_for_close(1s) }
+}
+
+fn Follower.catch_up(edit self) -> Text? {
+  if @live is none {
+    resuming = if @last is some(event) {
+      @client.with_header("last-event-id", event.header("id"))
+    } else {
+      @client
+    }
+
+    @live = resuming.stream(stream_path)
+  }
+
+  for event in (try @live).read_for(2s) {
+    expect @last?.body != event.body  // It's never sent what it has.
+    @last = event
+  }
+
+  @last?.body
+}
+
+test "an agent that stays and one that comes and goes both get the model's repairs" (
+  first: Network,
+  actions: Actions,
+) {
+  set_time_limit(5m)
+  with_server(() => {
+    ann = log_in("ann")
+    monitor = holder_of(new_key(ann, "/monitors"))
+    agent = holder_of(new_key(ann, "/routers/S"))
+    var steady = Follower { client: agent }, roaming = Follower { client: agent }, is_away = false
+    var world = World {
+      version: 0,
+      network: Description { routers: [], links: [] },
+      down: Down { links: Set(), routers: Set() },
+    }
+
+    for action in [Action.upload(first)] + actions {
+      match action {
+        :upload(network) => world.upload(ann, network.sketch)
+        :upload_large(network) => world.upload(ann, enlarged(network.sketch))
+        :report(part) => world.set(monitor, part, is_down: true)
+        :clear(part) => world.set(monitor, part, is_down: false)
+        :roam => {
+          roaming.leave()
+          is_away = not is_away
+        }
+        :crash => {
+          power_loss()
+          steady.lose_server()
+          roaming.lose_server()
+          start([])
+        }
+      }
+
+      await_plan(ann)
+      expected = world.table_of("S")
+      expect steady.catch_up() == expected
+      if not is_away { expect roaming.catch_up() == expected }
+      expect ann.get("/routers/N/repairs").body == world.table_of("N")
+    }
+
+    expect roaming.catch_up() == world.table_of("S")
   })
 }
 
