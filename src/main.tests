@@ -7,6 +7,7 @@ import server/scenarios {
   OpenStream, Reply, TestClient, anonymous, as_user, becomes_true, kill, power_loss, send_sigterm,
   set_disk_fault, start, wait,
 }
+import server/two_worlds
 import ./model { Down }
 import ./repair_table { Redirection, RepairTable }
 import ./sketch { described }
@@ -178,6 +179,10 @@ fn new_key(operator: TestClient, owner: Str) -> Reply {
 
 fn holder_of(key: Reply) -> TestClient {
   as_user("machine").with_header("authorization", "Bearer {key.text_at("key")}")
+}
+
+fn machine_of(operator: TestClient, owner: Str) -> TestClient {
+  as_user(owner).with_header("authorization", "Bearer {new_key(operator, owner).text_at("key")}")
 }
 
 test "a key is shown once, is revoked through its owner, and isn't an operator" {
@@ -382,6 +387,33 @@ test "whatever order an upload and reports take, an agent ends with a repair tha
   })
 }
 
+// The upload is small here, which makes each run short enough to try many orders.
+test "an agent that reconnects amid an upload, a report and a clear ends like one that stayed" {
+  set_time_limit(5m)
+  with_server(() => {
+    ann = log_in("ann")
+    agent = holder_of(new_key(ann, "/routers/S"))
+    _ = upload(ann, three_ways)
+    fail_link(ann, "S-E")
+    fail_link(ann, "S-M")
+    steady = agent.stream(stream_path)
+    resuming = agent.with_header("last-event-id", steady.next(1s).header("id"))
+    (resumed, _, _, _) = simulate(
+      only: [],
+      () => tasks.all(
+        () => resuming.stream(stream_path),
+        () => upload(ann, "{three_ways}, S-K 9, K-D 9"),
+        () => fail_link(ann, "N-D"),
+        () => ann.delete("/failures/link/S-M"),
+      ),
+    )
+
+    last = steady.read_for(5s).last() else panic("the table has changed")
+    expect last.int_at("version") == 2 and way_to_d(last) == "M"
+    expect resumed.read_for(5s).last()?.body == last.body
+  })
+}
+
 test "whatever fails, a report that was acknowledged reaches an agent that resumes" {
   set_time_limit(5m)
   with_server(() => {
@@ -572,4 +604,40 @@ test "each route refuses the machines that it isn't for" {
 
 test "no sequence of requests breaks a rule or gets a 500" (seed: request_search.Seed) {
   request_search.run(with_server, seed, set_up_roles)
+}
+
+// two_worlds can't make up the arguments of these.
+fn try_writes(outsiders: [TestClient]) {
+  for outsider in outsiders {
+    _ = outsider.put("/failures/router/N", "")
+    _ = outsider.put("/password", `{"password":"ann password","new_password":"a new password"}`)
+  }
+}
+
+test "no machine or stranger can tell that another router has a key" {
+  set_time_limit(5m)
+  two_worlds.run(with_server, worlds => {
+    ann = log_in("ann")
+    _ = upload(ann, three_ways)
+    outsiders = [machine_of(ann, "/monitors"), machine_of(ann, "/routers/S"), anonymous()]
+    _ = worlds.secretly(owner: ann, outsiders, () => new_key(ann, "/routers/N"))
+    try_writes(outsiders)
+  })
+}
+
+test "an agent or a stranger can't tell what else is in the network" {
+  set_time_limit(5m)
+  two_worlds.run(with_server, worlds => {
+    ann = log_in("ann")
+    outsiders = [machine_of(ann, "/routers/S"), anonymous()]
+    _ = worlds.secretly_either(
+      owner: ann,
+      outsiders,
+      () => upload(ann, "S-E 1, E-D 1"),
+      () => upload(ann, "S-E 1, E-N 7, N-M 1"),
+    )
+
+    try_writes(outsiders)
+    worlds.also_get(["/routers/D/repairs", "/routers/N/repairs"])
+  })
 }
