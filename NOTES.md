@@ -5,6 +5,7 @@
 - **Is there more than one network?** Here a server has one topology, which all of its operators share.
 - **Must an agent see every change that it missed?** Here it doesn't. A repair that it missed may cross something that has failed since, so it's only sent what holds now.
 - **Should agents confirm their repairs?** They don't, so the server can't put their changes in order. That's safe while failures only add up. But once a failure is cleared or the topology changes, an agent that's behind can loop with one that isn't, until it catches up.
+- **Should the server start on a full disk?** It doesn't, and exits with 1. No failure is lost. Agents keep the repairs that they have, but one that missed some can't fetch them until there's room.
 
 ## Rules that must always hold
 1. A backup never sends my traffic back. N is offered for destination D at router S only if distance(N, D) < distance(N, S) + distance(S, D).

@@ -4,8 +4,8 @@ import tasks
 import server/access_test { Customer }
 import server/request_search
 import server/scenarios {
-  OpenStream, Reply, TestClient, anonymous, as_user, becomes_true, kill, power_loss, send_sigterm,
-  set_disk_fault, start, wait,
+  OpenStream, Reply, TestClient, anonymous, as_user, becomes_true, checkpoint, kill, power_loss,
+  send_sigterm, set_disk_fault, start, wait,
 }
 import server/two_worlds
 import ./model { Down }
@@ -429,6 +429,31 @@ test "whatever fails, a report that was acknowledged reaches an agent that resum
     expect is_saved or reply.end is not :status(204)
     missed = agent.with_header("last-event-id", id).stream(stream_path).read_for(5s)
     expect missed.map(table => way_to_d(table)) == if is_saved { [some("N")] } else { [] }
+  })
+}
+
+test "a report that can't be saved is refused, and a full disk loses no earlier one" {
+  with_server(() => {
+    ann = log_in("ann")
+    monitor = holder_of(new_key(ann, "/monitors"))
+    _ = upload(ann, three_ways)
+    fail_link(monitor, "S-E")
+
+    // This fails every write, even one that the store's reserve would have had room for.
+    set_disk_fault(:full)
+    expect monitor.put("/failures/link/N-D", "").status() == 507
+
+    // Restoring the plan is a change to the store, so the server can't start until there's room.
+    kill()
+    since = checkpoint()
+    start([])
+    expect since.exit_codes() == [1]
+
+    set_disk_fault(:ok)
+    start([])
+    expect way_to_d(ann.get("/routers/S/repairs")) == "N"
+    fail_link(monitor, "N-D")
+    expect way_to_d(ann.get("/routers/S/repairs")) == "M"
   })
 }
 
