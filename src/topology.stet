@@ -132,11 +132,6 @@ pub fn Topology.of(description: Description) -> Topology {
 
     invariant every done in 0..at { ids.has(description.links[done].id) }
     invariant description.links[..at].all_distinct(link => link.id)
-    invariant every done in description.links[..at] {
-      description.routers.has(done.from)
-        and description.routers.has(done.to)
-        and done.from != done.to
-    }
 
     if ids.has(link.id) { fail Flaw.repeated_link(at) }
     ids.add(link.id)

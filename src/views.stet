@@ -83,7 +83,6 @@ pub fn route_table(version: Int, plan: Plan, router: Size) -> RouteTable {
   spec names = plan.distances.topology.routers
   var table = RouteTable { version }
   for destination, name in plan.distances.topology.routers {
-    invariant table.version == version
     invariant every view in table.routes { view.is_planned(plan, router) }
     invariant every done in 0..destination { table.lists_rightly(plan, router, done) }
     invariant every left in destination..names.size {

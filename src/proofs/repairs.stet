@@ -123,6 +123,8 @@ proof fn hop_stays_clear(
 
   if not is_first_hop(distances, hop, destination) {
     repairer_is_endangered(distances, known, hop.from, destination)
+
+    // So `known` is the larger of the two, or else `outage` would endanger this router as well.
     known.danger_grows(outage, distances, hop.from, destination)
     outage.danger_grows(known, distances, hop.to, destination)
   } else if not outage.spares(distances.topology, hop)
