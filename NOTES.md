@@ -11,7 +11,7 @@
 1. A backup never sends my traffic back. N is offered for destination D at router S only if distance(N, D) < distance(N, S) + distance(S, D).
 2. A backup that's called node-protecting never needs the next router. It meets the same inequality with the primary next router in place of S.
 3. No repair sends my traffic over a link or through a router that's reported as failed, at its first hop or at any later one.
-4. Repairs never send my traffic round in a loop, however many failures add up.
+4. Repairs never send my traffic round in a loop, however many failures add up, and however late each agent hears of them.
 5. Metrics are 1 to 65535, and a distance is the exact length of a shortest path, with no overflow.
 6. A failure that I reported is never forgotten, even if it came during a recomputation or just before a crash.
 7. An agent that reconnects ends up with the same repairs as one that never left.
@@ -19,7 +19,7 @@
 ## Other rules
 - Of equal-cost paths, the primary is the one whose first link comes first in the upload. Routers are assumed to use any of them, so a repair is needed if any first hop fails, and may name the primary itself.
 - Of several backups, a node-protecting one comes first, then the one with the cheapest path, and then the earliest link. A parallel link to the same neighbor can be a backup.
-- A repair uses the primary if that's safe, then the precomputed backup, and then the best other safe neighbor. It never relies on another router's repair.
+- A repair uses the primary if that's safe, then the precomputed backup, and then the best other safe neighbor, in the same order as backups. It never relies on another router's repair.
 - Only a router next to a failure gets repairs. For an `unrepairable` destination, its agent installs nothing and leaves it to routing. A failed router's own destinations are all unrepairable.
 - Routes and coverage are for the whole topology, whatever has failed.
 - A topology is large if routers × (routers + links) is over 100,000. Until its plan is ready, routes and repairs come from the one before. If another upload comes first, it's dropped.

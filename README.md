@@ -49,18 +49,26 @@ Each event is the router's whole table, so an agent replaces all of its repairs 
 A topology may have 1,000 routers and 10,000 links. On four cores, one of that size is planned in about a second and 150 MB. A repair then reaches its agent in about 25 ms, or within 2 s if a router that borders all of the others fails.
 
 ## What's proved
-These hold for every topology and every set of failures:
-- A distance is the length of a real path, no path is shorter, and no sum overflows.
-- A router has a route to each router that it can reach, and its primary hop begins a shortest path.
-- A backup meets the loop-free inequality, so none of its shortest paths comes back through the router. It's called node-protecting just when it meets the inequality for the primary next router too. No backup is missed, and a node-protecting one is chosen if there is one.
-- A repair's own hop, and every shortest path from there on, avoids all of the failures. Each destination whose first hop has failed gets a repair, and is called unrepairable only if no neighbor is safe in that way.
-- No packet loops, whichever routers have installed their repairs so far, as long as those are for the same topology and the same failures.
-- No upload or recomputation changes the reported failures, and an upload that's been overtaken is never put to use.
+These hold for every topology and every set of failures, whenever a call gives an answer:
+- **The graph is the upload's.** It has the same routers and link ids, and each link has its own ends and its own metric in each direction. An upload that's been read is turned into one unless it repeats a name or an id, or has a link to an unlisted router or from a router to itself.
+- **Distances.** A distance is the length of a real path, no path is shorter, and no sum overflows.
+- **Primaries.** A router has a route to each router that it can reach. Its primary hop begins a shortest path, and is the earliest link that does.
+- **Backups.** A backup meets the loop-free inequality, so none of its shortest paths comes back through the router. It's called node-protecting just when it meets the inequality for the primary next router too. No backup is missed, and the one chosen is the first in NOTES.md's order.
+- **What operators are shown.** Each route has the plan's distance, primary and backup under the right names, and a router's table lists just the right destinations as unprotected or unreachable.
+- **Repairs.** A repair's own hop, and every shortest path from there on, avoids all of the failures, by the names in the upload. Of the safe hops, it's the first in NOTES.md's order.
+- **An agent's table** has one entry for each destination with a failed first hop, and no others. Each names its own repair's neighbor and link, or is unrepairable because no neighbor is safe. An event's JSON says just that table.
+- **No packet loops** while failures add up, however far behind each agent is, and even if routers change their repairs as it travels. A repaired packet meets none of the failures that its repair was for. This stops where a failure is cleared or the topology changes, as NOTES.md explains.
+- **Reconnecting.** Whatever id an agent comes back with, its stream's first look at the data leaves it with the current table's id, and each later look keeps it so. The id only changes with an event that carries that table. No route or job changes the plan or the failures in a way that a look would skip.
+- **Failures stand.** Reporting or clearing one changes no other, and no upload or recomputation changes any. An upload that's been overtaken is never put to use.
 
-The proofs trust the store's library code.
+The proofs trust the store's library code, and that two tables never share an id, which is 128 bits of a SHA-256 hash. They don't say that a call gives an answer in time, or at all.
 
-## What's only tested or checked
+## What's checked as it runs
 - Metrics, names and sizes are checked as an upload is read.
-- Turning an upload into the graph that the proofs speak of is only tested, as is putting names and JSON on the answers. Routes and repairs are compared with a model that tries every path.
-- That no packet loops while some agents are still a few failures behind the others is only tested.
-- Streaming, resuming, who may call what, and recovering from crashes and disk faults are only tested, on a simulated server. test/largest.py runs the largest topologies and 1,000 agents on the real one.
+- A change is refused if it would leave a plan in use that isn't for the upload in use, or if it ends a failure with no caller, as a job or a restart would.
+
+## What's only tested
+- The proofs stop at the HTTP handlers. That each passes on what it was sent, and replies with what was worked out, is tested on a simulated server. So is that a stream looks again after each change and sends what it finds. One test compares two agents with a model through drawn uploads, failures, reconnects and power cuts.
+- A route's `path` and `equal_cost`, and the counts in `/coverage`, are compared with a model that tries every path on small networks. So are the routes and repairs themselves.
+- That an acknowledged report or upload outlasts crashes and disk faults, who may call what, and that an agent or a stranger can't learn of other routers or their keys, are tested on the simulated server.
+- test/largest.py runs the largest topologies and 1,000 agents on the real one.
