@@ -457,6 +457,20 @@ test "a report that can't be saved is refused, and a full disk loses no earlier 
   })
 }
 
+// The server runs 512 requests at once, so the rest are still waiting when their monitor leaves.
+test "a burst of reports is kept, even if a slow disk makes the monitor hang up" {
+  set_time_limit(5m)
+  with_server(() => {
+    ann = log_in("ann")
+    hasty = holder_of(new_key(ann, "/monitors")).with_timeout(100ms)
+    _ = upload(ann, List.filled_by(600, at => "A-B.{at} 1").join(", "))
+    set_disk_fault(:slow(1s))
+    tasks.each_index(600, at => { _ = hasty.put("/failures/link/A-B.{at}", "") })
+    wait(1m)
+    expect ann.get("/failures").int_at("links.size") == 600
+  })
+}
+
 // The same names in each, so that a failure carries over from one to the next.
 table Network | sketch: Str {
   plain       | "S-E 1, E-D 1, S-N 2, N-D 2, S-M 5, M-D 5"
