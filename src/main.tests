@@ -15,9 +15,9 @@ import ./topology { Description }
 
 with scenarios
 
-fn with_server(scene: fn()) {
-  scenarios.run(main, settings: ["ADMIN_NAME=ann", "ADMIN_PASSWORD=ann password"], scene)
-}
+const admin_settings: [Str] = ["ADMIN_NAME=ann", "ADMIN_PASSWORD=ann password"]
+
+fn with_server(scene: fn()) { scenarios.run(main, settings: admin_settings, scene) }
 
 fn log_in(name: Str) -> TestClient {
   as_user(name)
@@ -605,6 +605,43 @@ test "an agent that stays and one that comes and goes both get the model's repai
     }
 
     expect roaming.catch_up() == world.table_of("S")
+  })
+}
+
+type Ticks = Int where 1 <= it <= 20
+
+// A report, when it's sent, and how long its monitor waits for the reply.
+data Attempt { part: Part, after: Ticks, patience: Ticks }
+type Attempts = List<Attempt> where 3 <= it.size <= 12
+
+// A handful of requests is enough to keep this one busy.
+fn cramped_main() -> u8 {
+  serve(http.Config { ..usual_config, max_running: 1 }) catch _ { return 1 }
+  0
+}
+
+test "every report that reaches a busy server is kept, however soon its monitor leaves" (
+  attempts: Attempts,
+  sync_time: Ticks,
+) {
+  set_time_limit(5m)
+  scenarios.run(cramped_main, settings: admin_settings, () => {
+    ann = log_in("ann")
+    monitor = holder_of(new_key(ann, "/monitors"))
+    _ = upload(ann, three_ways)
+    set_disk_fault(:slow(100ms * sync_time))
+    _ = tasks.map(attempts, attempt => {
+      wait(10ms * attempt.after)
+      monitor.with_timeout(50ms * attempt.patience)
+        .put("/failures/{attempt.part.kind}/{attempt.part.id}", "")
+    })
+
+    wait(1m)
+    listed = ann.get("/failures")
+    for part in Part.all {
+      expect listed.json_at("{part.kind}s").contains(json.quote(part.id))
+        == attempts.any(attempt => attempt.part == part)
+    }
   })
 }
 
