@@ -11,8 +11,13 @@ import ./topology { Name }
 pub fn add_routes(edit router: http.Router<Text>) {
   router.with(for_machines, group => {
     group.read("GET /failures", list)
-    group.write("PUT /failures/:kind/:name", report)
     group.write("DELETE /failures/:kind/:name", clear)
+
+    // A busy server would skip a report whose monitor has hung up. It may still skip such a clear,
+    // which errs on the safe side.
+    group.with(http.Options { slow: :finish }, reports => {
+      reports.write("PUT /failures/:kind/:name", report)
+    })
   })
 }
 
