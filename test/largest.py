@@ -170,6 +170,27 @@ def hub_that_every_agent_sees_fail(draw):
     assert call("GET", f"/routers/{NAMES[0]}/repairs")["unrepairable"] == [NAMES[1]]
 
 
+def link_that_flaps_far_from_a_busy_hub():
+    spokes = [(0, 1 + at % (ROUTERS - 1), 1) for at in range(LINKS - 1)]
+    hub = network(spokes + [(5, 6, 65535)])
+    call("PUT", "/topology", hub, status=202)
+    await_plan()
+    call("PUT", f"/failures/link/{hub['links'][0]['id']}", status=204)
+    live = send("GET", f"/routers/{NAMES[0]}/repairs/stream")
+    next_event(live)
+
+    # Each flap has the hub's table worked out again, and none changes it. So for longer than a
+    # heartbeat, the stream computes and has nothing to send.
+    flapping, until = f"/failures/link/{hub['links'][-1]['id']}", time.monotonic() + 20
+    while time.monotonic() < until:
+        for method in ["PUT", "DELETE"]:
+            call(method, flapping, status=204)
+            time.sleep(0.05)
+
+    call("PUT", f"/failures/router/{NAMES[7]}", status=204)
+    assert NAMES[7] in next_event(live)[1]["unrepairable"]
+
+
 def past_the_limits():
     call("PUT", "/topology", network([(0, 1, 1)] * (LINKS + 1)), status=400)
     call("PUT", "/topology", {"routers": NAMES + ["extra"], "links": []}, status=400)
@@ -184,6 +205,7 @@ try:
     longest_chain()
     parallel_links()
     hub_that_every_agent_sees_fail(random.Random(2))
+    link_that_flaps_far_from_a_busy_hub()
     past_the_limits()
     server.terminate()
     assert server.wait(30) == 0, "the server didn't stop cleanly"
