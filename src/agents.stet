@@ -17,10 +17,17 @@ import ./repair_table { RepairTable }
 import ./state { State, database }
 import ./topology { Name }
 
+// A router with a thousand neighbors searches the network once for each.
+const cpu_per_table = 5s
+
+const stream_cpu = cpu_per_table
+
 pub fn add_routes(edit router: http.Router<Text>) {
-  // A router with a thousand neighbors searches the network once for each.
-  router.with(http.Options { ..for_machines, cpu: 5s }, group => {
+  router.with(http.Options { ..for_machines, cpu: cpu_per_table }, group => {
     group.read("GET /routers/:router/repairs", show)
+  })
+
+  router.with(http.Options { ..for_machines, cpu: stream_cpu }, group => {
     group.stream("GET /routers/:router/repairs/stream", stream)
   })
 }
@@ -47,6 +54,12 @@ data Position { revision: Int? = none, event_id: Text? }
 fn Position.resuming(last_event_id: Text?) -> Position { Position { event_id: last_event_id } }
 
 fn stream(agent: Agent, edit out: http.Stream, request: Request) {
+  // A stream is cut off if it uses up its CPU time between two sends. It may spend all of the time
+  // from one heartbeat to the next on tables that haven't changed, and then have one to finish.
+  claim before updates.stream(_, _, options, _, _, _, _) {
+    options.heartbeat + cpu_per_table <= stream_cpu
+  }
+
   updates.stream(
     request,
     rules.caller(agent.by),
