@@ -20,7 +20,7 @@ import ./topology { Name }
 // A router with a thousand neighbors searches the network once for each.
 const cpu_per_table = 5s
 
-const stream_cpu = cpu_per_table
+const stream_cpu = 20s
 
 pub fn add_routes(edit router: http.Router<Text>) {
   router.with(http.Options { ..for_machines, cpu: cpu_per_table }, group => {
