@@ -38,16 +38,16 @@ fn sign_in(request: http.SignInRequest) -> auth.SignIn<Text> {
 
 const usual_config = http.Config { max_body: 65_536, staff_role: 1 }
 
-fn main() { serve(usual_config) }
+fn main() { serve(usual_config, planner.max_waiting) }
 
-fn serve(http_config: http.Config) {
+fn serve(http_config: http.Config, max_waiting_plans: Size) {
   system.private_file_modes()  // so that this machine's other users can't read what it saves
   host = settings.host("HOST") else "127.0.0.1"
   port = settings.port("PORT") else 8080
 
   // Check the settings first, since opening the data may upgrade it, and that can't be undone.
   http_config.validate(host)
-  with saved_state.Store = database.open(), Planners = work_queue.new(planner.max_waiting) {
+  with saved_state.Store = database.open(), Planners = work_queue.new(max_waiting_plans) {
     restore_plan()
     members.add_admin_from_env("ADMIN_NAME", "ADMIN_PASSWORD", database)
     cores.each(config.core_count(port), _ => {

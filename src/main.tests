@@ -154,6 +154,28 @@ test "whatever fails, an accepted upload gets its plan" {
   })
 }
 
+// While PLANNING is "fails", the workers' queue has no room. That stands in for a lack of memory,
+// which a simulated server never has.
+fn failing_main() -> u8 {
+  room = if Env.get("PLANNING") == "fails" { 0 } else { planner.max_waiting }
+  serve(usual_config, room) catch _ { return 1 }
+  0
+}
+
+test "an upload that couldn't be planned for four days is planned once that's mended" {
+  scenarios.run(failing_main, settings: admin_settings, () => {
+    ann = log_in("ann")
+    start(["PLANNING=fails"])
+    expect upload(ann, enlarged("A-B 7")).status() == 202
+    wait(96h)
+    expect ann.get("/topology/status").int_at("version_in_use") == 0
+
+    start(["PLANNING=works"])
+    wait(1h)
+    expect ann.get("/topology/status").int_at("version_in_use") == 1
+  })
+}
+
 test "the admin adds and removes operators, who choose their own passwords" {
   with_server(() => {
     ann = log_in("ann")
@@ -616,7 +638,7 @@ type Attempts = List<Attempt> where 3 <= it.size <= 12
 
 // A handful of requests is enough to keep this one busy.
 fn cramped_main() -> u8 {
-  serve(http.Config { ..usual_config, max_running: 1 }) catch _ { return 1 }
+  serve(http.Config { ..usual_config, max_running: 1 }, planner.max_waiting) catch _ { return 1 }
   0
 }
 
