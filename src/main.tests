@@ -176,6 +176,44 @@ test "an upload that couldn't be planned for four days is planned once that's me
   })
 }
 
+table Spell | length: Duration {
+  second    | 1s
+  hour      | 1h
+  week      | 168h
+  months    | 1_500h
+}
+
+type Setback = upload | wait(Spell) | restart | power_cut
+type Setbacks = List<Setback> where it.size <= 6
+
+test "however long planning has failed, the last upload is in use soon after it's mended" (
+  setbacks: Setbacks,
+) {
+  set_time_limit(5m)
+  scenarios.run(failing_main, settings: admin_settings, () => {
+    start(["PLANNING=fails"])
+    var metric = 0
+    for setback in [Setback.upload] + setbacks {
+      match setback {
+        :upload => {
+          metric += 1
+          expect upload(log_in("ann"), enlarged("A-B {metric}")).status() == 202
+        }
+        :wait(spell) => wait(spell.length)
+        :restart => start([])
+        :power_cut => {
+          power_loss()
+          start([])
+        }
+      }
+    }
+
+    start(["PLANNING=works"])
+    wait(15m)
+    expect log_in("ann").get("/routers/A/routes/B").int_at("route.distance") == metric
+  })
+}
+
 test "the admin adds and removes operators, who choose their own passwords" {
   with_server(() => {
     ann = log_in("ann")
