@@ -23,6 +23,7 @@
 - Only a router next to a failure gets repairs. For an `unrepairable` destination, its agent installs nothing and leaves it to routing. A failed router's own destinations are all unrepairable.
 - Routes and coverage are for the whole topology, whatever has failed.
 - A topology is large if routers × (routers + links) is over 100,000. Until its plan is ready, routes and repairs come from the one before. If another upload comes first, it's dropped.
+- If planning fails, as for lack of memory, it's tried again at least every ten minutes, for as long as it takes. The status only says `recomputing`, and the log says why.
 - Before any upload the topology is empty, and its version is 0.
 - A failure goes by a link's id or a router's name, so it doesn't follow one that an upload renames. A link fails in both directions.
 - A new report gets 404 unless the topology in use or the one being planned has that name. Repeating a report, or clearing what hasn't failed, succeeds and changes nothing.

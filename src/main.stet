@@ -36,11 +36,12 @@ fn sign_in(request: http.SignInRequest) -> auth.SignIn<Text> {
   members.identify_caller(request, database.members())
 }
 
-const usual_config = http.Config { max_body: 65_536, staff_role: 1 }
+pub const usual_config = http.Config { max_body: 65_536, staff_role: 1 }
 
 fn main() { serve(usual_config, planner.max_waiting) }
 
-fn serve(http_config: http.Config, max_waiting_plans: Size) {
+// Tests pass smaller limits.
+pub fn serve(http_config: http.Config, max_waiting_plans: Size) {
   system.private_file_modes()  // so that this machine's other users can't read what it saves
   host = settings.host("HOST") else "127.0.0.1"
   port = settings.port("PORT") else 8080

@@ -8,6 +8,7 @@ import server/scenarios {
   send_sigterm, set_disk_fault, start, wait,
 }
 import server/two_worlds
+import ./failing_server
 import ./model { Down }
 import ./repair_table { Redirection, RepairTable }
 import ./sketch { described }
@@ -154,16 +155,8 @@ test "whatever fails, an accepted upload gets its plan" {
   })
 }
 
-// While PLANNING is "fails", the workers' queue has no room. That stands in for a lack of memory,
-// which a simulated server never has.
-fn failing_main() -> u8 {
-  room = if Env.get("PLANNING") == "fails" { 0 } else { planner.max_waiting }
-  serve(usual_config, room) catch _ { return 1 }
-  0
-}
-
 test "an upload that couldn't be planned for four days is planned once that's mended" {
-  scenarios.run(failing_main, settings: admin_settings, () => {
+  scenarios.run(failing_server.main, settings: admin_settings, () => {
     ann = log_in("ann")
     start(["PLANNING=fails"])
     expect upload(ann, enlarged("A-B 7")).status() == 202
@@ -190,7 +183,7 @@ test "however long planning has failed, the last upload is in use soon after it'
   setbacks: Setbacks,
 ) {
   set_time_limit(5m)
-  scenarios.run(failing_main, settings: admin_settings, () => {
+  scenarios.run(failing_server.main, settings: admin_settings, () => {
     start(["PLANNING=fails"])
     var metric = 0
     for setback in [Setback.upload] + setbacks {

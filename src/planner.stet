@@ -20,8 +20,11 @@ const worker_count = 2
 
 pub fn add_workers(edit router: http.Router<Text>) {
   router.background(() => tasks.each_index(worker_count, _ => work_queue.worker(Planners, work)))
+
+  // An upload that's been accepted is tried until it has its plan, or a later one overtakes it.
   router.background(() => {
-    Recomputations {}.run(database, :exact, recompute, save, jobs.Options { max_concurrent: 1 })
+    options = jobs.Options { max_concurrent: 1, give_up: :not_ever }
+    Recomputations {}.run(database, :exact, recompute, save, options)
   })
 }
 
