@@ -510,6 +510,25 @@ test "a report that can't be saved is refused, and a full disk loses no earlier 
   })
 }
 
+test "the store's reserve lets a report and a clear through once the disk is too full for an upload" {
+  with_server(() => {
+    ann = log_in("ann")
+    monitor = holder_of(new_key(ann, "/monitors"))
+    _ = ann.post("/operators", `{"name":"bob","password":"bob password"}`)
+    bob = log_in("bob")
+    _ = upload(bob, three_ways)
+
+    // The journal has a little room of its own, which uploads use up.
+    scenarios.main_host().edit_disk(disk => { disk.free_bytes = 0 })
+    expect becomes_true(1m, () => upload(bob, three_ways).status() == 507)
+
+    fail_link(monitor, "S-E")
+    expect way_to_d(ann.get("/routers/S/repairs")) == "N"
+    expect monitor.delete("/failures/link/S-E").status() == 204
+    expect upload(bob, three_ways).status() == 507
+  })
+}
+
 // The server runs 512 requests at once, so the rest are still waiting when their monitor leaves.
 test "a burst of reports is kept, even if a slow disk makes the monitor hang up" {
   set_time_limit(5m)
