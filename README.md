@@ -46,7 +46,9 @@ Each event is the router's whole table, so an agent replaces all of its repairs 
 | `POST`, `GET /operators`, `DELETE /operators/:id` | the admin | Adds, lists and removes operators |
 | `GET /healthz` | anyone | Says that it's up |
 
-A topology may have 1,000 routers and 10,000 links. On four cores, one of that size is planned in about a second and 150 MB. A repair then reaches its agent in about 25 ms, or within 2 s if a router that borders all of the others fails.
+A topology may have 1,000 routers and 10,000 links. On four cores, one of that size is planned in about a second and 150 MB. A repair for a first failure then reaches its agent in about 25 ms. Each report has every router that's next to any failure work its table out again, so with 20 routers down it takes about 0.5 s, and with one down that borders all of the others, 2 to 4 s.
+
+The server allows three streams for each MB of its memory limit, and logins need one of those places too. So for 1,000 agents, give it at least 400 MB (STET_MEMORY) and 4,096 open files.
 
 ## What's proved
 These hold for every topology and every set of failures, whenever a call gives an answer:
@@ -57,7 +59,7 @@ These hold for every topology and every set of failures, whenever a call gives a
 - **What operators are shown.** Each route has the plan's distance, primary and backup under the right names, and a router's table lists just the right destinations as unprotected or unreachable.
 - **Repairs.** A repair's own hop, and every shortest path from there on, avoids all of the failures, by the names in the upload. Of the safe hops, it's the first in NOTES.md's order.
 - **An agent's table** has one entry for each destination with a failed first hop, and no others. Each names its own repair's neighbor and link, or is unrepairable because no neighbor is safe. An event's JSON says just that table.
-- **No packet loops** while failures add up, however far behind each agent is, and even if routers change their repairs as it travels. A repaired packet meets none of the failures that its repair was for. This stops where a failure is cleared or the topology changes, as NOTES.md explains.
+- **No packet loops** while failures add up, however far behind each agent is, and even if routers change their repairs as it travels. A repaired packet meets none of the failures that its repair was for. Both take it that a router with no repair still uses the upload's shortest paths. So they stop once routing settles, a failure is cleared or the topology changes, and NOTES.md shows loops that can form then.
 - **Reconnecting.** Whatever id an agent comes back with, its stream's first look at the data leaves it with the current table's id, and each later look keeps it so. The id only changes with an event that carries that table. No route or job changes the plan or the failures in a way that a look would skip.
 - **Failures stand.** Reporting or clearing one changes no other, and no upload or recomputation changes any. An upload that's been overtaken is never put to use.
 
@@ -71,4 +73,5 @@ The proofs trust the store's library code, and that two tables never share an id
 - The proofs stop at the HTTP handlers. That each passes on what it was sent, and replies with what was worked out, is tested on a simulated server. So is that a stream looks again after each change and sends what it finds. One test compares two agents with a model through drawn uploads, failures, reconnects and power cuts.
 - A route's `path` and `equal_cost`, and the counts in `/coverage`, are compared with a model that tries every path on small networks. So are the routes and repairs themselves.
 - That an acknowledged report or upload outlasts crashes and disk faults, who may call what, and that an agent or a stranger can't learn of other routers or their keys, are tested on the simulated server.
-- test/largest.py runs the largest topologies and 1,000 agents on the real one.
+- So are that a busy server keeps a report whose monitor has hung up, and that an upload gets its plan however long planning has failed.
+- test/largest.py runs the largest topologies, 1,000 agents and a flapping link on the real one.
