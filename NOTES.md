@@ -1,33 +1,31 @@
 # Notes
 
 ## Open questions
-- **Who withdraws a repair once routing has settled?** The server isn't told when it has, so a repair stands until its failure is cleared. One that's kept can loop with a router that has settled. With S-D 1, S-N 2, N-D 2, S-M 5 and M-D 5, if S-D fails, S repairs D through N. If N-D then fails, and N settles on S before S's agent hears, they loop until it does, which is never if nobody reports N-D. Either agents drop a repair once their own router has settled, as RFC 5286 has it, or the server would have to end repairs after a time.
-- **Should agents confirm their repairs?** They don't, so the server can't put their changes in order. That's safe while failures only add up. But once a failure is cleared or the topology changes, an agent that's behind can loop with one that isn't, until it catches up. With S-D 2, N-D 2 and S-N 1, report S-D, clear it and report N-D: S's old repair goes to N, and N's new one to S. To rule that out, the server would hold a new repair back until the old ones were confirmed gone, so one slow agent would delay the others.
 - **Should a failure follow a link that an upload renames?** It goes by the link's id or the router's name. So after a rename, repairs cross the dead link until it's reported again, and if another link takes its id, that one counts as failed. The alternative is to refuse an upload that drops or moves a failed name until it's cleared.
 - **Should removing an operator revoke the keys that they made?** It doesn't, so one who kept a monitor's key can still report and clear failures. Revoking them would also shut out each agent that they had set up. A list of keys shows each one's `creator`.
-- **Who ends a failure?** The spec only has reports. Here a failure stands until a monitor or an operator clears it, even across uploads.
-- **Should an overtaken upload be used meanwhile?** It isn't. So while large uploads come faster than they're planned, which takes up to a second, none is put to use. Using each as it's ready would send agents tables that are already out of date.
-- **Should the server start on a full disk?** If there's no room for the store to copy its journal, it exits with 1. No failure is lost. Agents keep the repairs that they have, but one that missed some can't fetch them until there's room. It could start if the plan were kept outside the store, but it would still refuse every report.
-- **Is there more than one network?** Here a server has one topology, which all of its operators share.
-- **Must an agent see every change that it missed?** Here it doesn't. A repair that it missed may cross something that has failed since, so it's only sent what holds now.
 
 ## Rules that must always hold
 1. A backup never sends my traffic back. N is offered for destination D at router S only if distance(N, D) < distance(N, S) + distance(S, D).
 2. A backup that's called node-protecting never needs the next router. It meets the same inequality with the primary next router in place of S.
 3. No repair sends my traffic over a link or through a router that's reported as failed, at its first hop or at any later one.
-4. Until routing settles, repairs never send my traffic round in a loop, however many failures add up, and however late each agent hears of them.
+4. Until routing settles, repairs never send my traffic round in a loop, however many failures add up, and however late each agent hears of them. This stops at a clear or an upload, after which an agent that's behind can loop with one that isn't, until it catches up.
 5. Metrics are 1 to 65535, and a distance is the exact length of a shortest path, with no overflow.
-6. A failure that I reported is never forgotten, even if it came during a recomputation or just before a crash.
+6. A failure that I reported stands until it's cleared, even across uploads, and even if it came during a recomputation or just before a crash.
 7. An agent that reconnects ends up with the same repairs as one that never left.
+8. An upload that's been overtaken is never put to use.
 
 ## Other rules
+- A server has one network, which all of its operators share.
+- The server never times a repair out. An agent drops its repairs once its own router's routing has settled, as RFC 5286 has it.
+- Agents don't confirm repairs, and are only sent the table that holds now, not those that they missed.
 - Of equal-cost paths, the primary is the one whose first link comes first in the upload. Routers are assumed to use any of them, so a repair is needed if any first hop fails, and may name the primary itself.
 - Of several backups, a node-protecting one comes first, then the one with the cheapest path, and then the earliest link. A parallel link to the same neighbor can be a backup.
 - A repair uses the primary if that's safe, then the precomputed backup, and then the best other safe neighbor, in the same order as backups. It never relies on another router's repair.
 - Only a router next to a failure gets repairs. For an `unrepairable` destination, its agent installs nothing and leaves it to routing. A failed router's own destinations are all unrepairable.
 - Routes and coverage are for the whole topology, whatever has failed.
-- A topology is large if routers × (routers + links) is over 100,000. Until its plan is ready, routes and repairs come from the one before. If another upload comes first, it's dropped.
+- A topology is large if routers × (routers + links) is over 100,000. Until its plan is ready, routes and repairs come from the one before. If another upload comes first, it's dropped, so while large uploads come faster than they're planned, none is put to use.
 - If planning fails, as for lack of memory, it's tried again at least every ten minutes, for as long as it takes. The status only says `recomputing`, and the log says why.
+- The server needn't start on a full disk. If the store has no room to copy its journal, it exits with 1, and no failure is lost.
 - Before any upload the topology is empty, and its version is 0.
 - A link fails in both directions.
 - A new report gets 404 unless the topology in use or the one being planned has that name. Repeating a report, or clearing what hasn't failed, succeeds and changes nothing.

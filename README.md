@@ -29,6 +29,8 @@ The stream sends an event named `repairs`, with this data:
 
 Each event is the router's whole table, so an agent replaces all of its repairs with the new ones. It reconnects with the last event's id in `Last-Event-ID`, and is then sent a table only if its own is out of date.
 
+**If you write an agent, have it drop its repairs once its own router's routing has settled,** as RFC 5286 has it. The server never times a repair out, and one that's kept can loop with a router that has settled. An agent confirms nothing, and is only sent the table that holds now.
+
 ## Routes
 | Route | Who | What it does |
 |-|-|-|
@@ -59,7 +61,7 @@ These hold for every topology and every set of failures, whenever a call gives a
 - **What operators are shown.** Each route has the plan's distance, primary and backup under the right names, and a router's table lists just the right destinations as unprotected or unreachable.
 - **Repairs.** A repair's own hop, and every shortest path from there on, avoids all of the failures, by the names in the upload. Of the safe hops, it's the first in NOTES.md's order.
 - **An agent's table** has one entry for each destination with a failed first hop, and no others. Each names its own repair's neighbor and link, or is unrepairable because no neighbor is safe. An event's JSON says just that table.
-- **No packet loops** while failures add up, however far behind each agent is, and even if routers change their repairs as it travels. A repaired packet meets none of the failures that its repair was for. Both take it that a router with no repair still uses the upload's shortest paths. So they stop once routing settles, a failure is cleared or the topology changes, and NOTES.md shows loops that can form then.
+- **No packet loops** while failures add up, however far behind each agent is, and even if routers change their repairs as it travels. A repaired packet meets none of the failures that its repair was for. Both take it that a router with no repair still uses the upload's shortest paths. So they stop once routing settles, a failure is cleared or the topology changes, and loops can form then.
 - **Reconnecting.** Whatever id an agent comes back with, its stream's first look at the data leaves it with the current table's id, and each later look keeps it so. The id only changes with an event that carries that table. No route or job changes the plan or the failures in a way that a look would skip.
 - **Failures stand.** Reporting or clearing one changes no other, and no upload or recomputation changes any. An upload that's been overtaken is never put to use.
 
