@@ -12,7 +12,7 @@ import ./failing_server
 import ./model { Down }
 import ./repair_table { Redirection, RepairTable }
 import ./sketch { described }
-import ./topology { Description }
+import ./topology { Description, Link }
 
 with scenarios
 
@@ -540,6 +540,98 @@ test "a burst of reports is kept, even if a slow disk makes the monitor hang up"
     tasks.each_index(600, at => { _ = hasty.put("/failures/link/A-B.{at}", "") })
     wait(1m)
     expect ann.get("/failures").int_at("links.size") == 600
+  })
+}
+
+// S reaches D through E, and N is its only other way.
+const square = "S-E 5, E-D 4, S-N 8, N-D 3"
+const square_renamed = "S-E 5, E-D 4, S-N 8, N-D.2 3"
+const square_without_n_d = "S-E 5, E-D 4, S-N 8"
+
+fn with_square(failures: [Str], scene: fn(TestClient)) {
+  with_server(() => {
+    ann = log_in("ann")
+    expect upload(ann, square).status() == 200
+    for failure in failures { expect ann.put("/failures/{failure}", "").status() == 204 }
+    scene(ann)
+  })
+}
+
+fn is_refused_for(reply: Reply, failure: Str) -> Bool {
+  reply.status() == 409
+    and reply.text_at("error") == "failure_renamed"
+    and reply.text_at("message").starts_with("{failure} ")
+}
+
+// The JSON of a table that repairs these destinations through N, and has no others.
+fn all_through_n(version: Int, destinations: [Str]) -> Text {
+  repairs = destinations.map(destination => Redirection { destination, neighbor: "N", link: "S-N" })
+  json.encode(RepairTable { version, repairs })
+}
+
+test "an upload can't rename a failed link until it's cleared" {
+  with_square(["link/S-E", "link/N-D"], ann => {
+    refused = upload(ann, square_renamed)
+    expect is_refused_for(refused, "link N-D")
+    expect refused.text_at("message").ends_with("clear it, or first upload the network without it")
+    expect ann.get("/topology/status").int_at("version") == 1
+    expect ann.get("/topology").body == json.encode(described(square))
+    expect ann.get("/routers/S/repairs").body
+      == `{"version":1,"repairs":[],"unrepairable":["E","D"]}`
+
+    expect ann.delete("/failures/link/N-D").status() == 204
+    accepted = upload(ann, square_renamed)
+    expect accepted.status() == 200 and accepted.int_at("version") == 2
+    expect ann.get("/routers/S/repairs").body == all_through_n(2, ["E", "D"])
+  })
+}
+
+test "an upload can't give a failed link's id to another link" {
+  with_square(["link/N-D"], ann => {
+    var swapped = described(square)
+    swapped.links[0].id = "N-D"
+    swapped.links[3].id = "S-E"
+    expect is_refused_for(ann.put("/topology", json.encode(swapped)), "link N-D")
+    expect ann.get("/routers/S/repairs").body == `{"version":1,"repairs":[],"unrepairable":[]}`
+  })
+}
+
+test "an upload can't rename a failed router" {
+  with_square(["link/S-E", "router/N"], ann => {
+    expect is_refused_for(upload(ann, "S-E 5, E-D 4, S-M 8, M-D 3"), "router N")
+    expect ann.get("/routers/S/repairs").body
+      == `{"version":1,"repairs":[],"unrepairable":["E","D","N"]}`
+  })
+}
+
+test "one upload may leave a failed link out, and the next may add another" {
+  with_square(["link/S-E", "link/N-D"], ann => {
+    replaced = "{square_without_n_d}, N-E 2"
+    expect is_refused_for(upload(ann, replaced), "link N-D")
+    for at, network in [Text(square_without_n_d), replaced] {
+      accepted = upload(ann, network)
+      expect accepted.status() == 200 and accepted.int_at("version") == at + 2
+    }
+
+    expect ann.get("/routers/S/repairs").body == all_through_n(3, ["E", "D", "N"])
+    listed = ann.get("/failures")
+    expect listed.text_at("links.0.name") == "N-D" and listed.text_at("links.1.name") == "S-E"
+  })
+}
+
+test "an upload that keeps a failed link may turn it round, change its metric and add more" {
+  with_square(["link/S-E"], ann => {
+    var grown = described("{square}, D-X 1")
+    grown.links[0] = Link { id: "S-E", from: "E", to: "S", metric: 6, reverse_metric: none }
+    expect ann.put("/topology", json.encode(grown)).status() == 200
+    expect ann.get("/routers/S/repairs").body == all_through_n(2, ["E", "D", "X"])
+  })
+}
+
+test "a flawed upload gets its 400 even if it also renames a failure" {
+  with_square(["link/N-D"], ann => {
+    reply = upload(ann, "{square_renamed}, D-D 1")
+    expect reply.status() == 400 and reply.text_at("error") == "link_to_itself"
   })
 }
 
