@@ -635,11 +635,60 @@ test "a flawed upload gets its 400 even if it also renames a failure" {
   })
 }
 
-// The same names in each, so that a failure carries over from one to the next.
+test "of a report and an upload that renames its link, just one is accepted" {
+  set_time_limit(5m)
+  with_square([], ann => {
+    (reported, renamed) = simulate(
+      only: [],
+      () => tasks.all(() => ann.put("/failures/link/N-D", ""), () => upload(ann, square_renamed)),
+    )
+
+    expect (reported.status(), renamed.status()) is (204, 409) | (404, 200)
+  })
+}
+
+test "an upload that races with another is compared with the one that was accepted before it" {
+  set_time_limit(5m)
+  with_square(["link/N-D"], ann => {
+    _ = upload(ann, square_without_n_d)
+    (restored, renamed) = simulate(
+      only: [],
+      () => tasks.all(() => upload(ann, square), () => upload(ann, square_renamed)),
+    )
+
+    expect restored.status() == 200
+    if restored.int_at("version") == 3 {
+      expect is_refused_for(renamed, "link N-D")
+    } else {
+      expect renamed.int_at("version") == 3
+    }
+  })
+}
+
+test "an upload is compared with the last one, even if that's still waiting for its plan" {
+  scenarios.run(failing_server.main, settings: admin_settings, () => {
+    ann = log_in("ann")
+    _ = upload(ann, square)
+    fail_link(ann, "N-D")
+    start(["PLANNING=fails"])
+    expect upload(ann, enlarged("{square}, N-E 2")).status() == 202
+    fail_link(ann, "N-E")
+    expect is_refused_for(upload(ann, enlarged("{square}, N-E.2 2")), "link N-E")
+
+    // N-D is still in use after the first of these, but plays no part in the second.
+    expect upload(ann, enlarged(square_without_n_d)).status() == 202
+    expect upload(ann, enlarged(square_renamed)).body
+      == `{"version":4,"version_in_use":1,"recomputing":true}`
+  })
+}
+
+// Most names are in several of these, so that a failure carries over from one to the next.
 table Network | sketch: Str {
   plain       | "S-E 1, E-D 1, S-N 2, N-D 2, S-M 5, M-D 5"
   reordered   | "M-D 1, N-D 2 9, S-M 2, S-N 1 4, E-D 2, S-E 1, N-E 1"
   without_s   | "E-D 1, N-D 2"
+  other_ids   | "S-E.2 1, E-D 1, S-N 2, N-D.2 2, S-M 5, M-D 5"
+  e_renamed   | "S-F 1, F-D 1, S-N 2, N-D 2, S-M 5, M-D 5"
 }
 
 table Part    | kind: Str | id: Str {
@@ -657,7 +706,14 @@ type Actions = List<Action> where it.size <= 16
 data World { version: Int, network: Description, down: Down }
 
 fn World.upload(edit self, operator: TestClient, network: Str) {
-  expect upload(operator, network).int_at("version") == @version + 1
+  reply = upload(operator, network)
+  renamed = model.renamed(@network, described(network), @down)
+  if not renamed.is_empty() {
+    expect renamed.any(failure => is_refused_for(reply, failure))
+    return
+  }
+
+  expect reply.int_at("version") == @version + 1
   @version += 1
   @network = described(network)
 }

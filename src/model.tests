@@ -109,3 +109,18 @@ pub fn repairs(network: Description, down: Down, router: Str) -> List<Repair> {
 
   found
 }
+
+// Each router and link as a line of text, which is the same just when NOTES.md says that they are.
+fn parts(network: Description) -> List<Text> {
+  network.routers.map(router => "router {router}")
+    + network.links.map(link => "link {link.id} {[link.from, link.to].sorted()}")
+}
+
+// The failures that an upload may be refused for, as in "link S-E". It's accepted if there are
+// none.
+pub fn renamed(last: Description, next: Description, down: Down) -> List<Text> {
+  if parts(next).all(part => parts(last).has(part)) { return [] }
+  failed = down.routers.map(name => "router {name}") + down.links.map(id => "link {id}")
+  left_out = parts(last).filter(part => not parts(next).has(part))
+  failed.filter(name => left_out.any(part => part == name or part.starts_with("{name} ")))
+}

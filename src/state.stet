@@ -5,6 +5,7 @@ import server/saved_state { Tx }
 import server/store
 import ./outage { Outage }
 import ./plan { Plan }
+import ./renames { brings_in_new, has_link }
 import ./topology { Description, Topology }
 
 // Uploads are numbered from 1, in the order that they're accepted. Version 0 is the empty network.
@@ -38,6 +39,21 @@ pub fn State.topology(self, version: Int) -> Topology {
 
 pub fn State.plan(self) -> Frozen<Plan> {
   @plans.get(@version_in_use) else panic("main restores the plan before it serves")
+}
+
+// Whether `next` leaves out something of the last upload that's failed, and brings in something
+// new.
+spec fn State.is_renamed_by(self, next: Description) -> Bool {
+  last = @uploads.row(@last_version) else return false
+  leaves_out_router = any router in last.routers {
+    @has_failed(:router, router) and not next.routers.has(router)
+  }
+
+  leaves_out_link = any link in last.links {
+    @has_failed(:link, link.id) and not has_link(next, link)
+  }
+
+  (leaves_out_router or leaves_out_link) and brings_in_new(last, next)
 }
 
 // Saves a new topology, in place of any that's still waiting for its plan. Returns its version.
@@ -204,6 +220,11 @@ pub State is saved_state.Stored {
     proved require kept_news
     if not tx.skips_proof {
       proved require after.follows(before)
+
+      // No change saves an upload that renames a failure.
+      proved require if after.last_version != before.last_version {
+        after.uploads.row(after.last_version) is some(next) and not before.is_renamed_by(next)
+      }
     }
 
     // A plan comes back through the workers' queue, which a proof can't follow.
