@@ -1,7 +1,7 @@
 # Notes
 
 ## Open questions
-- **Should a failure follow a link that an upload renames?** It goes by the link's id or the router's name. So after a rename, repairs cross the dead link until it's reported again, and if another link takes its id, that one counts as failed. The alternative is to refuse an upload that drops or moves a failed name until it's cleared.
+- **Should two routers be able to swap names while one of them is failed?** They can, since that upload leaves no router out, and looks like one that moves their links. The failure stays with the name, so the healthy router counts as failed, and repairs can cross the dead one. The alternative is to count a failed router's links as failed too, which would refuse to rewire it until it's cleared.
 - **Should removing an operator revoke the keys that they made?** It doesn't, so one who kept a monitor's key can still report and clear failures. Revoking them would also shut out each agent that they had set up. A list of keys shows each one's `creator`.
 
 ## Rules that must always hold
@@ -13,6 +13,7 @@
 6. A failure that I reported stands until it's cleared, even across uploads, and even if it came during a recomputation or just before a crash.
 7. An agent that reconnects ends up with the same repairs as one that never left.
 8. An upload that's been overtaken is never put to use.
+9. No upload is accepted that both leaves out something that's failed and brings in something new, however it races with reports and other uploads.
 
 ## Other rules
 - A server has one network, which all of its operators share.
@@ -27,6 +28,7 @@
 - If planning fails, as for lack of memory, it's tried again at least every ten minutes, for as long as it takes. The status only says `recomputing`, and the log says why.
 - The server needn't start on a full disk. If the store has no room to copy its journal, it exits with 1, and no failure is lost.
 - Before any upload the topology is empty, and its version is 0.
+- An upload that renames several failures is refused for one of them: a router before a link, and then the first in the last upload.
 - A link fails in both directions.
 - A new report gets 404 unless the topology in use or the one being planned has that name. Repeating a report, or clearing what hasn't failed, succeeds and changes nothing.
 - A busy server still saves a report whose monitor has hung up, unless it's had to wait 30 s. It may skip a clear whose monitor has. A report and a clear that overlap may be saved in either order.

@@ -34,7 +34,7 @@ Each event is the router's whole table, so an agent replaces all of its repairs 
 ## Routes
 | Route | Who | What it does |
 |-|-|-|
-| `PUT /topology` | operators | Replaces the topology. It's 200 if the plan is ready, and 202 if it's being made in the background. A link may have a `reverse_metric` |
+| `PUT /topology` | operators | Replaces the topology. It's 200 if the plan is ready, and 202 if it's being made in the background. A link may have a `reverse_metric`. It's 409 if it renames a failure (below) |
 | `GET /topology`, `GET /topology/status` | operators | The last upload, and which version is in use |
 | `GET /routers/:router/routes` | operators | Each destination's distance, primary hop and backup, and those that are `unprotected` or `unreachable` |
 | `GET /routers/:router/routes/:destination` | operators | One route, with its path and its equal-cost hops |
@@ -52,6 +52,13 @@ A topology may have 1,000 routers and 10,000 links. On four cores, one of that s
 
 The server allows three streams for each MB of its memory limit, and logins need one of those places too. So for 1,000 agents, give it at least 400 MB (STET_MEMORY) and 4,096 open files.
 
+## Uploading while something has failed
+**An upload that leaves out something that's failed can't also bring in anything new.** It gets 409 with the error `failure_renamed`, and nothing changes. The message names one such failure. Either clear it, or first upload the network without it. An upload that's flawed anyway gets its 400.
+
+It's compared with the last accepted upload, planned or not, and a failure whose name isn't in that one plays no part. A router is the same if its name is. A link is the same if its id and its two routers are, either way round and whatever its metrics.
+
+Failures still go by name. So a rename that's spread over two uploads isn't noticed, nor is a report under the old name while the renaming upload is being planned, nor are two routers that swap names. Repairs can then cross what's dead until it's reported under its new name.
+
 ## What's proved
 These hold for every topology and every set of failures, whenever a call gives an answer:
 - **The graph is the upload's.** It has the same routers and link ids, and each link has its own ends and its own metric in each direction. An upload that's been read is turned into one unless it repeats a name or an id, or has a link to an unlisted router or from a router to itself.
@@ -64,6 +71,7 @@ These hold for every topology and every set of failures, whenever a call gives a
 - **No packet loops** while failures add up, however far behind each agent is, and even if routers change their repairs as it travels. A repaired packet meets none of the failures that its repair was for. Both take it that a router with no repair still uses the upload's shortest paths. So they stop once routing settles, a failure is cleared or the topology changes, and loops can form then.
 - **Reconnecting.** Whatever id an agent comes back with, its stream's first look at the data leaves it with the current table's id, and each later look keeps it so. The id only changes with an event that carries that table. No route or job changes the plan or the failures in a way that a look would skip.
 - **Failures stand.** Reporting or clearing one changes no other, and no upload or recomputation changes any. An upload that's been overtaken is never put to use.
+- **Renames.** No route or job saves an upload that both leaves out something that's failed and brings in something new, whatever came before it. No other upload is refused as a rename, and a refusal changes nothing and names something that's failed.
 
 The proofs trust the store's library code, and that two tables never share an id, which is 128 bits of a SHA-256 hash. They don't say that a call gives an answer in time, or at all.
 

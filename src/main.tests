@@ -279,7 +279,7 @@ test "a monitor reports failures, which stand until they're cleared" {
     expect reported.text_at("links.0.name") == "A-B" and reported.text_at("routers.0.name") == "B"
 
     wait(1s)
-    _ = upload(ann, "C-D 1")
+    for network in ["A", "C-D 1"] { expect upload(ann, network).status() == 200 }
     expect monitor.put("/failures/link/A-B", "").status() == 204
     power_loss()
     start([])
@@ -345,7 +345,7 @@ test "an agent is sent its repairs as failures come and go, and nothing else" {
     expect way_to_d(live.next(1s)) == "M"
     _ = monitor.delete("/failures/link/S-E")
     expect way_to_d(live.next(1s)) is none
-    _ = upload(ann, "A-B 1")
+    _ = upload(ann, "E-D 1")
     expect live.next(1s).body == `{"version":2,"repairs":[],"unrepairable":[]}`
   })
 }

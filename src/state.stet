@@ -5,8 +5,8 @@ import server/saved_state { Tx }
 import server/store
 import ./outage { Outage }
 import ./plan { Plan }
-import ./renames { brings_in_new, has_link }
-import ./topology { Description, Topology }
+import ./renames { brings_in_new, has_link, links_only_in, routers_only_in }
+import ./topology { Description, Name, Topology }
 
 // Uploads are numbered from 1, in the order that they're accepted. Version 0 is the empty network.
 // While the last one is being planned, an earlier one stays in use. Only those two are kept.
@@ -56,8 +56,29 @@ spec fn State.is_renamed_by(self, next: Description) -> Bool {
   (leaves_out_router or leaves_out_link) and brings_in_new(last, next)
 }
 
+pub data RenamedFailure { kind: Kind, name: Name }
+
+fn State.failure_renamed_by(self, next: Description) -> RenamedFailure? {
+  claim (result is not none) == @is_renamed_by(next)
+  claim if result is some(found) { @has_failed(found.kind, found.name) }
+
+  last = try @uploads.get(@last_version)
+  if routers_only_in(next, last).is_empty() and links_only_in(next, last).is_empty() { return none }
+  if routers_only_in(last, next).first_where(name => @has_failed(:router, name)) is some(name) {
+    return RenamedFailure { kind: :router, name }
+  }
+
+  gone = links_only_in(last, next)
+  link = try gone.first_where(link => @has_failed(:link, link.id))
+  RenamedFailure { kind: :link, name: link.id }
+}
+
 // Saves a new topology, in place of any that's still waiting for its plan. Returns its version.
 pub fn State.upload(edit self, description: Description) -> Int {
+  claim fails == (old self).is_renamed_by(description)
+  claim if fails { identical(self, old self) }
+
+  if @failure_renamed_by(description) is some(renamed) { fail renamed }
   if @is_recomputing() { @uploads.remove(@last_version) }
   @last_version += 1
   @uploads.put(@last_version, description)

@@ -4,7 +4,7 @@ import json { Json }
 import server/http { Request, Response, SignedIn }
 import server/verbs { Verbs }
 import ./planner
-import ./state { State, database }
+import ./state { RenamedFailure, State, database }
 import ./topology { Description, Flaw, Topology }
 
 pub fn add_routes(edit router: http.Router<Text>) {
@@ -31,6 +31,14 @@ fn refusal(flaw: Flaw) -> error.Error {
   }
 }
 
+// `any_text` lets a name into the message, which is safe since a Name is short and plain.
+fn conflict(renamed: RenamedFailure) -> error.Error {
+  why: Literal = "has failed, and this upload both leaves it out and brings in something new"
+  ways_out: Literal = "clear it, or first upload the network without it"
+  message = error.any_text("{renamed.kind} {renamed.name} {why}: {ways_out}")
+  error.conflict(message, code: "failure_renamed")
+}
+
 // `version` is the last upload's.
 data Status is Json { version: Int, version_in_use: Int, recomputing: Bool }
 
@@ -46,7 +54,7 @@ fn upload(operator: SignedIn<Text>, request: Request, description: Description) 
   topology = Topology.of(description) catch flaw { fail refusal(flaw) }
   ready = if planner.is_large(topology) { none } else { some(planner.plan_now(topology)) }
   database.write(request, operator, (state, tx) => {
-    version = state.upload(description)
+    version = state.upload(description) catch renamed { fail conflict(renamed) }
     match ready {
       some(plan) => state.adopt(version, plan)
       none => planner.plan_later(edit tx, version)
