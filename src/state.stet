@@ -56,6 +56,19 @@ spec fn State.is_renamed_by(self, next: Description) -> Bool {
   (leaves_out_router or leaves_out_link) and brings_in_new(last, next)
 }
 
+// No upload that's accepted has a healthy link take a failure over from the dead one.
+pub proof fn State.leaves_failures_in_place(self, last: Description, next: Description) {
+  require @uploads.row(@last_version) == some(last), not @is_renamed_by(next)
+  require last.links.all_distinct(link => link.id), next.links.all_distinct(link => link.id)
+  claim every dead in last.links {
+    every link in next.links {
+      if link.id == dead.id and @has_failed(:link, dead.id) {
+        [link.from, link.to].has(dead.from) and [link.from, link.to].has(dead.to)
+      }
+    }
+  }
+}
+
 pub data RenamedFailure { kind: Kind, name: Name }
 
 fn State.failure_renamed_by(self, next: Description) -> RenamedFailure? {

@@ -8,6 +8,7 @@ import random
 import resource
 import subprocess
 import time
+from concurrent.futures import ThreadPoolExecutor
 
 ROUTERS, LINKS = 1000, 10000
 PORT = int(os.environ["PORT"])
@@ -191,6 +192,26 @@ def link_that_flaps_far_from_a_busy_hub():
     assert NAMES[7] in next_event(live)[1]["unrepairable"]
 
 
+def rename_with_every_link_failed():
+    bundle = network([(0, 1, 1)] * LINKS)
+    call("PUT", "/topology", {"routers": NAMES, "links": []}, status=202)
+    call("PUT", "/topology", bundle, status=202)
+    await_plan()
+    with ThreadPoolExecutor(32) as monitors:
+        paths = [f"/failures/link/{link['id']}" for link in bundle["links"]]
+        list(monitors.map(lambda path: call("PUT", path, status=204), paths))
+
+    # Only the last link tells these uploads from the first, so each is compared to its end.
+    last = bundle["links"].pop()
+    renamed = bundle | {"links": bundle["links"] + [last | {"id": "other"}]}
+    refusal = call("PUT", "/topology", renamed, status=409)
+    assert refusal["error"] == "failure_renamed" and last["id"] in refusal["message"], refusal
+    assert refusal["message"].endswith("upload the network without it"), refusal
+    call("PUT", "/topology", bundle, status=202)
+    call("PUT", "/topology", renamed, status=202)
+    await_plan()
+
+
 def past_the_limits():
     call("PUT", "/topology", network([(0, 1, 1)] * (LINKS + 1)), status=400)
     call("PUT", "/topology", {"routers": NAMES + ["extra"], "links": []}, status=400)
@@ -206,6 +227,7 @@ try:
     parallel_links()
     hub_that_every_agent_sees_fail(random.Random(2))
     link_that_flaps_far_from_a_busy_hub()
+    rename_with_every_link_failed()
     past_the_limits()
     server.terminate()
     assert server.wait(30) == 0, "the server didn't stop cleanly"
