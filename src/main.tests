@@ -305,6 +305,40 @@ test "an agent or a revoked monitor can't report or clear a failure" {
   })
 }
 
+// Returns the new operator's path.
+fn add_operator(admin: TestClient, name: Str) -> Text {
+  login = json.object().put("name", name).put("password", "{name} password").finish()
+  "/operators/{admin.post("/operators", login).text_at("id")}"
+}
+
+fn monitor_key_ids(operator: TestClient) -> List<Text> {
+  listed = operator.get("/monitors/keys")
+  List.filled_by(listed.int_at("keys.size"), at => listed.text_at("keys.{at}.id"))
+}
+
+test "removing an operator revokes the monitors' keys that they made, and no others" {
+  with_square([], ann => {
+    anns_key = new_key(ann, "/monitors")
+    bobs_path = add_operator(ann, "bob")
+    bob = log_in("bob")
+    (monitor, agent) = (machine_of(bob, "/monitors"), machine_of(bob, "/routers/S"))
+    fail_link(monitor, "S-E")
+
+    expect ann.delete(bobs_path).status() == 204
+    expect monitor.delete("/failures/link/S-E").status() == 401
+    expect monitor.put("/failures/link/N-D", "").status() == 401
+    expect monitor.get("/failures").status() == 401
+    expect monitor_key_ids(ann) == [anns_key.text_at("id")]
+    expect ann.get("/failures").text_at("links.0.name") == "S-E"
+    expect agent.get("/routers/S/repairs").body == all_through_n(1, ["E", "D"])
+    expect holder_of(anns_key).delete("/failures/link/S-E").status() == 204
+
+    kill()
+    start([])
+    expect monitor.put("/failures/link/S-E", "").status() == 401
+  })
+}
+
 // S reaches D through E. Its backup is N, and M is a dearer way round.
 const three_ways = "S-E 1, E-D 1, S-N 2, N-D 2, S-M 5, M-D 5"
 const stream_path = "/routers/S/repairs/stream"
@@ -514,7 +548,7 @@ test "the store's reserve lets a report and a clear through once the disk is too
   with_server(() => {
     ann = log_in("ann")
     monitor = holder_of(new_key(ann, "/monitors"))
-    _ = ann.post("/operators", `{"name":"bob","password":"bob password"}`)
+    _ = add_operator(ann, "bob")
     bob = log_in("bob")
     _ = upload(bob, three_ways)
 
