@@ -339,6 +339,101 @@ test "removing an operator revokes the monitors' keys that they made, and no oth
   })
 }
 
+type Colleague = bob | cyd
+
+// `replace` removes an operator, and adds a new one of the same name.
+type KeyStep = monitor_key(Colleague) | agent_key(Colleague) | replace(Colleague) | power_cut
+type KeySteps = List<KeyStep> where it.size <= 10
+
+// `maker` is the path of the operator who made it.
+data Issued { key: Reply, is_for_monitor: Bool, maker: Text }
+
+test "a key can report and clear just while it's a monitor's and its maker is an operator" (
+  steps: KeySteps,
+) {
+  set_time_limit(5m)
+  with_square([], ann => {
+    var paths = Colleague.all.map(who => add_operator(ann, who.name))
+    var sessions = Colleague.all.map(who => log_in(who.name)), keys = List<Issued>()
+    for step in Colleague.all.map(who => KeyStep.monitor_key(who)) + steps {
+      match step {
+        :monitor_key(who) | :agent_key(who) => {
+          is_for_monitor = step is :monitor_key(_)
+          key = new_key(sessions[Int(who)], if is_for_monitor { "/monitors" } else { "/routers/S" })
+          keys.push(Issued { key, is_for_monitor, maker: paths[Int(who)] })
+        }
+        :replace(who) => {
+          expect ann.delete(paths[Int(who)]).status() == 204
+          paths[Int(who)] = add_operator(ann, who.name)
+          sessions[Int(who)] = log_in(who.name)
+        }
+        :power_cut => {
+          power_loss()
+          start([])
+        }
+      }
+
+      working = keys.filter(issued => issued.is_for_monitor and paths.has(issued.maker))
+      expect monitor_key_ids(ann) == working.map(issued => issued.key.text_at("id"))
+      for issued in keys {
+        holder = holder_of(issued.key)
+        status = if not issued.is_for_monitor {
+          403
+        } else if paths.has(issued.maker) {
+          204
+        } else {
+          401
+        }
+
+        expect holder.put("/failures/link/S-E", "").status() == status
+        expect holder.delete("/failures/link/S-E").status() == status
+        if not issued.is_for_monitor { expect holder.get("/routers/S/repairs").status() == 200 }
+      }
+    }
+  })
+}
+
+test "whatever fails, an operator and their monitors' keys go together or not at all" {
+  set_time_limit(5m)
+  with_square([], ann => {
+    bobs_path = add_operator(ann, "bob")
+    bob = log_in("bob")
+    keys = [new_key(bob, "/monitors"), new_key(bob, "/monitors")]
+    reply = simulate(() => ann.delete(bobs_path))
+
+    is_removed = ann.get("/operators").int_at("operators.size") == 1
+    expect is_removed or reply.end is not :status(204)
+    for key in keys {
+      expect holder_of(key).put("/failures/link/S-E", "").status()
+        == if is_removed { 401 } else { 204 }
+    }
+  })
+}
+
+test "a clear or a new key that races with an operator's removal has no effect after it" {
+  set_time_limit(5m)
+  with_square(["link/S-E"], ann => {
+    bobs_path = add_operator(ann, "bob")
+    bob = log_in("bob")
+    monitor = machine_of(bob, "/monitors")
+    (at_removal, _, late_key) = simulate(
+      only: [],
+      () => tasks.all(
+        () => {
+          expect ann.delete(bobs_path).status() == 204
+          ann.get("/failures").body
+        },
+        () => monitor.delete("/failures/link/S-E"),
+        () => new_key(bob, "/monitors"),
+      ),
+    )
+
+    expect ann.get("/failures").body == at_removal
+    expect monitor_key_ids(ann).is_empty()
+    if late_key.status() == 201 { expect holder_of(late_key).get("/failures").status() == 401 }
+  })
+}
+
 // S reaches D through E. Its backup is N, and M is a dearer way round.
 const three_ways = "S-E 1, E-D 1, S-N 2, N-D 2, S-M 5, M-D 5"
 const stream_path = "/routers/S/repairs/stream"
@@ -560,6 +655,20 @@ test "the store's reserve lets a report and a clear through once the disk is too
     expect way_to_d(ann.get("/routers/S/repairs")) == "N"
     expect monitor.delete("/failures/link/S-E").status() == 204
     expect upload(bob, three_ways).status() == 507
+  })
+}
+
+test "an operator with as many monitors' keys as there may be is removed even on a full disk" {
+  set_time_limit(5m)
+  with_square([], ann => {
+    bobs_path = add_operator(ann, "bob")
+    bob = log_in("bob")
+    for _ in 0..1_000 { expect new_key(bob, "/monitors").status() == 201 }
+    scenarios.main_host().edit_disk(disk => { disk.free_bytes = 0 })
+    expect becomes_true(1m, () => upload(bob, enlarged(square)).status() == 507)
+
+    expect ann.delete(bobs_path).status() == 204
+    expect monitor_key_ids(ann).is_empty()
   })
 }
 
