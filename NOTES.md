@@ -2,7 +2,6 @@
 
 ## Open questions
 - **Should two routers be able to swap names while one of them is failed?** They can, since that upload leaves no router out, and looks like one that moves their links. The failure stays with the name, so the healthy router counts as failed, and repairs can cross the dead one. The alternative is to count a failed router's links as failed too, which would refuse to rewire it until it's cleared.
-- **Should removing an operator revoke the keys that they made?** It doesn't, so one who kept a monitor's key can still report and clear failures. Revoking them would also shut out each agent that they had set up. A list of keys shows each one's `creator`.
 
 ## Rules that must always hold
 1. A backup never sends my traffic back. N is offered for destination D at router S only if distance(N, D) < distance(N, S) + distance(S, D).
@@ -14,6 +13,7 @@
 7. An agent that reconnects ends up with the same repairs as one that never left.
 8. An upload that's been overtaken is never put to use.
 9. No upload is accepted that both leaves out something that's failed and brings in something new, however it races with reports and other uploads.
+10. Once I remove an operator, no key of their making can report or clear a failure, even after a crash.
 
 ## Other rules
 - A server has one network, which all of its operators share.
@@ -33,5 +33,5 @@
 - A new report gets 404 unless the topology in use or the one being planned has that name. Repeating a report, or clearing what hasn't failed, succeeds and changes nothing.
 - A busy server still saves a report whose monitor has hung up, unless it's had to wait 30 s. It may skip a clear whose monitor has. A report and a clear that overlap may be saved in either order.
 - A name or a link's id has 1 to 64 ASCII letters, digits or `._:-`, and doesn't begin with a dot. Case matters.
-- A router that isn't in the topology can have keys, and its table of repairs is empty. Removing a router or an operator revokes no key.
+- A router that isn't in the topology can have keys, and its table of repairs is empty. Removing a router revokes no key.
 - Each router may have 1,000 keys, and so may the monitors together.

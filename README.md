@@ -52,6 +52,9 @@ A topology may have 1,000 routers and 10,000 links. On four cores, one of that s
 
 The server allows three streams for each MB of its memory limit, and logins need one of those places too. So for 1,000 agents, give it at least 400 MB (STET_MEMORY) and 4,096 open files.
 
+## Removing an operator
+Removing an operator revokes every monitor's key that they made, in the same step. **So give those monitors new keys first,** or their reports will get 401. `GET /monitors/keys` shows each key's `creator`. The agents' keys that the operator made keep working, and failures that were reported stand. If an earlier build removed an operator, their monitors' keys still work until you revoke them.
+
 ## Uploading while something has failed
 **An upload that leaves out something that's failed can't also bring in anything new.** It gets 409 with the error `failure_renamed`, and nothing changes. The message names one such failure. Either clear it, or first upload the network without it. An upload that's flawed anyway gets its 400.
 
@@ -83,5 +86,6 @@ The proofs trust the store's library code, and that two tables never share an id
 - The proofs stop at the HTTP handlers. That each passes on what it was sent, and replies with what was worked out, is tested on a simulated server. So is that a stream looks again after each change and sends what it finds. One test compares two agents with a model through drawn uploads, failures, reconnects and power cuts.
 - A route's `path` and `equal_cost`, and the counts in `/coverage`, are compared with a model that tries every path on small networks. So are the routes and repairs themselves.
 - That an acknowledged report or upload outlasts crashes and disk faults, who may call what, and that an agent or a stranger can't learn of other routers or their keys, are tested on the simulated server.
+- So is that removing an operator revokes their monitors' keys and no others, through crashes, races and a full disk.
 - So are that a busy server keeps a report whose monitor has hung up, and that an upload gets its plan however long planning has failed.
 - test/largest.py runs the largest topologies, 1,000 agents and a flapping link on the real one.

@@ -4,6 +4,7 @@ import server/account
 import server/api_keys
 import server/http { Request, Response, SignedIn }
 import server/members
+import server/saved_state { Tx }
 import server/verbs { Verbs }
 import ./access { agent_team, monitors_team }
 import ./state { database }
@@ -68,4 +69,11 @@ fn revoke(operator: Operator, request: Request, team: Str, id: Str) -> Response 
     api_keys.revoke(edit tx, :team(team), id)
     http.empty(204)
   })
+}
+
+// The agents' keys that they made are left, since those only read and the routers depend on them.
+pub fn revoke_monitor_keys_of(edit tx: Tx, operator_id: Str) {
+  for key in api_keys.list(tx.members, :team(monitors_team)) {
+    if key.creator == operator_id { api_keys.revoke(edit tx, :team(monitors_team), key.id) }
+  }
 }

@@ -339,6 +339,16 @@ test "removing an operator revokes the monitors' keys that they made, and no oth
   })
 }
 
+test "a removal that's refused revokes no key" {
+  with_server(() => {
+    ann = log_in("ann")
+    monitor = machine_of(ann, "/monitors")
+    own_id = ann.get("/operators").text_at("operators.0.id")
+    expect ann.delete("/operators/{own_id}").status() == 403
+    expect monitor.get("/failures").status() == 200
+  })
+}
+
 type Colleague = bob | cyd
 
 // `replace` removes an operator, and adds a new one of the same name.

@@ -5,6 +5,7 @@ import server/account
 import server/http { Anyone, NoLimit, Request, Response, SignedIn, Staff }
 import server/members
 import server/verbs { Verbs }
+import ./keys
 import ./state { database }
 
 pub fn add_routes(edit router: http.Router<Text>) {
@@ -55,6 +56,7 @@ fn add(admin: Staff<Text>, request: Request, new: NewOperator) -> Response {
 fn remove(admin: Staff<Text>, request: Request, id: Str) -> Response {
   database.write(request, admin, (_, tx) => {
     _ = error.found(tx.members.get(id))
+    keys.revoke_monitor_keys_of(edit tx, id)
     members.remove_account(edit tx, id, members.as_staff(admin), database)
     http.empty(204)
   })
