@@ -56,6 +56,24 @@ test "a metric is a whole number from 1 to 65535, in either direction" {
   })
 }
 
+// Whether an upload with this number in that field is refused with the right advice.
+fn is_told_the_range(operator: TestClient, field: Str, number: Str) -> Bool {
+  stand_in = if field == "metric" { "111" } else { "222" }
+  body = json.encode(described("S-E 111 222, E-D 4, S-N 8, N-D 3")).replace(stand_in, number)
+  reply = operator.put("/topology", body)
+  reply.status() == 400
+    and reply.text_at("error") == "bad_request"
+    and reply.text_at("field") == "links[0].{field}"
+    and reply.text_at("message") == "links[0].{field}: must be 1 to 65535"
+}
+
+test "a metric of 0, -1 or 65536 is told that it must be 1 to 65535" {
+  with_server(() => {
+    field = each("metric", "reverse_metric")
+    expect is_told_the_range(log_in("ann"), field, each("0", "-1", "65536"))
+  })
+}
+
 test "a flawed topology is refused, with the place of the flaw" {
   with_server(() => {
     reply = upload(log_in("ann"), "A-B 1, B-B 1")
