@@ -74,6 +74,18 @@ test "a metric of 0, -1 or 65536 is told that it must be 1 to 65535" {
   })
 }
 
+type Zeros = Int where 0 <= it <= 50
+
+// The zeros take a number past what any type of integer holds.
+test "every whole number that isn't a metric is told the range" (lead: Int, zeros: Zeros) {
+  number = if lead == 0 { "0" } else { "{lead}{"0".repeat(zeros)}" }
+  if number.to_int() is some(metric) and 1 <= metric <= 65_535 { return }
+  with_server(() => {
+    ann = log_in("ann")
+    for field in ["metric", "reverse_metric"] { expect is_told_the_range(ann, field, number) }
+  })
+}
+
 test "a flawed topology is refused, with the place of the flaw" {
   with_server(() => {
     reply = upload(log_in("ann"), "A-B 1, B-B 1")
