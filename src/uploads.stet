@@ -5,7 +5,7 @@ import server/http { Request, Response, SignedIn }
 import server/verbs { Verbs }
 import ./planner
 import ./state { RenamedFailure, State, database }
-import ./topology { Description, Flaw, Topology }
+import ./topology { Description, Flaw, Topology, max_metric }
 
 pub fn add_routes(edit router: http.Router<Text>) {
   router.read("GET /topology", show_topology)
@@ -13,9 +13,18 @@ pub fn add_routes(edit router: http.Router<Text>) {
 
   // The largest topology takes 3 MB, and this leaves room to indent it.
   router.with(http.Options { max_body: 8 << 20, cpu: 2s }, group => {
-    // allow(mass-assignment): a description is the operator's own, in every field
-    group.write("PUT /topology", upload)
+    group.with_errors(correct_metric_advice, uploads => {
+      // allow(mass-assignment): a description is the operator's own, in every field
+      uploads.write("PUT /topology", upload)
+    })
   })
+}
+
+// The JSON reader gives a number that doesn't fit a u16 the u16's range, and not the Metric's. A
+// wider type would only move the limit where that begins. An upload's only numbers are metrics.
+fn correct_metric_advice(_: Request, failure: error.Error) -> Response {
+  if failure.reason != "must be 0 to 65535" { fail failure }
+  fail error.with_field(error.bad_request("must be 1 to {max_metric}"), error.field_of(failure))
 }
 
 fn refusal(flaw: Flaw) -> error.Error {
