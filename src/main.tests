@@ -255,6 +255,16 @@ test "the admin adds and removes operators, who choose their own passwords" {
   })
 }
 
+test "the list of operators says `disabled`, and not `shut`" {
+  with_server(() => {
+    ann = log_in("ann")
+    _ = add_operator(ann, "bob")
+    listed = ann.get("/operators")
+    expect not listed.contains("shut")
+    for at in 0..2 { expect listed.json_at("operators.{at}.disabled") == "false" }
+  })
+}
+
 // `owner` is "/monitors" or a router's path.
 fn new_key(operator: TestClient, owner: Str) -> Reply {
   operator.post("{owner}/keys", `{"label":"a machine"}`)
