@@ -265,6 +265,21 @@ test "the list of operators says `disabled`, and not `shut`" {
   })
 }
 
+test "every route that shows an operator has the same fields and values" {
+  with_server(() => {
+    ann = log_in("ann")
+    name = each("bob", "bob@example.com")  // An address is shown as `unconfirmed`.
+    login = json.object().put("name", name).put("password", "a first password").finish()
+    added = ann.post("/operators", login)
+    operator = as_user(name).with_login(anonymous().post("/login", login))
+    changed =
+      operator.put("/password", "password=a+first+password&new_password=a+second+one", :form)
+    token = `,"token":` + changed.json_at("token")
+    expect changed.body.replace(token, "") == added.body
+    expect ann.get("/operators").json_at("operators.1") == added.body
+  })
+}
+
 // `owner` is "/monitors" or a router's path.
 fn new_key(operator: TestClient, owner: Str) -> Reply {
   operator.post("{owner}/keys", `{"label":"a machine"}`)
