@@ -38,10 +38,26 @@ fn change_password(operator: SignedIn<Text>, request: Request) -> Response {
   })
 }
 
-data OperatorList is Json { operators: List<members.Member> }
+// What `Member.to_response` sends. A Member's own JSON is its saved form, which has other names.
+data Operator is Json {
+  id: Text,
+  name: Text,
+  role: Int,
+  disabled: Bool,
+  invited: Bool,
+  guest: Bool,
+  unconfirmed: Bool,
+}
+
+fn Operator.of(member: members.Member) -> Operator {
+  members.Member { id, name, role, disabled, invited, guest, unconfirmed } = member
+  Operator { id, name, role, disabled, invited, guest, unconfirmed }
+}
+
+data OperatorList is Json { operators: List<Operator> }
 
 fn list(_: Staff<Text>) -> OperatorList {
-  OperatorList { operators: database.members().list().items }
+  OperatorList { operators: database.members().list().items.map(member => Operator.of(member)) }
 }
 
 data NewOperator is Json { name: Text, password: Text }
