@@ -32,7 +32,7 @@
 - A link fails in both directions.
 - A new report gets 404 unless the topology in use or the one being planned has that name. Repeating a report, or clearing what hasn't failed, succeeds and changes nothing.
 - A busy server still saves a report whose monitor has hung up, unless it's had to wait 30 s. It may skip a clear whose monitor has. A report and a clear that overlap may be saved in either order.
-- A metric that isn't 1 to 65535 is told so, however large it is. One that's written with a fraction or an exponent, such as 1.5 or 1e5, is told of that instead.
+- A metric that isn't 1 to 65535 is told so, however large it is. One that isn't whole or has an exponent, such as 1.5 or 1e5, is told that instead.
 - A name or a link's id has 1 to 64 ASCII letters, digits or `._:-`, and doesn't begin with a dot. Case matters.
 - A router that isn't in the topology can have keys, and its table of repairs is empty. Removing a router revokes no key.
 - Each router may have 1,000 keys, and so may the monitors together.

@@ -74,7 +74,7 @@ These hold for every topology and every set of failures, whenever a call gives a
 - **No packet loops** while failures add up, however far behind each agent is, and even if routers change their repairs as it travels. A repaired packet meets none of the failures that its repair was for. Both take it that a router with no repair still uses the upload's shortest paths. So they stop once routing settles, a failure is cleared or the topology changes, and loops can form then.
 - **Reconnecting.** Whatever id an agent comes back with, its stream's first look at the data leaves it with the current table's id, and each later look keeps it so. The id only changes with an event that carries that table. No route or job changes the plan or the failures in a way that a look would skip.
 - **Failures stand.** Reporting or clearing one changes no other, and no upload or recomputation changes any. An upload that's been overtaken is never put to use.
-- **Renames.** No route or job saves an upload that both leaves out something that's failed and brings in something new, whatever came before it. No other upload is refused as a rename, and a refusal changes nothing and names something that's failed. So one upload never moves a failed link's id to a link between other routers.
+- **Renames.** No route or job saves an upload that both leaves out something that's failed and brings in something new, whatever came before it. No other upload is refused as a rename, and a refusal changes nothing. So one upload never moves a failed link's id to a link between other routers.
 
 The proofs trust the store's library code, and that two tables never share an id, which is 128 bits of a SHA-256 hash. They don't say that a call gives an answer in time, or at all.
 
@@ -86,6 +86,6 @@ The proofs trust the store's library code, and that two tables never share an id
 - The proofs stop at the HTTP handlers. That each passes on what it was sent, and replies with what was worked out, is tested on a simulated server. So is that a stream looks again after each change and sends what it finds. One test compares two agents with a model through drawn uploads, failures, reconnects and power cuts.
 - A route's `path` and `equal_cost`, and the counts in `/coverage`, are compared with a model that tries every path on small networks. So are the routes and repairs themselves.
 - That an acknowledged report or upload outlasts crashes and disk faults, who may call what, and that an agent or a stranger can't learn of other routers or their keys, are tested on the simulated server.
-- So is that removing an operator revokes their monitors' keys and no others, through crashes, races and a full disk.
 - So are that a busy server keeps a report whose monitor has hung up, and that an upload gets its plan however long planning has failed.
-- test/largest.py runs the largest topologies, 1,000 agents and a flapping link on the real one.
+- So are that removing an operator revokes their monitors' keys and no others, through crashes, races and a full disk, and that a refused rename's message names a failure that the upload left out.
+- test/largest.py runs the largest topologies, 1,000 agents, a flapping link and a rename with 10,000 links down on the real one.
