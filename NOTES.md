@@ -1,19 +1,21 @@
 # Notes
 
 ## Open questions
-- **Should two routers be able to swap names while one of them is failed?** They can, since that upload leaves no router out, and looks like one that moves their links. The failure stays with the name, so the healthy router counts as failed, and repairs can cross the dead one. The alternative is to count a failed router's links as failed too, which would refuse to rewire it until it's cleared.
+None.
 
 ## Rules that must always hold
 1. A backup never sends my traffic back. N is offered for destination D at router S only if distance(N, D) < distance(N, S) + distance(S, D).
 2. A backup that's called node-protecting never needs the next router. It meets the same inequality with the primary next router in place of S.
 3. No repair sends my traffic over a link or through a router that's reported as failed, at its first hop or at any later one.
-4. Until routing settles, repairs never send my traffic round in a loop, however many failures add up, and however late each agent hears of them. This stops at a clear or an upload, after which an agent that's behind can loop with one that isn't, until it catches up.
+4. Until routing settles, plain repairs and tunnels together never send my traffic round in a loop, however many failures add up, and however late each agent hears of them. Traffic may pass a router again inside a tunnel, and loops only if it could go on for ever. This stops at a clear or an upload, after which an agent that's behind can loop with one that isn't, until it catches up.
 5. Metrics are 1 to 65535, and a distance is the exact length of a shortest path, with no overflow.
 6. A failure that I reported stands until it's cleared, even across uploads, and even if it came during a recomputation or just before a crash.
 7. An agent that reconnects ends up with the same repairs as one that never left.
 8. An upload that's been overtaken is never put to use.
 9. No upload is accepted that both leaves out something that's failed and brings in something new, however it races with reports and other uploads.
 10. Once I remove an operator, no key of their making can report or clear a failure, even after a crash.
+11. A tunnel begins and ends only at routers that I listed, and neither leg comes back through the router that began it. With S as that router, N its neighbor, P the end and D the destination, distance(N, P) < distance(N, S) + distance(S, P) and distance(P, D) < distance(P, S) + distance(S, D).
+12. No tunnel sends my traffic over a failed link or through a failed router, before its end or after.
 
 ## Other rules
 - A server has one network, which all of its operators share.
@@ -21,7 +23,11 @@
 - Agents don't confirm repairs, and are only sent the table that holds now, not those that they missed.
 - Of equal-cost paths, the primary is the one whose first link comes first in the upload. Routers are assumed to use any of them, so a repair is needed if any first hop fails, and may name the primary itself.
 - Of several backups, a node-protecting one comes first, then the one with the cheapest path, and then the earliest link. A parallel link to the same neighbor can be a backup.
-- A repair uses the primary if that's safe, then the precomputed backup, and then the best other safe neighbor, in the same order as backups. It never relies on another router's repair.
+- A plain repair uses the primary if that's safe, then the precomputed backup, and then the best other safe neighbor, in the same order as backups. It never relies on another router's repair.
+- A tunnel is node-protecting just when both of rule 11's inequalities also hold with the primary next router in place of S. Its reach is its link's metric from S plus distance(N, P), and its cost is its reach plus distance(P, D).
+- Of several tunnels, a node-protecting one comes first, then the cheapest, then the shortest reach, then the earliest link, and then the end that's earliest in `routers`.
+- A route with no backup shows the first tunnel that doesn't begin on its primary link. A route with a backup shows none, and one with neither is unprotected.
+- A destination with no plain repair gets the first safe tunnel, whatever its route shows, and even one that begins on the primary link. A tunnel is safe if its link and every shortest path of both legs avoid all failures, so it never relies on another router's repair.
 - Only a router next to a failure gets repairs. For an `unrepairable` destination, its agent installs nothing and leaves it to routing. A failed router's own destinations are all unrepairable.
 - Routes and coverage are for the whole topology, whatever has failed.
 - A topology is large if routers × (routers + links) is over 100,000. Until its plan is ready, routes and repairs come from the one before. If another upload comes first, it's dropped, so while large uploads come faster than they're planned, none is put to use.
@@ -29,6 +35,9 @@
 - The server needn't start on a full disk. If the store has no room to copy its journal, it exits with 1, and no failure is lost.
 - Before any upload the topology is empty, and its version is 0.
 - An upload that renames several failures is refused for one of them: a router before a link, and then the first in the last upload.
+- Two routers may swap names while one of them is failed. The failure stays with the name.
+- `tunnel_routers` belongs to its version, so the old list holds until the new upload's plan is in use. It plays no part in `failure_renamed`.
+- `tunnel_routers` is checked after the routers and the links, and is refused for its first bad entry. One that couldn't be a name gets `bad_request`, as a link's end does.
 - A link fails in both directions.
 - A new report gets 404 unless the topology in use or the one being planned has that name. Repeating a report, or clearing what hasn't failed, succeeds and changes nothing.
 - A busy server still saves a report whose monitor has hung up, unless it's had to wait 30 s. It may skip a clear whose monitor has. A report and a clear that overlap may be saved in either order.
