@@ -11,7 +11,7 @@ import server/two_worlds
 import ./failing_server
 import ./model { Down }
 import ./repair_table { Redirection, RepairTable }
-import ./sketch { described }
+import ./sketch { described, listing, ring }
 import ./topology { Description, Link }
 
 with scenarios
@@ -890,6 +890,48 @@ test "an upload is compared with the last one, even if that's still waiting for 
   })
 }
 
+fn upload_listing(operator: TestClient, names: Str, network: Str) -> Reply {
+  operator.put("/topology", json.encode(listing(names, described(network))))
+}
+
+test "an upload's tunnel routers are shown as they were given, even after a crash" {
+  with_server(() => {
+    ann = log_in("ann")
+    without = json.encode(described(ring))
+    given = each(`["C","S"]`, "[]", "null")
+    body = without.trim_suffix("}") + `,"tunnel_routers":` + given + "}"
+    expect ann.put("/topology", body).status() == 200
+    power_loss()
+    start([])
+    expect ann.get("/topology").body == if given == "null" { without } else { body }
+
+    _ = upload(ann, ring)
+    expect not ann.get("/topology").contains("tunnel_routers")
+  })
+}
+
+test "an unknown or a repeated tunnel router is refused, however long the list is" {
+  with_server(() => {
+    ann = log_in("ann")
+    _ = upload_listing(ann, "*", ring)
+    unknown = upload_listing(ann, "S Z", ring)
+    expect unknown.status() == 400 and unknown.text_at("error") == "unknown_router"
+    expect unknown.text_at("message") == "tunnel_routers[1] isn't one of the routers"
+
+    repeated = upload_listing(ann, "S ".repeat(each(2, 1_001)), ring)
+    expect repeated.status() == 400 and repeated.text_at("error") == "repeated_router"
+    expect repeated.text_at("message") == "tunnel_routers[1] repeats an earlier name"
+    expect ann.get("/topology/status").int_at("version") == 1
+  })
+}
+
+test "a change of tunnel routers neither brings in something new nor leaves a failure out" {
+  with_square(["link/N-D", "router/E"], ann => {
+    expect upload_listing(ann, "*", square_without_n_d).status() == 200
+    expect upload_listing(ann, "S", "{square_without_n_d}, D-X 1").status() == 200
+  })
+}
+
 // Most names are in several of these, so that a failure carries over from one to the next.
 table Network | sketch: Str {
   plain       | "S-E 1, E-D 1, S-N 2, N-D 2, S-M 5, M-D 5"
@@ -1082,7 +1124,7 @@ fn set_up_roles(name: Str) -> Customer {
     .with_login(anonymous().post("/login", login))
     .put("/password", "password=a+first+password&new_password={name}+password", :form)
   operator = log_in(name)
-  _ = upload(operator, "{three_ways}, M-N 7 9")
+  _ = upload_listing(operator, "*", "{three_ways}, M-N 7 9")
   monitor = as_user("{name} monitor")
     .with_header("authorization", "Bearer {new_key(operator, "/monitors").text_at("key")}")
   agent = as_user("{name} agent")

@@ -1,10 +1,10 @@
 // Short ways for tests to describe a network.
-import ./topology { Description, Link, Topology }
+import ./topology { Description, Link, Name, Topology }
 
 // Reads links such as "A-B 5, B-C 1 9", where a second number is the reverse metric. A link's id is
 // its first word, which may end in a suffix, as in "A-B.2". A name by itself is a router.
 pub fn described(sketch: Str) -> Description {
-  var routers = List<topology.Name>(), links = List<Link>()
+  var routers = List<Name>(), links = List<Link>()
   for part in sketch.split(',') {
     words = part.words().list()
     ends = words[0].cut('.').0.split('-').list()
@@ -16,6 +16,20 @@ pub fn described(sketch: Str) -> Description {
 
   Description { routers, links }
 }
+
+// `names` are its tunnel routers, as in "S B". "*" lists every router.
+pub fn listing(names: Str, take network: Description) -> Description {
+  network.tunnel_routers = if names == "*" {
+    copy network.routers
+  } else {
+    names.words().map(name => Name(name))
+  }
+
+  network
+}
+
+// The ring of the ticket that brought tunnels in.
+pub const ring = "S-E 1, E-D 1, D-C 1, C-B 1, B-A 1, A-S 1"
 
 pub fn drawn(sketch: Str) -> Topology { Topology.of(described(sketch)) }
 

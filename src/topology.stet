@@ -23,14 +23,25 @@ pub data Link is Json { id: Name, from: Name, to: Name, metric: Metric, reverse_
 pub type RouterList = List<Name> where it.size <= max_routers
 pub type LinkList = List<Link> where it.size <= max_links
 
-pub data Description is Json { routers: RouterList, links: LinkList }
+// Only the `tunnel_routers` begin or end tunnels, though any router may carry one.
+pub data Description is Json {
+  routers: RouterList,
+  links: LinkList,
+  tunnel_routers: List<Name>? = none,
+}
 
-// Each has the position of the router or the link that's at fault.
+fn Description.lists_for_tunnels(self, name: Name) -> Bool {
+  @tunnel_routers is some(listed) and listed.has(name)
+}
+
+// Each has the position, in its own list, of the entry that's at fault.
 pub type Flaw =
   | repeated_router(Size)
   | repeated_link(Size)
   | unknown_router(Size)
   | link_to_itself(Size)
+  | unknown_tunnel_router(Size)
+  | repeated_tunnel_router(Size)
 
 // One direction of a link. Its link and routers are positions in a Topology's lists. They're
 // small because a plan holds two hops for each pair of routers.
@@ -40,7 +51,8 @@ pub type Topology {
   pub readonly routers: List<Name>,
   pub readonly links: List<Name>,
   pub readonly hops: List<Hop>,
-  pub readonly hops_from: List<List<Hop>>,  // by router
+  pub readonly hops_from: List<List<Hop>>,    // by router
+  pub readonly is_tunnel_router: List<Bool>,  // by router
 }
   claim @routers.size <= max_routers
   // Failures and repairs go by name, so each name stands for one router or one link.
@@ -48,7 +60,7 @@ pub type Topology {
   claim every hop in @hops {
     hop.link < @links.size and hop.from < @routers.size and hop.to < @routers.size
   }
-  claim @hops_from.size == @routers.size
+  claim @hops_from.size == @routers.size and @is_tunnel_router.size == @routers.size
   claim every hop in @hops { @hops_from[hop.from].has(hop) }
   claim every router, leaving in @hops_from {
     every hop in leaving { hop.from == router and @hops.has(hop) }
@@ -62,9 +74,11 @@ pub spec fn is_in_link_order(hops: [Hop]) -> Bool {
   }
 }
 
-// Whether this has just the upload's routers and links, and two hops for each link: there and back.
+// Whether this has just the upload's routers, tunnel routers and links, and two hops for each link:
+// there and back.
 pub fn Topology.is_graph_of(self, upload: Description) -> Bool {
   @routers == upload.routers
+    and (every at, name in @routers { @is_tunnel_router[at] == upload.lists_for_tunnels(name) })
     and @links.size == upload.links.size
     and @hops.size == 2 * upload.links.size
     and (every at, link in upload.links { @links[at] == link.id })
@@ -88,8 +102,11 @@ fn is_direction(upload: Description, hop: Hop, is_back: Bool) -> Bool {
 spec fn Description.is_flawless(self) -> Bool {
   @routers.all_distinct(name => name)
     and @links.all_distinct(link => link.id)
-    and every link in @links {
+    and (every link in @links {
       @routers.has(link.from) and @routers.has(link.to) and link.from != link.to
+    })
+    and if @tunnel_routers is some(listed) {
+      listed.all_distinct(name => name) and every name in listed { @routers.has(name) }
     }
 }
 
@@ -149,5 +166,24 @@ pub fn Topology.of(description: Description) -> Topology {
 
   hops_from = List.filled_by(description.routers.size, at => hops.filter(hop => hop.from == at))
   links = description.links.map(link => link.id)
-  Topology { routers: description.routers, links, hops, hops_from }
+  is_tunnel_router = flag_tunnel_routers(description.routers, description.tunnel_routers else [])
+  Topology { routers: description.routers, links, hops, hops_from, is_tunnel_router }
+}
+
+fn flag_tunnel_routers(routers: [Name], listed: [Name]) -> List<Bool> {
+  claim succeeds
+    == (listed.all_distinct(name => name) and every name in listed { routers.has(name) })
+  claim if succeeds {
+    result.size == routers.size and every at, name in routers { result[at] == listed.has(name) }
+  }
+
+  for at, name in listed {
+    invariant listed[..at].all_distinct(done => done)
+    invariant every done in 0..at { routers.has(listed[done]) }
+
+    if not routers.has(name) { fail Flaw.unknown_tunnel_router(at) }
+    if listed[..at].has(name) { fail Flaw.repeated_tunnel_router(at) }
+  }
+
+  routers.map(name => listed.has(name))
 }

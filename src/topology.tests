@@ -1,4 +1,4 @@
-import ./sketch { described, drawn }
+import ./sketch { described, drawn, listing }
 
 test "a link is a hop each way, with its own metric" {
   expect drawn("A-B 5, B-C 1 9").hops == [
@@ -42,6 +42,21 @@ test "a link joins two different routers of the topology" {
 }
 
 expect Topology.of(Description { routers: ["A", "B", "A"], links: [] }) fails :repeated_router(2)
+
+test "only the listed routers are tunnel routers, in whatever order they're listed" {
+  network = described("A-B 1, C")
+  topology = Topology.of(listing("C A", network))
+  expect topology.is_tunnel_router == [true, false, true]
+  expect topology.is_graph_of(listing("A C", network))
+  expect not topology.is_graph_of(each(network, listing("A", network), listing("*", network)))
+  expect Topology.of(each(network, listing("", network))).is_tunnel_router == [false, false, false]
+}
+
+test "a tunnel router is one of the routers, and is listed once" {
+  network = described("A-B 1")
+  expect Topology.of(listing("A Z Z", network)) fails :unknown_tunnel_router(1)
+  expect Topology.of(listing("A B A Z", network)) fails :repeated_tunnel_router(2)
+}
 
 expect Name.of("core-1.fra:0_a") is not none and Name.of("a".repeat(64)) is not none
 expect ["", "..", "a/b", "a b", "é", "a".repeat(65)].all(name => Name.of(name) is none)

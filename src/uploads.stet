@@ -37,6 +37,10 @@ fn refusal(flaw: Flaw) -> error.Error {
       error.bad_request("links[{at}] ends at a router that isn't listed", code: "unknown_router")
     :link_to_itself(at) =>
       error.bad_request("links[{at}] joins a router to itself", code: "link_to_itself")
+    :unknown_tunnel_router(at) =>
+      error.bad_request("tunnel_routers[{at}] isn't one of the routers", code: "unknown_router")
+    :repeated_tunnel_router(at) =>
+      error.bad_request("tunnel_routers[{at}] repeats an earlier name", code: "repeated_router")
   }
 }
 
