@@ -22,7 +22,7 @@ pub spec fn is_nearer_than_via(
   direct < there + onward
 }
 
-fn avoids(distances: Distances, neighbor: Size, router: Size, destination: Size) -> Bool {
+pub fn avoids(distances: Distances, neighbor: Size, router: Size, destination: Size) -> Bool {
   require max(neighbor, max(router, destination)) < distances.topology.routers.size
   claim result == is_nearer_than_via(distances, neighbor, router, destination)
 

@@ -76,6 +76,50 @@ pub fn backup(network: Description, from: Str, to: Str) -> Step? {
   best_of(network, loop_free, first.to, to)
 }
 
+pub data Tunnel { step: Step, end: Text, is_node_protecting: Bool }
+
+// Every tunnel from one router to another, in the order of the links and then of the ends.
+fn tunnels(network: Description, from: Str, to: Str) -> List<Tunnel> {
+  listed = network.routers.filter(name => network.tunnel_routers?.has(name) == true)
+  first = primary(network, from, to) else return []
+  if not listed.any(name => name == from) { return [] }
+
+  ends = listed.filter(end => stays_off(network, end, to, from))
+  steps_from(network, from).flat_map(step => {
+    ends.filter(end => stays_off(network, step.to, end, from)).map(end => Tunnel {
+      step,
+      end,
+      is_node_protecting: stays_off(network, step.to, end, first.to)
+        and stays_off(network, end, to, first.to),
+    })
+  })
+}
+
+fn keep_least(tunnels: [Tunnel], measure: fn(Tunnel) -> Int) -> List<Tunnel> {
+  least = tunnels.map(tunnel => measure(tunnel)).min()
+  tunnels.filter(tunnel => some(measure(tunnel)) == least)
+}
+
+fn reach(network: Description, tunnel: Tunnel) -> Int {
+  tunnel.step.metric + (distance(network, tunnel.step.to, tunnel.end) else panic("no path"))
+}
+
+fn first_tunnel(network: Description, tunnels: [Tunnel], to: Str) -> Tunnel? {
+  protecting = keep_least(tunnels, tunnel => Int(not tunnel.is_node_protecting))
+  cheapest = keep_least(protecting, tunnel => {
+    reach(network, tunnel) + (distance(network, tunnel.end, to) else panic("no path"))
+  })
+
+  keep_least(cheapest, tunnel => reach(network, tunnel)).first()
+}
+
+pub fn route_tunnel(network: Description, from: Str, to: Str) -> Tunnel? {
+  first = try primary(network, from, to)
+  if backup(network, from, to) is not none { return none }
+  others = tunnels(network, from, to).filter(tunnel => tunnel.step.link != first.link)
+  first_tunnel(network, others, to)
+}
+
 pub data Down { links: Set<Text>, routers: Set<Text> }
 
 pub fn Down.hits(self, step: Step) -> Bool { @links.has(step.link) or @routers.has(step.to) }

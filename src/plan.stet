@@ -4,8 +4,14 @@ must only panic explicitly
 import ./alternates { Route, is_right_route, route_for }
 import ./distances { Distances }
 import ./topology { Topology }
+import ./tunnels { Tunnel, tunnels_from }
 
-pub type Plan { pub readonly distances: Distances, pub readonly routes: List<List<Route?>> }
+// Tunnels are kept apart from the routes, so that a router with none takes no room for them.
+pub type Plan {
+  pub readonly distances: Distances,
+  pub readonly routes: List<List<Route?>>,
+  tunnels: List<List<Tunnel?>>,
+}
   claim @routes.size == @distances.topology.routers.size
   claim every router, row in @routes { is_right_row(@distances, router, row) }
 
@@ -24,7 +30,12 @@ pub fn Plan.of(topology: Topology) -> Plan {
 
   distances = Distances.of(topology)
   routes = List.filled_by(topology.routers.size, router => routes_from(distances, router))
-  Plan { distances, routes }
+  tunnels = List.filled_by(routes.size, router => tunnels_from(distances, router, routes[router]))
+  Plan { distances, routes, tunnels }
+}
+
+pub fn Plan.tunnel(self, router: Int, destination: Int) -> Tunnel? {
+  try (try @tunnels.get(router)).get(destination)
 }
 
 fn routes_from(distances: Distances, router: Size) -> List<Route?> {

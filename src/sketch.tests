@@ -1,5 +1,5 @@
 // Short ways for tests to describe a network.
-import ./topology { Description, Link, Name, Topology }
+import ./topology { Description, Link, Metric, Name, Topology }
 
 // Reads links such as "A-B 5, B-C 1 9", where a second number is the reverse metric. A link's id is
 // its first word, which may end in a suffix, as in "A-B.2". A name by itself is a router.
@@ -54,4 +54,57 @@ pub fn wired(wiring: Wiring) -> Description {
   }
 
   Description { routers: ["R0", "R1", "R2", "R3", "R4", "R5"], links }
+}
+
+// Most links are alike, as in a real ring. With many metrics, a neighbor would usually do.
+table Costs | there: Metric | back: Metric {
+  usual     | 2             | 2
+  common    | 2             | 2
+  cheap     | 1             | 1
+  dear      | 3             | 3
+  uphill    | 3             | 2
+  downhill  | 1             | 2
+}
+
+type Place = Int where 0 <= it < 12
+type Span = List<Costs> where it.size <= 2
+
+// A path between two routers that are there already, through a new router for each of `through`.
+data Detour { from: Place, to: Place, through: Span, last: Costs }
+type Detours = List<Detour> where it.size <= 3
+type Places = List<Place> where it.size <= 3
+
+// A network to generate that has use for tunnels: a ring of six, with detours that make more rings.
+pub data Rings { ring: [Costs; 6], detours: Detours, unlisted: Places }
+
+fn join(edit network: Description, from: Int, to: Int, costs: Costs) {
+  if from == to { return }
+  network.links.push(Link {
+    id: "L{network.links.size}",
+    from: "R{from}",
+    to: "R{to}",
+    metric: costs.there,
+    reverse_metric: costs.back,
+  })
+}
+
+pub fn Rings.network(self) -> Description {
+  var network = wired([])
+  for at, costs in @ring { join(edit network, at, (at + 1) % 6, costs) }
+  for detour in @detours {
+    to = detour.to % network.routers.size
+    var at = detour.from % network.routers.size
+    for costs in detour.through {
+      added = network.routers.size
+      network.routers.push("R{added}")
+      join(edit network, at, added, costs)
+      at = added
+    }
+
+    join(edit network, at, to, detour.last)
+  }
+
+  network.tunnel_routers =
+    network.routers.filter(name => not @unlisted.any(place => name == "R{place}"))
+  network
 }
