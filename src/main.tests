@@ -103,12 +103,13 @@ test "a router's table has its backups and the destinations without one, even af
     expect table.json_at("routes.2")
       == `{"destination":"D","distance":9,`
         + `"primary":{"neighbor":"E","link":"S-E"},`
-        + `"backup":{"neighbor":"N","link":"S-N","node_protecting":true}}`
+        + `"backup":{"neighbor":"N","link":"S-N","node_protecting":true},"tunnel":null}`
     expect table.json_at("routes.3.backup") == "null"
     expect table.json_at("unprotected") == `["Leaf"]`
     expect table.json_at("unreachable") == `["Island"]`
     expect ann.get("/coverage").json_at("routers.0")
-      == `{"router":"S","node_protected":1,"link_protected":2,"unprotected":1,"unreachable":1}`
+      == `{"router":"S","node_protected":1,"link_protected":2,`
+        + `"tunnel_node_protected":0,"tunnel_link_protected":0,"unprotected":1,"unreachable":1}`
 
     kill()
     start([])
@@ -929,6 +930,48 @@ test "a change of tunnel routers neither brings in something new nor leaves a fa
   with_square(["link/N-D", "router/E"], ann => {
     expect upload_listing(ann, "*", square_without_n_d).status() == 200
     expect upload_listing(ann, "S", "{square_without_n_d}, D-X 1").status() == 200
+  })
+}
+
+test "on a ring, each route without a backup has a tunnel, even after a crash" {
+  with_server(() => {
+    ann = log_in("ann")
+    _ = upload_listing(ann, "*", ring)
+    table = ann.get("/routers/S/routes")
+    expect List.filled_by(5, at => table.json_at("routes.{at}.tunnel")) == [
+      `{"neighbor":"A","link":"A-S","end":"C","node_protecting":false}`,
+      `{"neighbor":"A","link":"A-S","end":"B","node_protecting":true}`,
+      "null",
+      `{"neighbor":"E","link":"S-E","end":"D","node_protecting":true}`,
+      `{"neighbor":"E","link":"S-E","end":"C","node_protecting":false}`,
+    ]
+
+    expect table.text_at("routes.2.backup.neighbor") == "A"
+    for at in [0, 1, 3, 4] { expect table.json_at("routes.{at}.backup") == "null" }
+    expect table.json_at("unprotected") == "[]"
+    expect ann.get("/routers/S/routes/D").json_at("route") == table.json_at("routes.1")
+    expect ann.get("/coverage").json_at("routers.0")
+      == `{"router":"S","node_protected":1,"link_protected":0,`
+        + `"tunnel_node_protected":2,"tunnel_link_protected":2,"unprotected":0,"unreachable":0}`
+
+    kill()
+    start([])
+    expect ann.get("/routers/S/routes").body == table.body
+  })
+}
+
+test "a destination is unprotected if no listed router will do as its tunnel's end" {
+  with_server(() => {
+    ann = log_in("ann")
+    _ = upload_listing(ann, "S B", ring)
+    table = ann.get("/routers/S/routes")
+    expect table.text_at("routes.1.tunnel.end") == "B"
+    expect table.json_at("unprotected") == `["E","B","A"]`
+
+    _ = upload_listing(ann, "*", ring.replace("C-B 1", "C-B 10"))
+    lopsided = ann.get("/routers/S/routes")
+    for at in 0..5 { expect lopsided.json_at("routes.{at}.tunnel") == "null" }
+    expect lopsided.json_at("unprotected") == `["E","D","C","B","A"]`
   })
 }
 

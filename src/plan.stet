@@ -6,11 +6,11 @@ import ./distances { Distances }
 import ./topology { Topology }
 import ./tunnels { Tunnel, tunnels_from }
 
-// Tunnels are kept apart from the routes, so that a router with none takes no room for them.
+// Tunnels are kept apart from the routes, so that a router with none can have an empty row.
 pub type Plan {
   pub readonly distances: Distances,
   pub readonly routes: List<List<Route?>>,
-  tunnels: List<List<Tunnel?>>,
+  pub readonly tunnels: List<List<Tunnel?>>,
 }
   claim @routes.size == @distances.topology.routers.size
   claim every router, row in @routes { is_right_row(@distances, router, row) }

@@ -11,7 +11,16 @@ pub fn next_hop(topology: Topology, hop: Hop) -> NextHop {
 }
 
 pub data Backup is Json { neighbor: Name, link: Name, node_protecting: Bool }
-pub data RouteView { destination: Name, distance: Int, primary: NextHop, backup: Backup? }
+pub data TunnelView is Json { neighbor: Name, link: Name, end: Name, node_protecting: Bool }
+
+pub data RouteView {
+  destination: Name,
+  distance: Int,
+  primary: NextHop,
+  backup: Backup?,
+  tunnel: TunnelView?,
+}
+
 pub RouteView is Json { writes_null = true }
 
 spec fn names_hop(topology: Topology, hop: Hop, neighbor: Name, link: Name) -> Bool {
@@ -32,6 +41,13 @@ spec fn RouteView.is_planned(self, plan: Plan, router: Int) -> Bool {
         and shown.node_protecting == backup.is_node_protecting
       none => planned.backup is none
     }
+    and match @tunnel {
+      some(shown) => plan.tunnel(router, destination) is some(tunnel)
+        and names_hop(topology, tunnel.hop, shown.neighbor, shown.link)
+        and topology.routers.get(tunnel.end) == some(shown.end)
+        and shown.node_protecting == tunnel.is_node_protecting
+      none => plan.tunnel(router, destination) is none
+    }
 }
 
 fn route_view(plan: Plan, destination: Size, route: Route) -> RouteView {
@@ -51,13 +67,19 @@ fn route_view(plan: Plan, destination: Size, route: Route) -> RouteView {
       link: topology.links[backup.hop.link],
       node_protecting: backup.is_node_protecting,
     }),
+    tunnel: plan.tunnel(route.primary.from, destination).map(tunnel => TunnelView {
+      neighbor: topology.routers[tunnel.hop.to],
+      link: topology.links[tunnel.hop.link],
+      end: topology.routers[tunnel.end],
+      node_protecting: tunnel.is_node_protecting,
+    }),
   }
 }
 
 pub data RouteTable is Json {
   version: Int,
   routes: List<RouteView> = [],
-  unprotected: List<Name> = [],  // the destinations that have a route but no backup
+  unprotected: List<Name> = [],  // the destinations that have a route, but no backup or tunnel
   unreachable: List<Name> = [],
 }
 
@@ -70,7 +92,10 @@ spec fn RouteTable.lists_rightly(self, plan: Plan, router: Int, destination: Int
   name = plan.distances.topology.routers.get(destination) else return false
   route = plan.routes.get(router)?.get(destination) else return false
   @has_route_to(name) == (route is not none)
-    and @unprotected.has(name) == (route is some(planned) and planned.backup is none)
+    and @unprotected.has(name)
+      == (route is some(planned)
+        and planned.backup is none
+        and plan.tunnel(router, destination) is none)
     and @unreachable.has(name) == (plan.distances.at(router, destination) is none)
 }
 
@@ -93,7 +118,9 @@ pub fn route_table(version: Int, plan: Plan, router: Size) -> RouteTable {
 
     if plan.routes[router][destination] is some(route) {
       table.routes.push(route_view(plan, destination, route))
-      if route.backup is none { table.unprotected.push(name) }
+      if route.backup is none and plan.tunnel(router, destination) is none {
+        table.unprotected.push(name)
+      }
     } else if destination != router {
       table.unreachable.push(name)
     }
@@ -130,11 +157,13 @@ pub fn route_detail(version: Int, plan: Plan, router: Size, destination: Size) -
   RouteDetail { version, route: route_view(plan, destination, route), path, equal_cost }
 }
 
-// How many of a router's destinations have each kind of backup.
+// How many of a router's destinations have each kind of backup or tunnel.
 pub data RouterCoverage is Json {
   router: Name,
   node_protected: Int,
   link_protected: Int,
+  tunnel_node_protected: Int,
+  tunnel_link_protected: Int,
   unprotected: Int,
   unreachable: Int,
 }
@@ -143,12 +172,15 @@ pub data Coverage is Json { version: Int, routers: List<RouterCoverage> }
 
 pub fn coverage(version: Int, plan: Plan) -> Coverage {
   routers = List.filled_by(plan.routes.size, router => {
-    row = plan.routes[router]
+    (row, tunnels) = (plan.routes[router], plan.tunnels[router])
+    without_backup = row.count(entry => entry is some(route) and route.backup is none)
     RouterCoverage {
       router: plan.distances.topology.routers[router],
       node_protected: row.count(route => route?.backup?.is_node_protecting == true),
       link_protected: row.count(route => route?.backup?.is_node_protecting == false),
-      unprotected: row.count(entry => entry is some(route) and route.backup is none),
+      tunnel_node_protected: tunnels.count(tunnel => tunnel?.is_node_protecting == true),
+      tunnel_link_protected: tunnels.count(tunnel => tunnel?.is_node_protecting == false),
+      unprotected: without_backup - tunnels.count(tunnel => tunnel is not none),
       unreachable: row.count(route => route is none) - 1,  // It has no route to itself either.
     }
   })

@@ -1,5 +1,5 @@
 import ./model { Step }
-import ./sketch { Wiring, wired }
+import ./sketch { Rings, Wiring, wired }
 import ./topology { Description }
 
 fn named(step: Step) -> NextHop { NextHop { neighbor: step.to, link: step.link } }
@@ -15,21 +15,31 @@ fn modeled_route(network: Description, from: Name, to: Name) -> RouteView? {
       link: step.link,
       node_protecting: model.stays_off(network, step.to, to, primary.to),
     }),
+    tunnel: model.route_tunnel(network, from, to).map(tunnel => TunnelView {
+      neighbor: tunnel.step.to,
+      link: tunnel.step.link,
+      end: tunnel.end,
+      node_protecting: tunnel.is_node_protecting,
+    }),
   }
 }
 
-test "each router's table and coverage agree with the model" (wiring: Wiring) {
-  network = wired(wiring)
+fn expect_modeled_tables(network: Description) {
   plan = Plan.of(Topology.of(network))
   for router, from in network.routers {
     routes = network.routers.filter_map(to => modeled_route(network, from, to))
-    unprotected = routes.filter(route => route.backup is none).map(route => route.destination)
+    unprotected = routes
+      .filter(route => route.backup is none and route.tunnel is none)
+      .map(route => route.destination)
     unreachable = network.routers.filter(to => model.distance(network, from, to) is none)
-    node_protected = routes.count(route => route.backup is some(it) and it.node_protecting)
     expect coverage(7, plan).routers[router] == RouterCoverage {
       router: from,
-      node_protected,
-      link_protected: routes.size - node_protected - unprotected.size,
+      node_protected: routes.count(route => route.backup is some(it) and it.node_protecting),
+      link_protected: routes.count(route => route.backup is some(it) and not it.node_protecting),
+      tunnel_node_protected: routes.count(route => route.tunnel is some(it) and it.node_protecting),
+      tunnel_link_protected: routes.count(
+        route => route.tunnel is some(it) and not it.node_protecting
+      ),
       unprotected: unprotected.size,
       unreachable: unreachable.size,
     }
@@ -37,6 +47,14 @@ test "each router's table and coverage agree with the model" (wiring: Wiring) {
     expect route_table(7, plan, router)
       == RouteTable { version: 7, routes, unprotected, unreachable }
   }
+}
+
+test "each router's table and coverage agree with the model" (wiring: Wiring) {
+  expect_modeled_tables(wired(wiring))
+}
+
+test "tables and coverage agree with the model where there are tunnels" (rings: Rings) {
+  expect_modeled_tables(rings.network())
 }
 
 fn modeled_detail(network: Description, from: Name, to: Name) -> RouteDetail? {
