@@ -1,5 +1,5 @@
 import ./model { Down }
-import ./sketch { Wiring, drawn, wired }
+import ./sketch { Picks, Wiring, drawn, outage_of, wired }
 import ./topology { Description, Topology }
 
 // Describes a router's repair for D by its link. `failed` has links and routers, as in "S-E N".
@@ -58,18 +58,6 @@ test "past the backup, node protection comes first, then the cheaper path, then 
   expect repair_in("{square}, S-K 1, K-E 1, S-M 9, M-D 9", "S-E S-N") == "S-M"
   expect repair_in("{square}, S-K 4, K-D 4, S-M 3, M-D 3", "S-E S-N") == "S-M"
   expect repair_in("M, {square}, S-K 3, K-D 3, S-M 3, M-D 3", "S-E S-N") == "S-K"
-}
-
-type Pick = Int where 0 <= it < 18
-type Picks = List<Pick> where 1 <= it.size <= 3
-
-fn outage_of(picks: [Pick]) -> Outage {
-  var outage = Outage {}
-  for pick in picks {
-    if pick < 12 { outage.links.add("L{pick}") } else { outage.routers.add("R{pick - 12}") }
-  }
-
-  outage
 }
 
 test "a router repairs just what it must and can, by the best hop" (wiring: Wiring, picks: Picks) {

@@ -1,4 +1,5 @@
 // Short ways for tests to describe a network.
+import ./outage { Outage }
 import ./topology { Description, Link, Metric, Name, Topology }
 
 // Reads links such as "A-B 5, B-C 1 9", where a second number is the reverse metric. A link's id is
@@ -54,6 +55,20 @@ pub fn wired(wiring: Wiring) -> Description {
   }
 
   Description { routers: ["R0", "R1", "R2", "R3", "R4", "R5"], links }
+}
+
+type Pick = Int where 0 <= it < 18
+
+// Failures to generate, of links L0 to L11 and routers R0 to R5.
+pub type Picks = List<Pick> where 1 <= it.size <= 3
+
+pub fn outage_of(picks: [Pick]) -> Outage {
+  var outage = Outage {}
+  for pick in picks {
+    if pick < 12 { outage.links.add("L{pick}") } else { outage.routers.add("R{pick - 12}") }
+  }
+
+  outage
 }
 
 // Most links are alike, as in a real ring. With many metrics, a neighbor would usually do.
