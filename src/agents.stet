@@ -41,6 +41,10 @@ fn table_for(state: State, router: Name) -> RepairTable {
     not state.has_failed(:link, sent.link) and not state.has_failed(:router, sent.neighbor)
   }
 
+  claim every sent in result.tunnels {
+    not state.has_failed(:link, sent.link) and not state.has_failed(:router, sent.neighbor)
+  }
+
   RepairTable.of(state.version_in_use, state.plan(), state.outage(), router)
 }
 

@@ -10,7 +10,7 @@ import server/scenarios {
 import server/two_worlds
 import ./failing_server
 import ./model { Down }
-import ./repair_table { Redirection, RepairTable }
+import ./repair_table { Redirection, RepairTable, TunnelEntry }
 import ./sketch { described, listing, ring }
 import ./topology { Description, Link }
 
@@ -525,7 +525,7 @@ test "an agent is sent its repairs as failures come and go, and nothing else" {
     monitor = holder_of(new_key(ann, "/monitors"))
     _ = upload(ann, "{three_ways}, D-Far 1")
     live = holder_of(new_key(ann, "/routers/S")).stream(stream_path)
-    expect live.next(1s).body == `{"version":1,"repairs":[],"unrepairable":[]}`
+    expect live.next(1s).body == `{"version":1,"repairs":[],"tunnels":[],"unrepairable":[]}`
 
     fail_link(monitor, "D-Far")
     expect live.read_for(20s).is_empty()
@@ -534,14 +534,14 @@ test "an agent is sent its repairs as failures come and go, and nothing else" {
     fail_link(monitor, "S-E")
     expect live.next(1s).body
       == `{"version":1,"repairs":[`
-        + `{"destination":"D","neighbor":"N","link":"S-N"}],"unrepairable":["E","Far"]}`
+        + `{"destination":"D","neighbor":"N","link":"S-N"}],"tunnels":[],"unrepairable":["E","Far"]}`
 
     _ = monitor.put("/failures/router/N", "")
     expect way_to_d(live.next(1s)) == "M"
     _ = monitor.delete("/failures/link/S-E")
     expect way_to_d(live.next(1s)) is none
     _ = upload(ann, "E-D 1")
-    expect live.next(1s).body == `{"version":2,"repairs":[],"unrepairable":[]}`
+    expect live.next(1s).body == `{"version":2,"repairs":[],"tunnels":[],"unrepairable":[]}`
   })
 }
 
@@ -786,7 +786,7 @@ test "an upload can't rename a failed link until it's cleared" {
     expect ann.get("/topology/status").int_at("version") == 1
     expect ann.get("/topology").body == json.encode(described(square))
     expect ann.get("/routers/S/repairs").body
-      == `{"version":1,"repairs":[],"unrepairable":["E","D"]}`
+      == `{"version":1,"repairs":[],"tunnels":[],"unrepairable":["E","D"]}`
 
     expect ann.delete("/failures/link/N-D").status() == 204
     accepted = upload(ann, square_renamed)
@@ -801,7 +801,8 @@ test "an upload can't give a failed link's id to another link" {
     swapped.links[0].id = "N-D"
     swapped.links[3].id = "S-E"
     expect is_refused_for(ann.put("/topology", json.encode(swapped)), "link N-D")
-    expect ann.get("/routers/S/repairs").body == `{"version":1,"repairs":[],"unrepairable":[]}`
+    expect ann.get("/routers/S/repairs").body
+      == `{"version":1,"repairs":[],"tunnels":[],"unrepairable":[]}`
   })
 }
 
@@ -809,7 +810,7 @@ test "an upload can't rename a failed router" {
   with_square(["link/S-E", "router/N"], ann => {
     expect is_refused_for(upload(ann, "S-E 5, E-D 4, S-M 8, M-D 3"), "router N")
     expect ann.get("/routers/S/repairs").body
-      == `{"version":1,"repairs":[],"unrepairable":["E","D","N"]}`
+      == `{"version":1,"repairs":[],"tunnels":[],"unrepairable":["E","D","N"]}`
   })
 }
 
@@ -1036,10 +1037,12 @@ fn World.table_of(self, router: Str) -> Text {
   var table = RepairTable { version: @version }
   for repair in model.repairs(@network, @down, router) {
     destination = repair.destination
-    match repair.via {
-      some(step) =>
+    match (repair.via, repair.end) {
+      (some(step), none) =>
         table.repairs.push(Redirection { destination, neighbor: step.to, link: step.link })
-      none => table.unrepairable.push(destination)
+      (some(step), some(end)) =>
+        table.tunnels.push(TunnelEntry { destination, neighbor: step.to, link: step.link, end })
+      (none, _) => table.unrepairable.push(destination)
     }
   }
 

@@ -132,8 +132,14 @@ pub fn is_safe(network: Description, down: Down, step: Step, destination: Str) -
     and paths.all(path => not path.any(next => down.hits(next)))
 }
 
-// `via` is none if the destination is unrepairable.
-pub data Repair { destination: Text, via: Step? }
+fn is_safe_tunnel(network: Description, down: Down, tunnel: Tunnel, destination: Str) -> Bool {
+  is_safe(network, down, tunnel.step, tunnel.end)
+    and shortest_paths(network, tunnel.end, destination)
+      .all(path => not path.any(next => down.hits(next)))
+}
+
+// `via` is none if the destination is unrepairable, and only a tunnel has an `end`.
+pub data Repair { destination: Text, via: Step?, end: Text? = none }
 
 pub fn repairs(network: Description, down: Down, router: Str) -> List<Repair> {
   is_dead = down.routers.has(router)
@@ -148,7 +154,14 @@ pub fn repairs(network: Description, down: Down, router: Str) -> List<Repair> {
       steps_from(network, router).filter(step => not is_dead and is_safe(network, down, step, to))
     planned = [some(first), backup(network, router, to)].filter_map(step => step)
     via = planned.first_where(step => safe.has(step)) else best_of(network, safe, first.to, to)
-    found.push(Repair { destination: to, via })
+    if via is not none or is_dead {
+      found.push(Repair { destination: to, via })
+      continue
+    }
+
+    intact = tunnels(network, router, to).filter(it => is_safe_tunnel(network, down, it, to))
+    tunnel = first_tunnel(network, intact, to)
+    found.push(Repair { destination: to, via: tunnel?.step, end: tunnel?.end })
   }
 
   found

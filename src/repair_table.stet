@@ -6,12 +6,16 @@ import ./outage { Outage }
 import ./plan { Plan }
 import ./repairs { Repair, is_best_repair, needs_repair, repairs_at }
 import ./topology { Name }
+import ./tunnels { Tunnel }
 
 pub data Redirection is Json { destination: Name, neighbor: Name, link: Name }
+pub data TunnelEntry is Json { destination: Name, neighbor: Name, link: Name, end: Name }
 
+// Tunnels have a list of their own, so that an older agent can't take one for a plain hop.
 pub data RepairTable is Json {
   version: Int,
   repairs: List<Redirection> = [],
+  tunnels: List<TunnelEntry> = [],
   unrepairable: List<Name> = [],
 }
 
@@ -21,30 +25,45 @@ spec fn is_right_redirection(plan: Plan, outage: Outage, router: Int, sent: Redi
   topology.routers.find(sent.destination) is some(destination) and any hop in topology.hops {
     topology.links[hop.link] == sent.link
       and topology.routers[hop.to] == sent.neighbor
-      and is_best_repair(plan, outage, router, Repair { destination, via: hop })
+      and is_best_repair(plan, outage, router, Repair { destination, way: :plain(hop) })
+  }
+}
+
+spec fn is_right_entry(plan: Plan, outage: Outage, router: Int, sent: TunnelEntry) -> Bool {
+  topology = plan.distances.topology
+  topology.routers.find(sent.destination) is some(destination) and any tunnel: Tunnel {
+    topology.links.get(tunnel.hop.link) == some(sent.link)
+      and topology.routers.get(tunnel.hop.to) == some(sent.neighbor)
+      and topology.routers.get(tunnel.end) == some(sent.end)
+      and is_best_repair(plan, outage, router, Repair { destination, way: :tunnel(tunnel) })
   }
 }
 
 spec fn is_unrepairable(plan: Plan, outage: Outage, router: Int, name: Name) -> Bool {
   plan.distances.topology.routers.find(name) is some(destination)
-    and is_best_repair(plan, outage, router, Repair { destination, via: none })
+    and is_best_repair(plan, outage, router, Repair { destination, way: :unrepairable })
 }
 
 spec fn RepairTable.mentions(self, destination: Name) -> Bool {
-  @unrepairable.has(destination) or any sent in @repairs { sent.destination == destination }
+  @unrepairable.has(destination)
+    or (any sent in @repairs { sent.destination == destination })
+    or any sent in @tunnels { sent.destination == destination }
 }
 
 // Every entry is right, none is missing, and none is repeated. A router that isn't in the topology
 // has no repairs, which withdraws any that it had.
 pub spec fn RepairTable.is_right(self, plan: Plan, outage: Outage, name: Name) -> Bool {
   routers = plan.distances.topology.routers
-  router = routers.find(name) else return @repairs.is_empty() and @unrepairable.is_empty()
+  router = routers.find(name)
+    else return @repairs.is_empty() and @tunnels.is_empty() and @unrepairable.is_empty()
   (every sent in @repairs { is_right_redirection(plan, outage, router, sent) })
+    and (every sent in @tunnels { is_right_entry(plan, outage, router, sent) })
     and (every lost in @unrepairable { is_unrepairable(plan, outage, router, lost) })
     and (every destination, wanted in routers {
       if needs_repair(plan.distances, outage, router, destination) { @mentions(wanted) }
     })
     and @repairs.all_distinct(sent => sent.destination)
+    and @tunnels.all_distinct(sent => sent.destination)
     and @unrepairable.all_distinct(lost => lost)
 }
 
@@ -58,6 +77,7 @@ pub fn RepairTable.of(version: Int, plan: Plan, outage: Outage, name: Name) -> R
   for at, repair in repairs {
     invariant table.version == version
     invariant every sent in table.repairs { is_right_redirection(plan, outage, router, sent) }
+    invariant every sent in table.tunnels { is_right_entry(plan, outage, router, sent) }
     invariant every lost in table.unrepairable { is_unrepairable(plan, outage, router, lost) }
     invariant every done in 0..at { table.mentions(topology.routers[repairs[done].destination]) }
     invariant every left in at..repairs.size {
@@ -65,17 +85,24 @@ pub fn RepairTable.of(version: Int, plan: Plan, outage: Outage, name: Name) -> R
     }
 
     invariant table.repairs.all_distinct(sent => sent.destination)
+    invariant table.tunnels.all_distinct(sent => sent.destination)
     invariant table.unrepairable.all_distinct(lost => lost)
 
     destination = topology.routers[repair.destination]
     prove topology.routers.find(destination) == some(repair.destination)
-    match repair.via {
-      some(hop) => table.repairs.push(Redirection {
+    match repair.way {
+      :plain(hop) => table.repairs.push(Redirection {
         destination,
         neighbor: topology.routers[hop.to],
         link: topology.links[hop.link],
       })
-      none => table.unrepairable.push(destination)
+      :tunnel(tunnel) => table.tunnels.push(TunnelEntry {
+        destination,
+        neighbor: topology.routers[tunnel.hop.to],
+        link: topology.links[tunnel.hop.link],
+        end: topology.routers[tunnel.end],
+      })
+      :unrepairable => table.unrepairable.push(destination)
     }
   }
 

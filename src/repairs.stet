@@ -1,7 +1,8 @@
 // Works out how a router gets round an outage, until routing settles again.
 //
-// A repair hands traffic to a neighbor whose shortest paths to the destination are all intact. So
-// it relies on no other router's repair, and from there on the traffic never meets one.
+// A plain repair hands traffic to a neighbor whose shortest paths to the destination are all
+// intact. Failing that, a tunnel takes it by intact paths to another router whose own are. So
+// neither relies on another router's repair.
 must only panic explicitly
 
 part proofs/repairs
@@ -9,14 +10,16 @@ part proofs/repairs
 import ./alternates {
   Route, best_alternate, first_hops, is_first_hop, is_loop_free, is_preferred, is_right_route,
 }
+import ./damage { Damage }
 import ./distances { Distances }
 import ./outage { Outage }
 import ./plan { Plan }
 import ./topology { Hop, is_in_link_order }
+import ./tunnels { Tunnel, best_tunnel, first_legs, is_tunnel }
 import ./walks { Walk, is_path, length, path_splits, paths_join }
 
-// `via` is none if no neighbor is safe.
-pub data Repair { destination: Size, via: Hop? }
+pub type Way = plain(Hop) | tunnel(Tunnel) | unrepairable
+pub data Repair { destination: Size, way: Way }
 
 // Whether the router itself would hand traffic to something that has failed.
 pub spec fn needs_repair(
@@ -39,19 +42,45 @@ pub spec fn is_safe(distances: Distances, outage: Outage, hop: Hop, destination:
     and not outage.endangers(distances, hop.to, destination)
 }
 
+spec fn has_safe_hop(distances: Distances, outage: Outage, router: Int, destination: Int) -> Bool {
+  any hop in distances.topology.hops {
+    hop.from == router and is_safe(distances, outage, hop, destination)
+  }
+}
+
+// Whether traffic in the tunnel over this hop meets no failure, before its end or after.
+pub spec fn is_safe_tunnel(
+  distances: Distances,
+  outage: Outage,
+  hop: Hop,
+  end: Int,
+  destination: Int,
+) -> Bool {
+  is_tunnel(distances, hop, end, destination)
+    and is_safe(distances, outage, hop, end)
+    and not outage.endangers(distances, end, destination)
+}
+
 pub spec fn is_right_repair(
   distances: Distances,
   outage: Outage,
   router: Int,
   repair: Repair,
 ) -> Bool {
-  needs_repair(distances, outage, router, repair.destination) and match repair.via {
-    some(hop) => hop.from == router
-      and is_safe(distances, outage, hop, repair.destination)
-      and is_loop_free(distances, hop, repair.destination)
-    none => every hop in distances.topology.hops {
-      if hop.from == router { not is_safe(distances, outage, hop, repair.destination) }
-    }
+  destination = repair.destination
+  needs_repair(distances, outage, router, destination) and match repair.way {
+    :plain(hop) => hop.from == router
+      and is_safe(distances, outage, hop, destination)
+      and is_loop_free(distances, hop, destination)
+    :tunnel(tunnel) => tunnel.hop.from == router
+      and is_safe_tunnel(distances, outage, tunnel.hop, tunnel.end, destination)
+      and not has_safe_hop(distances, outage, router, destination)
+    :unrepairable => not has_safe_hop(distances, outage, router, destination)
+      and every hop in distances.topology.hops {
+        every end in 0..distances.topology.routers.size {
+          if hop.from == router { not is_safe_tunnel(distances, outage, hop, end, destination) }
+        }
+      }
   }
 }
 
@@ -75,11 +104,30 @@ spec fn is_first_choice(
   }
 }
 
+spec fn is_first_tunnel(
+  distances: Distances,
+  outage: Outage,
+  primary: Hop,
+  destination: Int,
+  tunnel: Tunnel,
+) -> Bool {
+  every hop in distances.topology.hops {
+    every end in 0..distances.topology.routers.size {
+      if hop.from == primary.from and is_safe_tunnel(distances, outage, hop, end, destination) {
+        tunnel.is_preferred(distances, primary, destination, hop, end)
+      }
+    }
+  }
+}
+
 pub spec fn is_best_repair(plan: Plan, outage: Outage, router: Int, repair: Repair) -> Bool {
-  is_right_repair(plan.distances, outage, router, repair)
-    and if repair.via is some(hop) {
-      plan.routes.get(router)?.get(repair.destination) is some(some(route))
-        and is_first_choice(plan.distances, outage, route, repair.destination, hop)
+  (distances, destination) = (plan.distances, repair.destination)
+  is_right_repair(distances, outage, router, repair)
+    and plan.routes.get(router)?.get(destination) is some(some(route))
+    and match repair.way {
+      :plain(hop) => is_first_choice(distances, outage, route, destination, hop)
+      :tunnel(tunnel) => is_first_tunnel(distances, outage, route.primary, destination, tunnel)
+      :unrepairable => true
     }
 }
 
@@ -101,6 +149,7 @@ pub fn repairs_at(plan: Plan, outage: Outage, router: Size) -> List<Repair> {
   if not topology.hops_from[router].any(hop => outage.breaks(topology, hop)) { return [] }
 
   exits = Exits.of(plan.distances, outage, router)
+  detours = Detours.of(plan.distances, outage, router, exits)
   var repairs = List<Repair>()
   for destination in 0..plan.routes.size {
     invariant every repair in repairs {
@@ -117,7 +166,9 @@ pub fn repairs_at(plan: Plan, outage: Outage, router: Size) -> List<Repair> {
       }
     }
 
-    if repair_for(plan, outage, router, destination, exits) is some(repair) { repairs.push(repair) }
+    if repair_for(plan, outage, router, destination, exits, detours) is some(repair) {
+      repairs.push(repair)
+    }
   }
 
   repairs
@@ -161,12 +212,31 @@ fn Exits.of(distances: Distances, outage: Outage, router: Size) -> Exits {
   Exits { hops, endangered }
 }
 
+// What a router chooses its tunnels from: the first legs that are safe, and what's in the way of
+// second legs.
+data Detours { legs: List<List<Hop>>, damage: Damage }
+
+// Returns none if the router doesn't begin tunnels.
+fn Detours.of(distances: Distances, outage: Outage, router: Size, exits: Exits) -> Detours? {
+  if not distances.topology.is_tunnel_router[router] { return none }
+  Detours {
+    legs: first_legs(distances, exits.hops, (neighbor, end) => not exits.endangered[neighbor][end]),
+    damage: Damage.of(distances.topology, outage),
+  }
+}
+
+fn Detours.best(self, distances: Distances, primary: Hop, destination: Size) -> Tunnel? {
+  obstacles = @damage.obstacles(distances, destination)
+  best_tunnel(distances, primary, destination, @legs, obstacles: obstacles)
+}
+
 fn repair_for(
   plan: Plan,
   outage: Outage,
   router: Size,
   destination: Size,
   exits: Exits,
+  detours: Detours?,
 ) -> Repair? {
   require max(router, destination) < plan.distances.topology.routers.size
   proved require exits.are_of(plan.distances, outage, router)
@@ -188,7 +258,14 @@ fn repair_for(
   }
 
   proof safe_is_loop_free(distances, outage, router, destination)
-  Repair { destination, via: choose(distances, route, destination, safe) }
+  if choose(distances, route, destination, safe) is some(hop) {
+    return Repair { destination, way: :plain(hop) }
+  }
+
+  match detours?.best(distances, route.primary, destination) {
+    some(tunnel) => Repair { destination, way: :tunnel(tunnel) }
+    none => Repair { destination, way: :unrepairable }
+  }
 }
 
 // Keeps to the plan where that's safe. The primary can be, if what broke is an equal-cost hop.
@@ -224,7 +301,7 @@ fn choose(distances: Distances, route: Route, destination: Size, safe: [Hop]) ->
 // Either is allowed, since its agent may not have installed the repair yet.
 pub spec fn may_forward(distances: Distances, outage: Outage, destination: Size, hop: Hop) -> Bool {
   is_first_hop(distances, hop, destination)
-    or is_right_repair(distances, outage, hop.from, Repair { destination, via: hop })
+    or is_right_repair(distances, outage, hop.from, Repair { destination, way: :plain(hop) })
 }
 
 // Agents don't hear of a failure at the same moment. So each hop of a packet's trail has an outage
@@ -255,7 +332,11 @@ pub proof fn repaired_traffic_is_spared(
   trail: [Hop],
   end: Int,
 ) {
-  require is_right_repair(distances, outage, repaired.from, Repair { destination, via: repaired })
+  require is_right_repair(distances, outage, repaired.from, Repair {
+    destination,
+    way: :plain(repaired),
+  })
+
   require is_path(distances.topology, repaired.to, end, trail)
   require is_forwarded(distances, known, destination, trail)
   require every other in known { are_nested(outage, other) }

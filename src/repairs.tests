@@ -1,10 +1,11 @@
 import ./model { Down }
-import ./sketch { Picks, Wiring, drawn, outage_of, wired }
+import ./sketch { Picks, Rings, Wiring, described, listing, outage_of, ring, wired }
 import ./topology { Description, Topology }
 
-// Describes a router's repair for D by its link. `failed` has links and routers, as in "S-E N".
-fn repair_in(network: Str, failed: Str, at: Str = "S") -> Text {
-  plan = Plan.of(drawn(network))
+// Describes a router's repair for D by its link, and a tunnel's end, as in "A-S to B". `failed` has
+// links and routers, as in "S-E N".
+fn repair_in(network: Str, failed: Str, at: Str = "S", listed: Str = "") -> Text {
+  plan = Plan.of(Topology.of(listing(listed, described(network))))
   Topology { routers, links, .. } = plan.distances.topology
   var outage = Outage {}
   for name in failed.words() {
@@ -13,7 +14,11 @@ fn repair_in(network: Str, failed: Str, at: Str = "S") -> Text {
 
   repairs = repairs_at(plan, outage, routers.find(at) else panic("there's no such router"))
   repair = repairs.first_where(each => routers[each.destination] == "D") else return "not needed"
-  links[(repair.via else return "unrepairable").link]
+  match repair.way {
+    :plain(hop) => links[hop.link]
+    :tunnel(tunnel) => "{links[tunnel.hop.link]} to {routers[tunnel.end]}"
+    :unrepairable => "unrepairable"
+  }
 }
 
 const square = "S-E 1, E-D 1, S-N 2, N-D 2"
@@ -60,8 +65,31 @@ test "past the backup, node protection comes first, then the cheaper path, then 
   expect repair_in("M, {square}, S-K 3, K-D 3, S-M 3, M-D 3", "S-E S-N") == "S-K"
 }
 
-test "a router repairs just what it must and can, by the best hop" (wiring: Wiring, picks: Picks) {
-  (network, outage) = (wired(wiring), outage_of(picks))
+test "a tunnel isn't used if anything on either leg has failed too" {
+  expect repair_in(ring, each("S-E", "E"), listed: "*") == "A-S to B"
+  expect repair_in(
+    ring,
+    "S-E {each("A-S", "A", "B-A", "B", "C-B", "C", "D-C", "D", "S")}",
+    listed: "*",
+  ) == "unrepairable"
+}
+
+test "an end isn't safe if just one of its equal-cost paths is broken" {
+  network = "S-D 1, S-N 1, N-P 2, P-A 1, P-B 1, A-D 1, B-D 1"
+  expect repair_in(network, "S-D", listed: "S P") == "S-N to P"
+  expect repair_in(network, "S-D {each("A", "B-D", "P-B")}", listed: "S P") == "unrepairable"
+}
+
+test "a repair's tunnel may begin on the primary link, which a route's never does" {
+  network = "S-E 1, E-D 2, S-N 1, N-D 2, E-P 1, P-D 2"
+  expect repair_in(network, "S-N E-D", listed: "*") == "S-E to P"
+}
+
+test "a tunnel takes the next of several parallel links once the cheapest has failed" {
+  expect repair_in("{ring}, A-S.2 3, A-S.3 2", "S-E A-S", listed: "*") == "A-S.3 to B"
+}
+
+fn expect_modeled_repairs(network: Description, outage: Outage) {
   down = Down { links: outage.links, routers: outage.routers }
   plan = Plan.of(Topology.of(network))
   for router, source in network.routers {
@@ -69,16 +97,38 @@ test "a router repairs just what it must and can, by the best hop" (wiring: Wiri
     expected = model.repairs(network, down, source)
     expect made.map(repair => Text(network.routers[repair.destination]))
       == expected.map(repair => repair.destination)
-    expect made.map(repair => repair.via.map(hop => Text(network.links[hop.link].id)))
+    expect made.map(repair => repair.hop().map(hop => Text(network.links[hop.link].id)))
       == expected.map(repair => repair.via?.link)
+    expect made.map(repair => repair.end().map(end => Text(network.routers[end])))
+      == expected.map(repair => repair.end)
   }
+}
+
+fn Repair.hop(self) -> Hop? {
+  match @way {
+    :plain(hop) => hop
+    :tunnel(tunnel) => tunnel.hop
+    :unrepairable => none
+  }
+}
+
+fn Repair.end(self) -> u16? {
+  if @way is :tunnel(tunnel) { tunnel.end } else { none }
+}
+
+test "a router repairs just what it must and can, by the best hop" (wiring: Wiring, picks: Picks) {
+  expect_modeled_repairs(wired(wiring), outage_of(picks))
+}
+
+test "where no hop is safe, a router takes the best safe tunnel" (rings: Rings, picks: Picks) {
+  expect_modeled_repairs(rings.network(), outage_of(picks))
 }
 
 // Follows a packet along every choice that the routers have, and fails the test if it loops.
 fn forward(network: Description, tables: [List<Repair>], at: Str, to: Size, hops_left: Int) {
   expect hops_left > 0
   router = network.routers.find(at) else panic("there's no such router")
-  if tables[router].first_where(repair => repair.destination == to)?.via is some(hop) {
+  if tables[router].first_where(repair => repair.destination == to)?.way is some(:plain(hop)) {
     return forward(network, tables, network.routers[hop.to], to, hops_left - 1)
   }
 

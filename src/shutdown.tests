@@ -40,7 +40,9 @@ test "a shutdown ends an agent's stream cleanly, after its last whole event" {
       sent = send("GET /routers/S/repairs/stream", key)
       expect sent.starts_with("HTTP/1.1 200") and sent.contains("text/event-stream")
       expect sent.contains("event: repairs\n")
-      expect sent.contains(`data: {"version":1,"repairs":[],"unrepairable":["D"]}` + "\n\n")
+      expect sent.contains(
+        `data: {"version":1,"repairs":[],"tunnels":[],"unrepairable":["D"]}` + "\n\n"
+      )
       expect sent.ends_with("\r\n0\r\n\r\n")
     },
   )

@@ -118,19 +118,24 @@ fn best_to_end(
   Tunnel { hop: nearest, end: u16(end), is_node_protecting: false }
 }
 
-// Picks the best tunnel that has one of these first legs, and doesn't begin with the `barred` hop.
+// Picks the best tunnel that has one of these first legs, doesn't begin with the `barred` hop, and
+// has a second leg that stays off the `obstacles`.
 pub fn best_tunnel(
   distances: Distances,
   primary: Hop,
   destination: Size,
   legs: [List<Hop>],
-  barred: Hop?,
+  barred: Hop? = none,
+  obstacles: [Size] = [],
 ) -> Tunnel? {
   var best: Tunnel? = none, best_rank = (true, 0, 0, u16(0))
   for end, to_end in legs {
     tunnel = best_to_end(distances, primary, destination, end, to_end, barred) else continue
     rank = tunnel.rank(distances, destination)
-    if best is none or rank < best_rank { (best, best_rank) = (tunnel, rank) }
+    if best is not none and rank >= best_rank { continue }
+    if obstacles.all(obstacle => avoids(distances, end, obstacle, destination)) {
+      (best, best_rank) = (tunnel, rank)
+    }
   }
 
   best
