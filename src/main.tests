@@ -976,13 +976,128 @@ test "a destination is unprotected if no listed router will do as its tunnel's e
   })
 }
 
+// Sums up S's table, as in "C via A; D via A to B; E": plain repairs, tunnels, and the
+// unrepairable.
+fn table_of_s(operator: TestClient) -> Text {
+  table = json.decode<RepairTable>(operator.get("/routers/S/repairs").body) catch _ {
+    panic("a table can be read")
+  }
+
+  repairs = table.repairs.map(sent => "{sent.destination} via {sent.neighbor}")
+  tunnels = table.tunnels.map(sent => "{sent.destination} via {sent.neighbor} to {sent.end}")
+  "{repairs.join(", ")}; {tunnels.join(", ")}; {table.unrepairable.join(", ")}"
+}
+
+test "a change to tunnels alone is a new table, for a stream and for an agent that reconnects" {
+  with_server(() => {
+    ann = log_in("ann")
+    agent = machine_of(ann, "/routers/S")
+    _ = upload_listing(ann, "*", ring)
+    live = agent.stream(stream_path)
+    _ = live.next(1s)
+    fail_link(ann, "S-E")
+    first = live.next(1s)
+    plain = `{"version":1,"repairs":[{"destination":"C","neighbor":"A","link":"A-S"}],`
+    expect first.body
+      == plain
+        + `"tunnels":[{"destination":"E","neighbor":"A","link":"A-S","end":"C"},`
+        + `{"destination":"D","neighbor":"A","link":"A-S","end":"B"}],"unrepairable":[]}`
+    live.close()
+
+    // This link lies beyond both ends.
+    fail_link(ann, "D-C")
+    resuming = agent.with_header("last-event-id", first.header("id"))
+    resumed = resuming.stream(stream_path)
+    expect resumed.next(1s).body == plain + `"tunnels":[],"unrepairable":["E","D"]}`
+    _ = ann.delete("/failures/link/D-C")
+    expect resumed.next(1s).body == first.body
+    resumed.close()
+
+    kill()
+    start([])
+    expect agent.get("/routers/S/repairs").body == first.body
+    expect resuming.stream(stream_path).read_for(20s).is_empty()
+  })
+}
+
+test "an agent is sent a table in which only a tunnel's end has changed" {
+  with_server(() => {
+    ann = log_in("ann")
+    _ = upload_listing(ann, "S P Q", "S-D 1, S-N 1, N-P 1, P-D 2, N-Q 1, Q-D 2, P-Q 1")
+    _ = ann.put("/failures/link/S-D", "")
+    live = machine_of(ann, "/routers/S").stream(stream_path)
+    first = live.next(1s).body
+    fail_link(ann, "P-D")
+    expect live.next(1s).body == first.replace(`"end":"P"`, `"end":"Q"`)
+  })
+}
+
+test "repairs begin and end tunnels only at the routers that the upload in use lists" {
+  with_server(() => {
+    ann = log_in("ann")
+    _ = upload_listing(ann, "S B", ring)
+    fail_link(ann, "S-E")
+    expect table_of_s(ann) == "C via A; D via A to B; E"
+
+    expect upload_listing(ann, "C S", ring).status() == 200
+    expect table_of_s(ann) == "C via A; E via A to C, D via A to C; "
+    expect upload_listing(ann, "E D C B A", ring).status() == 200
+    expect table_of_s(ann) == "C via A; ; E, D"
+    expect upload(ann, ring).status() == 200
+    expect table_of_s(ann) == "C via A; ; E, D"
+  })
+}
+
+test "a list that's waiting for its plan isn't in use yet" {
+  scenarios.run(failing_server.main, settings: admin_settings, () => {
+    ann = log_in("ann")
+    _ = upload_listing(ann, "S B", ring)
+    fail_link(ann, "S-E")
+    start(["PLANNING=fails"])
+    expect upload_listing(ann, "C S", enlarged(ring)).status() == 202
+    expect table_of_s(ann) == "C via A; D via A to B; E"
+
+    start(["PLANNING=works"])
+    await_plan(ann)
+    expect table_of_s(ann) == "C via A; E via A to C, D via A to C; "
+  })
+}
+
+test "a destination whose route shows no tunnel gets one once its backup isn't safe" {
+  with_server(() => {
+    ann = log_in("ann")
+    _ = upload_listing(ann, "*", "{ring}, A-E 1")
+    route = ann.get("/routers/S/routes/D")
+    expect route.json_at("route.backup") == `{"neighbor":"A","link":"A-S","node_protecting":false}`
+    expect route.json_at("route.tunnel") == "null"
+
+    fail_link(ann, "S-E")
+    expect table_of_s(ann) == "E via A, D via A, C via A; ; "
+    _ = ann.put("/failures/router/E", "")
+    expect table_of_s(ann) == "C via A; D via A to B; E"
+  })
+}
+
+test "a tunnel moves to another end when one of its equal-cost paths breaks" {
+  with_server(() => {
+    ann = log_in("ann")
+    _ = upload_listing(ann, "*", "{ring}, A-X 1, X-C 1")
+    fail_link(ann, "S-E")
+    expect table_of_s(ann) == "C via A; E via A to C, D via A to B; "
+    fail_link(ann, "C-B")
+    expect table_of_s(ann) == "; D via A to X, C via A to X; E"
+  })
+}
+
 // Most names are in several of these, so that a failure carries over from one to the next.
-table Network | sketch: Str {
-  plain       | "S-E 1, E-D 1, S-N 2, N-D 2, S-M 5, M-D 5"
-  reordered   | "M-D 1, N-D 2 9, S-M 2, S-N 1 4, E-D 2, S-E 1, N-E 1"
-  without_s   | "E-D 1, N-D 2"
-  other_ids   | "S-E.2 1, E-D 1, S-N 2, N-D.2 2, S-M 5, M-D 5"
-  e_renamed   | "S-F 1, F-D 1, S-N 2, N-D 2, S-M 5, M-D 5"
+table Network | listed: Str | sketch: Str {
+  plain       | ""          | "S-E 1, E-D 1, S-N 2, N-D 2, S-M 5, M-D 5"
+  reordered   | ""          | "M-D 1, N-D 2 9, S-M 2, S-N 1 4, E-D 2, S-E 1, N-E 1"
+  without_s   | ""          | "E-D 1, N-D 2"
+  other_ids   | ""          | "S-E.2 1, E-D 1, S-N 2, N-D.2 2, S-M 5, M-D 5"
+  e_renamed   | ""          | "S-F 1, F-D 1, S-N 2, N-D 2, S-M 5, M-D 5"
+  round       | "S E D M N" | "S-E 1, E-D 1, M-D 1, M-N 1, S-N 1, N-D 3"
+  fewer_ends  | "S D N"     | "S-E 1, E-D 1, M-D 1, M-N 1, S-N 1, N-D 3"
 }
 
 table Part    | kind: Str | id: Str {
@@ -999,9 +1114,10 @@ type Actions = List<Action> where it.size <= 16
 // What the server should hold.
 data World { version: Int, network: Description, down: Down }
 
-fn World.upload(edit self, operator: TestClient, network: Str) {
-  reply = upload(operator, network)
-  renamed = model.renamed(@network, described(network), @down)
+fn World.upload(edit self, operator: TestClient, listed: Str, sketch: Str) {
+  network = listing(listed, described(sketch))
+  reply = operator.put("/topology", json.encode(network))
+  renamed = model.renamed(@network, network, @down)
   if not renamed.is_empty() {
     expect renamed.any(failure => is_refused_for(reply, failure))
     return
@@ -1009,7 +1125,7 @@ fn World.upload(edit self, operator: TestClient, network: Str) {
 
   expect reply.int_at("version") == @version + 1
   @version += 1
-  @network = described(network)
+  @network = network
 }
 
 fn World.set(edit self, monitor: TestClient, part: Part, is_down: Bool) {
@@ -1097,8 +1213,8 @@ test "an agent that stays and one that comes and goes both get the model's repai
 
     for action in [Action.upload(first)] + actions {
       match action {
-        :upload(network) => world.upload(ann, network.sketch)
-        :upload_large(network) => world.upload(ann, enlarged(network.sketch))
+        :upload(network) => world.upload(ann, network.listed, network.sketch)
+        :upload_large(network) => world.upload(ann, network.listed, enlarged(network.sketch))
         :report(part) => world.set(monitor, part, is_down: true)
         :clear(part) => world.set(monitor, part, is_down: false)
         :roam => {
