@@ -15,7 +15,7 @@ import ./distances { Distances }
 import ./outage { Outage }
 import ./plan { Plan }
 import ./topology { Hop, is_in_link_order }
-import ./tunnels { Tunnel, best_tunnel, first_legs, is_tunnel }
+import ./tunnels { Tunnel, best_tunnel, first_legs, is_tunnel, shortlist }
 import ./walks { Walk, is_path, length, path_splits, paths_join }
 
 pub type Way = plain(Hop) | tunnel(Tunnel) | unrepairable
@@ -227,7 +227,7 @@ fn Detours.of(distances: Distances, outage: Outage, router: Size, exits: Exits) 
 
 fn Detours.best(self, distances: Distances, primary: Hop, destination: Size) -> Tunnel? {
   obstacles = @damage.obstacles(distances, destination)
-  best_tunnel(distances, primary, destination, @legs, obstacles: obstacles)
+  best_tunnel(distances, primary, destination, shortlist(distances, primary, @legs), obstacles)
 }
 
 fn repair_for(

@@ -155,3 +155,62 @@ test "no packet loops, even if some routers haven't heard of the latest failures
     for to in 0..6 { forward(network, tables, source, to, 6) }
   }
 }
+
+// `targets` has a packet's destination, and then the end of each tunnel that it's in.
+data Position { at: Size, targets: List<Size> }
+
+// Where a packet may be next. A router that has no repair for it may use any shortest path.
+fn Position.onward(self, network: Description, repairs: [Repair]) -> List<Position> {
+  target = @targets.last() else return []
+  if @at == target {
+    return [Position { at: @at, targets: @targets[..@targets.size - 1] }]
+  }
+
+  match repairs.first_where(repair => repair.destination == target)?.way else :unrepairable {
+    :plain(hop) => [Position { at: hop.to, targets: @targets }]
+    :tunnel(tunnel) => [Position { at: tunnel.hop.to, targets: @targets + [tunnel.end] }]
+    :unrepairable => {
+      paths = model.shortest_paths(network, network.routers[@at], network.routers[target])
+      paths.map(path => Position {
+        at: network.routers.find(path[0].to) else panic("there's no such router"),
+        targets: @targets,
+      })
+    }
+  }
+}
+
+// Follows a packet as `forward` does, but through tunnels too. It could go on for ever if it came
+// back to a position, or was wrapped without end. Returns the most tunnels that it's in at once.
+fn carry(network: Description, tables: [List<Repair>], trail: List<Position>) -> Int {
+  (behind, now) = (trail[..trail.size - 1], trail[trail.size - 1])
+  expect not behind.has(now) and now.targets.size <= 4  // a tunnel for each failure, at most
+  depths = now.onward(network, tables[now.at]).map(next => carry(network, tables, trail + [next]))
+  max(now.targets.size - 1, depths.max() else 0)
+}
+
+test "a tunnel from an agent that's behind is repaired by another, inside it" {
+  network = listing("*", described("{ring}, A-X 1, X-Y 1, Y-B 1"))
+  plan = Plan.of(Topology.of(network))
+  tables = List.filled_by(network.routers.size, router => {
+    failed = if router == 0 { ["S-E"] } else { ["S-E", "B-A"] }
+    repairs_at(plan, Outage { links: Set.of(failed.map(id => Text(id))) }, router)
+  })
+
+  expect carry(network, tables, [Position { at: 0, targets: [1] }]) == 2
+}
+
+test "no packet goes on for ever through tunnels, however far behind some routers are" (
+  rings: Rings,
+  picks: Picks,
+  lags: [Lag; 12],
+) {
+  network = rings.network()
+  plan = Plan.of(Topology.of(network))
+  tables = List.filled_by(network.routers.size, router => {
+    repairs_at(plan, outage_of(picks[..max(picks.size - lags[router], 0)]), router)
+  })
+
+  for at in 0..tables.size {
+    for to in 0..tables.size { _ = carry(network, tables, [Position { at, targets: [to] }]) }
+  }
+}

@@ -6,7 +6,7 @@
 must only panic explicitly
 
 import ./alternates { Route, avoids, is_loop_free, is_nearer_than_via, is_right_route }
-import ./distances { Distances }
+import ./distances { Distances, max_distance }
 import ./topology { Hop, is_in_link_order }
 
 pub data Tunnel { hop: Hop, end: u16, is_node_protecting: Bool }
@@ -60,10 +60,18 @@ pub spec fn Tunnel.is_preferred(
   @end <= end
 }
 
+// Links carry traffic both ways, so there's a path between any two routers that a tunnel concerns.
+fn distance(distances: Distances, from: Size, to: Size) -> Int {
+  require max(from, to) < distances.topology.routers.size
+  claim distances.at(from, to) == some(result) and 0 <= result <= max_distance
+
+  distances.between(from, to) else panic("the routers are connected")
+}
+
 fn reach_of(distances: Distances, hop: Hop, end: Size) -> Int {
   require max(hop.to, end) < distances.topology.routers.size
 
-  hop.metric + (distances.between(hop.to, end) else panic("a loop-free leg has a path"))
+  hop.metric + distance(distances, hop.to, end)
 }
 
 // Of parallel links, a tunnel only ever takes the cheapest, and there may be thousands.
@@ -98,65 +106,94 @@ pub fn first_legs(
   })
 }
 
-// Picks the best tunnel to one end, given that end's first legs.
-fn best_to_end(
-  distances: Distances,
-  primary: Hop,
-  destination: Size,
-  end: Size,
-  legs: [Hop],
-  barred: Hop?,
-) -> Tunnel? {
-  nearest = try legs.first_where(hop => hop != barred)
-  if not avoids(distances, end, primary.from, destination) { return none }
-  if avoids(distances, end, primary.to, destination)
-      and legs.first_where(hop => hop != barred and avoids(distances, hop.to, primary.to, end))
-        is some(hop) {
-    return Tunnel { hop, end: u16(end), is_node_protecting: true }
-  }
-
-  Tunnel { hop: nearest, end: u16(end), is_node_protecting: false }
+// A first leg, with all that's known of it before the destination is. A ring has hundreds for each
+// of a million routes, so these distances are only looked up once.
+pub type Candidate {
+  hop: Hop,
+  end: u16,
+  reach: u32,
+  avoids_next: Bool,  // whether it stays off the primary next router
+  end_to_router: u32,
+  end_to_next: u32,
 }
 
-// Picks the best tunnel that has one of these first legs, doesn't begin with the `barred` hop, and
-// has a second leg that stays off the `obstacles`.
+fn Candidate.of(distances: Distances, primary: Hop, hop: Hop, end: Size) -> Candidate {
+  Candidate {
+    hop,
+    end: u16(end),
+    reach: u32(reach_of(distances, hop, end)),
+    avoids_next: avoids(distances, hop.to, primary.to, end),
+    end_to_router: u32(distance(distances, end, primary.from)),
+    end_to_next: u32(distance(distances, end, primary.to)),
+  }
+}
+
+// Keeps the first legs that a destination with this primary hop could choose: to each end the
+// nearest, and the nearest that stays off the next router. None begins with the `barred` hop.
+pub fn shortlist(
+  distances: Distances,
+  primary: Hop,
+  legs: [List<Hop>],
+  barred: Hop? = none,
+) -> List<Candidate> {
+  var candidates = List<Candidate>()
+  for end, hops in legs {
+    nearest = hops.first_where(hop => hop != barred) else continue
+    candidates.push(Candidate.of(distances, primary, nearest, end))
+    protecting =
+      hops.first_where(hop => hop != barred and avoids(distances, hop.to, primary.to, end))
+    if protecting is some(hop) and hop != nearest {
+      candidates.push(Candidate.of(distances, primary, hop, end))
+    }
+  }
+
+  candidates
+}
+
+// Picks the best of the candidates whose second leg is loop-free and stays off the `obstacles`.
 pub fn best_tunnel(
   distances: Distances,
   primary: Hop,
   destination: Size,
-  legs: [List<Hop>],
-  barred: Hop? = none,
+  candidates: [Candidate],
   obstacles: [Size] = [],
 ) -> Tunnel? {
-  var best: Tunnel? = none, best_rank = (true, 0, 0, u16(0))
-  for end, to_end in legs {
-    tunnel = best_to_end(distances, primary, destination, end, to_end, barred) else continue
-    rank = tunnel.rank(distances, destination)
+  from_router = distance(distances, primary.from, destination)
+  from_next = distance(distances, primary.to, destination)
+  var best: Tunnel? = none, best_rank = (true, 0, u32(0), u16(0))
+  for candidate in candidates {
+    Candidate { hop, end, reach, avoids_next, end_to_router, end_to_next } = candidate
+    rest = distance(distances, end, destination)
+    if rest >= end_to_router + from_router { continue }
+    is_node_protecting = avoids_next and rest < end_to_next + from_next
+    rank = (not is_node_protecting, reach + rest, reach, hop.link)
     if best is not none and rank >= best_rank { continue }
     if obstacles.all(obstacle => avoids(distances, end, obstacle, destination)) {
-      (best, best_rank) = (tunnel, rank)
+      (best, best_rank) = (Tunnel { hop, end, is_node_protecting }, rank)
     }
   }
 
   best
 }
 
-fn Tunnel.rank(self, distances: Distances, destination: Size) -> (Bool, Int, Int, u16) {
-  reach = reach_of(distances, @hop, @end)
-  rest = distances.between(@end, destination) else panic("a loop-free leg has a path")
-  (not @is_node_protecting, reach + rest, reach, @hop.link)
-}
-
 // Returns the tunnel for each of a router's routes, or an empty list if none of them can have one.
 pub fn tunnels_from(distances: Distances, router: Size, routes: [Route?]) -> List<Tunnel?> {
-  topology = distances.topology
-  if not topology.is_tunnel_router[router] { return [] }
-  if not routes.any(entry => entry is some(route) and route.backup is none) { return [] }
+  if not distances.topology.is_tunnel_router[router] { return [] }
+  primaries = routes.map(route => if route?.backup is none { route?.primary } else { none })
+  if primaries.all(primary => primary is none) { return [] }
 
-  legs = first_legs(distances, topology.hops_from[router], (_, _) => true)
-  List.filled_by(routes.size, destination => {
-    route = try routes[destination]
-    if route.backup is not none { return none }
-    best_tunnel(distances, route.primary, destination, legs, barred: route.primary)
-  })
+  hops = distances.topology.hops_from[router]
+  legs = first_legs(distances, hops, (_, _) => true)
+  var tunnels = List.filled<Tunnel?>(routes.size, none)
+  for primary in hops {
+    if not primaries.has(primary) { continue }
+    candidates = shortlist(distances, primary, legs, barred: primary)
+    for destination, its_primary in primaries {
+      if its_primary == primary {
+        tunnels[destination] = best_tunnel(distances, primary, destination, candidates)
+      }
+    }
+  }
+
+  tunnels
 }
