@@ -1,96 +1,11 @@
 #!/usr/bin/env python3
 """Runs the largest topologies through the built server, and checks its answers independently."""
-import heapq
-import http.client
-import json
-import os
 import random
-import resource
-import subprocess
 import time
 from concurrent.futures import ThreadPoolExecutor
 
-ROUTERS, LINKS = 1000, 10000
-PORT = int(os.environ["PORT"])
-LOGIN = {"name": "ann", "password": "a long password"}
-NAMES = [f"R{at}".ljust(64, "x") for at in range(ROUTERS)]
-server = token = None
-
-
-def start():
-    global server
-    settings = {"ADMIN_NAME": LOGIN["name"], "ADMIN_PASSWORD": LOGIN["password"]}
-    server = subprocess.Popen(
-        [os.environ["PROGRAM"]], env=os.environ | settings, stdout=subprocess.PIPE
-    )
-    assert server.stdout.readline(), "the server didn't start"
-
-
-def send(method, path, body=None, headers={}):
-    connection = http.client.HTTPConnection("127.0.0.1", PORT, timeout=60)
-    signed = {"Authorization": f"Bearer {token}"} if token else {}
-    text = None if body is None else json.dumps(body, indent=2)
-    connection.request(method, path, text, {"Content-Type": "application/json"} | signed | headers)
-    return connection.getresponse()
-
-
-def call(method, path, body=None, status=200):
-    reply = send(method, path, body)
-    text = reply.read()
-    assert reply.status == status, (method, path, reply.status, text[:200])
-    return json.loads(text) if text else None
-
-
-def next_event(stream):
-    fields = {}
-    while (line := stream.readline()) != b"\n" or "data" not in fields:
-        assert line, "the stream ended"
-        name, _, value = line.decode().strip().partition(": ")
-        fields[name] = value
-    return fields["id"], json.loads(fields["data"])
-
-
-def network(wires):
-    links = [
-        {"id": f"L{at}".ljust(64, "x"), "from": NAMES[a], "to": NAMES[b], "metric": metric}
-        for at, (a, b, metric) in enumerate(wires)
-    ]
-    return {"routers": NAMES, "links": links}
-
-
-def await_plan():
-    deadline = time.monotonic() + 60
-    while call("GET", "/topology/status")["recomputing"]:
-        assert time.monotonic() < deadline, "the plan never came"
-        time.sleep(0.02)
-
-
-def search(links, origin, failed):
-    """Gives each router's distance from origin, and whether all of its shortest paths are intact."""
-    ways = {name: [] for name in NAMES}
-    for link in links:
-        ways[link["from"]].append((link["to"], link))
-        ways[link["to"]].append((link["from"], link))
-
-    found, waiting = {}, [(0, origin not in failed, origin)]
-    while waiting:
-        distance, is_intact, router = heapq.heappop(waiting)  # In a tie, a broken path is first.
-        if router not in found:
-            found[router] = (distance, is_intact)
-            for to, link in ways[router]:
-                works = is_intact and to not in failed and link["id"] not in failed
-                heapq.heappush(waiting, (distance + link["metric"], works, to))
-    return found
-
-
-def check_repairs(links, table, failed):
-    assert table["repairs"], "nothing was repaired"
-    searches = {}
-    for repair in table["repairs"]:
-        neighbor = repair["neighbor"]
-        if neighbor not in searches:
-            searches[neighbor] = search(links, neighbor, failed)
-        assert repair["link"] not in failed and searches[neighbor][repair["destination"]][1], repair
+from harness import LINKS, NAMES, ROUTERS, await_plan, call, check_repairs, crash_and_restart
+from harness import network, next_event, search, send, serving
 
 
 def mesh_with_a_failure_and_a_crash(draw):
@@ -113,9 +28,7 @@ def mesh_with_a_failure_and_a_crash(draw):
     assert len(routes) == ROUTERS - 1
     assert all(route["distance"] == distances[route["destination"]][0] for route in routes)
 
-    server.kill()
-    server.wait()
-    start()
+    crash_and_restart()
     live = send("GET", path, headers={"Last-Event-ID": last_id})
     failed.add(table["repairs"][0]["neighbor"])
     call("PUT", f"/failures/router/{table['repairs'][0]['neighbor']}", status=204)
@@ -217,11 +130,7 @@ def past_the_limits():
     call("PUT", "/topology", {"routers": NAMES + ["extra"], "links": []}, status=400)
 
 
-most_files = resource.getrlimit(resource.RLIMIT_NOFILE)[1]
-resource.setrlimit(resource.RLIMIT_NOFILE, (min(most_files, 8192), most_files))
-start()
-try:
-    token = call("POST", "/login", LOGIN)["token"]
+with serving():
     mesh_with_a_failure_and_a_crash(random.Random(1))
     longest_chain()
     parallel_links()
@@ -229,7 +138,3 @@ try:
     link_that_flaps_far_from_a_busy_hub()
     rename_with_every_link_failed()
     past_the_limits()
-    server.terminate()
-    assert server.wait(30) == 0, "the server didn't stop cleanly"
-finally:
-    server.kill()
