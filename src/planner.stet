@@ -21,9 +21,10 @@ const worker_count = 2
 pub fn add_workers(edit router: http.Router<Text>) {
   router.background(() => tasks.each_index(worker_count, _ => work_queue.worker(Planners, work)))
 
-  // An upload that's been accepted is tried until it has its plan, or a later one overtakes it.
+  // An upload that's been accepted is tried until it has its plan, or a later one overtakes it. A
+  // ring's tunnels take seconds, so on a slow machine the usual minute could cut off every try.
   router.background(() => {
-    options = jobs.Options { max_concurrent: 1, give_up: :not_ever }
+    options = jobs.Options { max_concurrent: 1, give_up: :not_ever, try_timeout: 10m }
     Recomputations {}.run(database, :exact, recompute, save, options)
   })
 }
