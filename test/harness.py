@@ -78,7 +78,7 @@ def network(wires):
 
 
 def await_plan():
-    deadline = time.monotonic() + 60
+    deadline = time.monotonic() + 180
     while call("GET", "/topology/status")["recomputing"]:
         assert time.monotonic() < deadline, "the plan never came"
         time.sleep(0.02)

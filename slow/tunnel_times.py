@@ -1,0 +1,90 @@
+#!/usr/bin/env python3
+"""Measures the times that README.md gives for tunnels, and checks those that a ring has to meet.
+
+After `stet build`, run it with PROGRAM=tmp/main, a free PORT, and DATA as an empty folder.
+"""
+import os
+import random
+import sys
+import time
+from concurrent.futures import ThreadPoolExecutor
+
+sys.path.insert(0, os.path.join(os.path.dirname(__file__), "..", "test"))
+from harness import LINKS, NAMES, ROUTERS, await_plan, call, crash_and_restart, network
+from harness import next_event, send, serving
+
+
+def timed(label, work):
+    began = time.monotonic()
+    work()
+    seconds = time.monotonic() - began
+    print(f"  {label}: {seconds:.3f} s", flush=True)
+    return seconds
+
+
+def plan(title, wires):
+    print(title)
+    listed = network(wires) | {"tunnel_routers": NAMES}
+    return timed("planned", lambda: (call("PUT", "/topology", listed, status=202), await_plan()))
+
+
+def link(at):
+    return "/failures/link/" + f"L{at}".ljust(64, "x")
+
+
+def router(at):
+    return f"/failures/router/{NAMES[at]}"
+
+
+def call_each(method, paths):
+    with ThreadPoolExecutor(32) as monitors:
+        list(monitors.map(lambda path: call(method, path, status=204), paths))
+
+
+def fail(label, failure, agents, earlier=()):
+    """Times a failure from its report until each of these agents has its new table."""
+    call_each("PUT", earlier)
+    streams = []
+    for at in agents:
+        key = call("POST", f"/routers/{NAMES[at]}/keys", {"label": "agent"}, status=201)["key"]
+        headers = {"Authorization": f"Bearer {key}"}
+        streams.append(send("GET", f"/routers/{NAMES[at]}/repairs/stream", headers=headers))
+        next_event(streams[-1])
+
+    seconds = timed(label, lambda: (call_each("PUT", [failure]), list(map(next_event, streams))))
+    for stream in streams:
+        stream.close()
+    call_each("DELETE", [failure, *earlier])
+    return seconds
+
+
+def ring(order, metric):
+    return [(a, b, metric()) for a, b in zip(order, order[1:] + order[:1])]
+
+
+with serving():
+    draw, everyone = random.Random(1), range(ROUTERS)
+    even = ring(list(everyone), lambda: 10)
+    assert plan("a ring", even) < 30
+    assert fail("a link", link(0), [0, 1]) < 0.2
+    assert fail("a router", router(1), [0, 2]) < 0.2
+    timed("a restart", crash_and_restart)
+
+    order = draw.sample(everyone, ROUTERS)
+    assert plan("a shuffled, uneven ring", ring(order, lambda: draw.randint(1, 65535))) < 30
+    assert fail("a link", link(0), order[:2]) < 0.2
+    timed("a restart", crash_and_restart)
+
+    plan("a ring with 9,000 parallel links", even + [(0, ROUTERS - 1, 10)] * (LINKS - ROUTERS))
+    fail("a link", link(0), [0, 1])
+
+    leaves = range(700, ROUTERS)
+    core = ring(list(range(700)), lambda: 10)
+    plan("a ring with 300 leaves", core + [(0, at, 1) for at in leaves])
+    fail("a link, after 301 others", link(0), [0], [link(at) for at in [300, *leaves]])
+
+    spokes = [(0, at, 1) for at in range(1, ROUTERS)]
+    rim = [(*draw.sample(range(1, ROUTERS), 2), 1) for _ in range(LINKS - len(spokes))]
+    plan("a hub that borders every router", spokes + rim)
+    fail("a neighbor, for the hub's agent", router(1), [0])
+    fail("the hub, for every agent", router(0), everyone)

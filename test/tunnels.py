@@ -1,0 +1,76 @@
+#!/usr/bin/env python3
+"""Runs the largest topologies that need tunnels through the built server.
+
+The gate's build isn't optimized, so their times are checked by slow/tunnel_times.py.
+"""
+import random
+
+from harness import LINKS, NAMES, ROUTERS, await_plan, call, network, next_event, search, send
+from harness import serving
+
+
+def plan(wires):
+    listed = network(wires) | {"tunnel_routers": NAMES}
+    call("PUT", "/topology", listed, status=202)
+    await_plan()
+    assert call("GET", "/topology") == listed
+    return listed["links"]
+
+
+def fail(kind, name, router):
+    """Gives the table that a failure brings the router, and clears the failure."""
+    live = send("GET", f"/routers/{router}/repairs/stream")
+    next_event(live)
+    call("PUT", f"/failures/{kind}/{name}", status=204)
+    table = next_event(live)[1]
+    live.close()
+    call("DELETE", f"/failures/{kind}/{name}", status=204)
+    return table
+
+
+def check_tunnels(links, router, table, failed):
+    """Checks a sample: with the router counted as failed too, both legs have to be intact."""
+    assert table["tunnels"], "nothing was tunneled"
+    for tunnel in table["tunnels"][::25]:
+        assert tunnel["link"] not in failed, tunnel
+        for start, end in [("neighbor", "end"), ("end", "destination")]:
+            assert search(links, tunnel[start], failed | {router})[tunnel[end]][1], tunnel
+
+
+def ring():
+    links = plan((at, (at + 1) % ROUTERS, 10) for at in range(ROUTERS))
+    routes = call("GET", f"/routers/{NAMES[0]}/routes")["routes"]
+    for to, end in [(1, 500), (2, 501), (499, 998)]:
+        tunnel = routes[to - 1]["tunnel"]
+        assert (tunnel["neighbor"], tunnel["end"]) == (NAMES[999], NAMES[end]), tunnel
+
+    counts = {"node_protected": 1, "tunnel_node_protected": 996, "tunnel_link_protected": 2}
+    for router in call("GET", "/coverage")["routers"]:
+        assert router == router | counts | {"unprotected": 0}, router
+
+    table = fail("link", links[0]["id"], NAMES[0])
+    assert [repair["destination"] for repair in table["repairs"]] == [NAMES[500]]
+    assert [tunnel["destination"] for tunnel in table["tunnels"]] == NAMES[1:500]
+    assert table["unrepairable"] == []
+    check_tunnels(links, NAMES[0], table, {links[0]["id"]})
+
+
+def hub_that_fails(draw):
+    spokes = [(0, at, 1) for at in range(1, ROUTERS)]
+    rim = [(*draw.sample(range(1, ROUTERS), 2), 1) for _ in range(LINKS - len(spokes))]
+    links = plan(spokes + rim)
+    check_tunnels(links, NAMES[1], fail("router", NAMES[0], NAMES[1]), {NAMES[0]})
+
+    # The hub has the most first legs to choose from.
+    assert fail("router", NAMES[1], NAMES[0])["unrepairable"] == [NAMES[1]]
+
+
+def longest_list():
+    too_many = network([]) | {"tunnel_routers": NAMES * 100}
+    assert call("PUT", "/topology", too_many, status=400)["error"] == "repeated_router"
+
+
+with serving():
+    ring()
+    hub_that_fails(random.Random(2))
+    longest_list()
