@@ -57,7 +57,7 @@ pub spec fn is_first_hop(distances: Distances, hop: Hop, destination: Int) -> Bo
     and whole == hop.metric + rest
 }
 
-proof fn has_first_hop(distances: Distances, router: Int, destination: Int) {
+pub proof fn has_first_hop(distances: Distances, router: Int, destination: Int) {
   claim if router != destination and distances.at(router, destination) is not none {
     any hop in distances.topology.hops {
       hop.from == router and is_first_hop(distances, hop, destination)

@@ -4,7 +4,7 @@ must only panic explicitly
 import ./alternates { Route, is_right_route, route_for }
 import ./distances { Distances }
 import ./topology { Topology }
-import ./tunnels { Tunnel, tunnels_from }
+import ./tunnels { Tunnel, are_right_tunnels, tunnels_from }
 
 // Tunnels are kept apart from the routes, so that a router with none can have an empty row.
 pub type Plan {
@@ -14,6 +14,8 @@ pub type Plan {
 }
   claim @routes.size == @distances.topology.routers.size
   claim every router, row in @routes { is_right_row(@distances, router, row) }
+  claim @tunnels.size == @routes.size
+  claim every router, row in @tunnels { are_right_tunnels(@distances, @routes[router], row) }
 
 // A router has a route to every other router that it can reach.
 spec fn is_right_row(distances: Distances, router: Int, row: [Route?]) -> Bool {

@@ -5,17 +5,21 @@
 // neither relies on another router's repair.
 must only panic explicitly
 
-part proofs/repairs
+part proofs/obstacles, proofs/repairs
 
 import ./alternates {
-  Route, best_alternate, first_hops, is_first_hop, is_loop_free, is_preferred, is_right_route,
+  Route, best_alternate, first_hops, has_first_hop, is_first_hop, is_loop_free, is_nearer_than_via,
+  is_preferred, is_right_route,
 }
 import ./damage { Damage }
 import ./distances { Distances }
 import ./outage { Outage }
 import ./plan { Plan }
 import ./topology { Hop, is_in_link_order }
-import ./tunnels { Tunnel, best_tunnel, first_legs, is_tunnel, shortlist }
+import ./tunnels {
+  Tunnel, are_first_legs, best_is_preferred, best_tunnel, first_legs, is_first_leg, is_tunnel,
+  shortlist, stands_in,
+}
 import ./walks { Walk, is_path, length, path_splits, paths_join }
 
 pub type Way = plain(Hop) | tunnel(Tunnel) | unrepairable
@@ -61,6 +65,19 @@ pub spec fn is_safe_tunnel(
     and not outage.endangers(distances, end, destination)
 }
 
+spec fn has_safe_tunnel(
+  distances: Distances,
+  outage: Outage,
+  router: Int,
+  destination: Int,
+) -> Bool {
+  any hop in distances.topology.hops {
+    any end in 0..distances.topology.routers.size {
+      hop.from == router and is_safe_tunnel(distances, outage, hop, end, destination)
+    }
+  }
+}
+
 pub spec fn is_right_repair(
   distances: Distances,
   outage: Outage,
@@ -76,11 +93,7 @@ pub spec fn is_right_repair(
       and is_safe_tunnel(distances, outage, tunnel.hop, tunnel.end, destination)
       and not has_safe_hop(distances, outage, router, destination)
     :unrepairable => not has_safe_hop(distances, outage, router, destination)
-      and every hop in distances.topology.hops {
-        every end in 0..distances.topology.routers.size {
-          if hop.from == router { not is_safe_tunnel(distances, outage, hop, end, destination) }
-        }
-      }
+      and not has_safe_tunnel(distances, outage, router, destination)
   }
 }
 
@@ -216,18 +229,94 @@ fn Exits.of(distances: Distances, outage: Outage, router: Size) -> Exits {
 // second legs.
 data Detours { legs: List<List<Hop>>, damage: Damage }
 
+spec fn Detours.are_of(self, distances: Distances, outage: Outage, router: Int) -> Bool {
+  @damage.is_of(distances.topology, outage)
+    and are_first_legs(distances, @legs)
+    and every end, hops in @legs {
+      (every kept in hops {
+        kept.from == router and is_safe(distances, outage, kept, end)
+      })
+        and every hop in distances.topology.hops {
+          if hop.from == router
+              and is_first_leg(distances, hop, end)
+              and is_safe(distances, outage, hop, end) {
+            any kept in hops { stands_in(kept, hop) }
+          }
+        }
+    }
+}
+
+spec fn are_detours(distances: Distances, outage: Outage, router: Int, detours: Detours?) -> Bool {
+  match detours {
+    some(found) => found.are_of(distances, outage, router)
+    none => distances.topology.is_tunnel_router.get(router) == some(false)
+  }
+}
+
 // Returns none if the router doesn't begin tunnels.
 fn Detours.of(distances: Distances, outage: Outage, router: Size, exits: Exits) -> Detours? {
+  require router < distances.topology.routers.size
+  proved require exits.are_of(distances, outage, router)
+  claim are_detours(distances, outage, router, result)
+
   if not distances.topology.is_tunnel_router[router] { return none }
   Detours {
-    legs: first_legs(distances, exits.hops, (neighbor, end) => not exits.endangered[neighbor][end]),
+    legs: first_legs(
+      distances,
+      exits.hops,
+      (neighbor, end) => exits.endangered.get(neighbor)?.get(end) == false,
+    ),
     damage: Damage.of(distances.topology, outage),
   }
 }
 
-fn Detours.best(self, distances: Distances, primary: Hop, destination: Size) -> Tunnel? {
-  obstacles = @damage.obstacles(distances, destination)
-  best_tunnel(distances, primary, destination, shortlist(distances, primary, @legs), obstacles)
+// The way round for a destination that no hop is safe for.
+fn way_by_tunnel(
+  distances: Distances,
+  outage: Outage,
+  primary: Hop,
+  destination: Size,
+  detours: Detours?,
+) -> Way {
+  require destination < distances.topology.routers.size
+  proved require distances.topology.hops.has(primary)
+  proved require are_detours(distances, outage, primary.from, detours)
+  proved require not has_safe_hop(distances, outage, primary.from, destination)
+  claim match result {
+    :plain(_) => false
+    :tunnel(tunnel) => tunnel.hop.from == primary.from
+      and is_safe_tunnel(distances, outage, tunnel.hop, tunnel.end, destination)
+      and is_first_tunnel(distances, outage, primary, destination, tunnel)
+    :unrepairable => not has_safe_tunnel(distances, outage, primary.from, destination)
+  }
+
+  Detours { legs, damage } = detours else return :unrepairable
+  candidates = shortlist(distances, primary, legs)
+  obstacles = damage.obstacles(distances, destination)
+  best = best_tunnel(distances, primary, destination, candidates, obstacles)
+  prove every end in 0..legs.size {
+    if end != destination and distances.at(end, destination) is not none {
+      outage.endangers(distances, end, destination) == any obstacle in obstacles {
+        not is_nearer_than_via(distances, end, obstacle, destination)
+      }
+    }
+  } by {
+    obstacles_show_danger(distances, outage, damage, obstacles, end, destination)
+  }
+
+  prove every hop in distances.topology.hops {
+    every end in 0..legs.size {
+      if hop.from == primary.from and is_safe_tunnel(distances, outage, hop, end, destination) {
+        best is some(tunnel) and tunnel.is_preferred(distances, primary, destination, hop, end)
+      }
+    }
+  } by {
+    best_is_preferred(
+      distances, primary, destination, legs, none, candidates, obstacles, best, hop, end,
+    )
+  }
+
+  :tunnel(best else return :unrepairable)
 }
 
 fn repair_for(
@@ -240,6 +329,7 @@ fn repair_for(
 ) -> Repair? {
   require max(router, destination) < plan.distances.topology.routers.size
   proved require exits.are_of(plan.distances, outage, router)
+  proved require are_detours(plan.distances, outage, router, detours)
   claim (result is not none) == needs_repair(plan.distances, outage, router, destination)
   claim if result is some(repair) {
     repair.destination == destination and is_best_repair(plan, outage, router, repair)
@@ -262,10 +352,7 @@ fn repair_for(
     return Repair { destination, way: :plain(hop) }
   }
 
-  match detours?.best(distances, route.primary, destination) {
-    some(tunnel) => Repair { destination, way: :tunnel(tunnel) }
-    none => Repair { destination, way: :unrepairable }
-  }
+  Repair { destination, way: way_by_tunnel(distances, outage, route.primary, destination, detours) }
 }
 
 // Keeps to the plan where that's safe. The primary can be, if what broke is an equal-cost hop.

@@ -5,13 +5,15 @@
 // the second.
 must only panic explicitly
 
+part proofs/tunnels
+
 import ./alternates { Route, avoids, is_loop_free, is_nearer_than_via, is_right_route }
 import ./distances { Distances, max_distance }
-import ./topology { Hop, is_in_link_order }
+import ./topology { Hop }
 
 pub data Tunnel { hop: Hop, end: u16, is_node_protecting: Bool }
 
-spec fn is_first_leg(distances: Distances, hop: Hop, end: Int) -> Bool {
+pub spec fn is_first_leg(distances: Distances, hop: Hop, end: Int) -> Bool {
   is_loop_free(distances, hop, end)
     and distances.topology.is_tunnel_router.get(hop.from) == some(true)
     and distances.topology.is_tunnel_router.get(end) == some(true)
@@ -74,13 +76,57 @@ fn reach_of(distances: Distances, hop: Hop, end: Size) -> Int {
   hop.metric + distance(distances, hop.to, end)
 }
 
+// Whether one hop is the other, or a parallel link that's a better way to the same neighbor.
+pub spec fn stands_in(one: Hop, other: Hop) -> Bool {
+  one.from == other.from
+    and one.to == other.to
+    and (one.metric < other.metric or (one.metric == other.metric and one.link <= other.link))
+}
+
+pub spec fn are_from_one_router(hops: [Hop]) -> Bool {
+  every hop in hops { hop.from == hops[0].from }
+}
+
 // Of parallel links, a tunnel only ever takes the cheapest, and there may be thousands.
 fn cheapest_to_each_neighbor(router_count: Size, hops: [Hop]) -> List<Hop> {
-  List
-    .filled_by(router_count, neighbor => {
-      hops.filter(hop => hop.to == neighbor).min_by(hop => hop.metric)
-    })
-    .filter_map(hop => hop)
+  proved require are_from_one_router(hops), every hop in hops { hop.to < router_count }
+  claim every kept in result { hops.has(kept) }
+  claim every hop in hops {
+    any kept in result { stands_in(kept, hop) }
+  }
+
+  by_neighbor = List.filled_by(router_count, neighbor => cheapest_to(hops, neighbor))
+  prove every hop in hops { by_neighbor[hop.to] is some(kept) and stands_in(kept, hop) }
+  by_neighbor.filter_map(hop => hop)
+}
+
+fn cheapest_to(hops: [Hop], neighbor: Int) -> Hop? {
+  proved require are_from_one_router(hops)
+  claim if result is some(kept) { hops.has(kept) }
+  claim every hop in hops {
+    if hop.to == neighbor { result is some(kept) and stands_in(kept, hop) }
+  }
+
+  hops.filter(hop => hop.to == neighbor).min_by(hop => (hop.metric, hop.link))
+}
+
+// Whether one hop has a shorter reach to the end than another, or the same and no later a link.
+spec fn is_as_near(distances: Distances, end: Int, one: Hop, other: Hop) -> Bool {
+  rest = distances.at(one.to, end) else return false
+  other_rest = distances.at(other.to, end) else return true
+  (reach, other_reach) = (one.metric + rest, other.metric + other_rest)
+  reach < other_reach or (reach == other_reach and one.link <= other.link)
+}
+
+spec fn are_legs_to(distances: Distances, end: Int, hops: [Hop]) -> Bool {
+  (every hop in hops { is_first_leg(distances, hop, end) }) and every later in 0..hops.size {
+    every earlier in 0..later { is_as_near(distances, end, hops[earlier], hops[later]) }
+  }
+}
+
+pub spec fn are_first_legs(distances: Distances, legs: [List<Hop>]) -> Bool {
+  legs.size == distances.topology.routers.size
+    and every end, hops in legs { are_legs_to(distances, end, hops) }
 }
 
 // Lists, for each end, the hops that begin a first leg to it, by reach and then by link. They're
@@ -89,26 +135,56 @@ fn cheapest_to_each_neighbor(router_count: Size, hops: [Hop]) -> List<Hop> {
 pub fn first_legs(
   distances: Distances,
   hops: [Hop],
-  is_open: fn(Size, Size) -> Bool,
+  is_open: pure fn(Size, Size) -> Bool,
 ) -> List<List<Hop>> {
-  topology = distances.topology
-  cheapest = cheapest_to_each_neighbor(topology.routers.size, hops)
-  List.filled_by(topology.routers.size, end => {
-    var legs = cheapest.filter(hop => {
-      topology.is_tunnel_router[hop.from]
-        and topology.is_tunnel_router[end]
-        and is_open(hop.to, end)
-        and avoids(distances, hop.to, hop.from, end)
-    })
+  proved require every hop in hops { distances.topology.hops.has(hop) }
+  proved require are_from_one_router(hops)
+  claim are_first_legs(distances, result)
+  claim every end, legs in result {
+    every kept in legs { hops.has(kept) and is_open(kept.to, end) }
+  }
 
-    legs.sort_by(hop => (reach_of(distances, hop, end), hop.link))
-    legs
+  claim every end, legs in result {
+    every hop in hops {
+      if is_first_leg(distances, hop, end) and is_open(hop.to, end) {
+        any kept in legs { stands_in(kept, hop) }
+      }
+    }
+  }
+
+  cheapest = cheapest_to_each_neighbor(distances.topology.routers.size, hops)
+  legs = List.filled_by(distances.topology.routers.size, end => {
+    legs_to(distances, end, cheapest.filter(hop => is_open(hop.to, end)))
   })
+
+  prove every end, to_end in legs {
+    every hop in cheapest {
+      if is_first_leg(distances, hop, end) and is_open(hop.to, end) { to_end.has(hop) }
+    }
+  }
+
+  legs
+}
+
+fn legs_to(distances: Distances, end: Size, hops: [Hop]) -> List<Hop> {
+  require end < distances.topology.routers.size
+  proved require every hop in hops { distances.topology.hops.has(hop) }
+  claim are_legs_to(distances, end, result)
+  claim every hop in result { hops.has(hop) }
+  claim every hop in hops {
+    if is_first_leg(distances, hop, end) { result.has(hop) }
+  }
+
+  is_listed = distances.topology.is_tunnel_router
+  if not is_listed[end] { return [] }
+  hops
+    .filter(hop => is_listed[hop.from] and avoids(distances, hop.to, hop.from, end))
+    .sorted_by(hop => (reach_of(distances, hop, end), hop.link))
 }
 
 // A first leg, with all that's known of it before the destination is. A ring has hundreds for each
 // of a million routes, so these distances are only looked up once.
-pub type Candidate {
+pub data Candidate {
   hop: Hop,
   end: u16,
   reach: u32,
@@ -117,7 +193,18 @@ pub type Candidate {
   end_to_next: u32,
 }
 
+pub spec fn Candidate.is_for(self, distances: Distances, primary: Hop) -> Bool {
+  is_first_leg(distances, @hop, @end)
+    and distances.at(@hop.to, @end) == some(Int(@reach) - @hop.metric)
+    and @avoids_next == is_nearer_than_via(distances, @hop.to, primary.to, @end)
+    and distances.at(@end, primary.from) == some(Int(@end_to_router))
+    and distances.at(@end, primary.to) == some(Int(@end_to_next))
+}
+
 fn Candidate.of(distances: Distances, primary: Hop, hop: Hop, end: Size) -> Candidate {
+  proved require distances.topology.hops.has(primary), is_first_leg(distances, hop, end)
+  claim result.hop == hop and result.end == end and result.is_for(distances, primary)
+
   Candidate {
     hop,
     end: u16(end),
@@ -128,6 +215,38 @@ fn Candidate.of(distances: Distances, primary: Hop, hop: Hop, end: Size) -> Cand
   }
 }
 
+// Whether this is as good as the leg over `hop` to `end`, whatever the destination is.
+pub spec fn Candidate.outdoes(
+  self,
+  distances: Distances,
+  primary: Hop,
+  hop: Hop,
+  end: Int,
+) -> Bool {
+  @end == end
+    and is_as_near(distances, end, @hop, hop)
+    and (@avoids_next or not is_nearer_than_via(distances, hop.to, primary.to, end))
+}
+
+pub spec fn is_shortlist(
+  distances: Distances,
+  primary: Hop,
+  legs: [List<Hop>],
+  barred: Hop?,
+  candidates: [Candidate],
+) -> Bool {
+  (every it in candidates {
+    it.is_for(distances, primary) and legs.get(it.end)?.has(it.hop) == true and it.hop != barred
+  })
+    and every end, hops in legs {
+      every hop in hops {
+        if hop != barred {
+          any it in candidates { it.outdoes(distances, primary, hop, end) }
+        }
+      }
+    }
+}
+
 // Keeps the first legs that a destination with this primary hop could choose: to each end the
 // nearest, and the nearest that stays off the next router. None begins with the `barred` hop.
 pub fn shortlist(
@@ -136,8 +255,13 @@ pub fn shortlist(
   legs: [List<Hop>],
   barred: Hop? = none,
 ) -> List<Candidate> {
+  proved require distances.topology.hops.has(primary), are_first_legs(distances, legs)
+  claim is_shortlist(distances, primary, legs, barred, result)
+
   var candidates = List<Candidate>()
   for end, hops in legs {
+    invariant is_shortlist(distances, primary, legs[..end], barred, candidates)
+
     nearest = hops.first_where(hop => hop != barred) else continue
     candidates.push(Candidate.of(distances, primary, nearest, end))
     protecting =
@@ -150,6 +274,41 @@ pub fn shortlist(
   candidates
 }
 
+// Whether the way from an end to the destination stays off the router and all of the obstacles.
+pub spec fn is_second_leg(
+  distances: Distances,
+  router: Int,
+  obstacles: [Size],
+  end: Int,
+  destination: Int,
+) -> Bool {
+  is_nearer_than_via(distances, end, router, destination)
+    and every obstacle in obstacles { is_nearer_than_via(distances, end, obstacle, destination) }
+}
+
+// Whether this is the best tunnel that the candidates give, or none because they give none.
+pub spec fn is_best_of(
+  distances: Distances,
+  primary: Hop,
+  destination: Int,
+  candidates: [Candidate],
+  obstacles: [Size],
+  best: Tunnel?,
+) -> Bool {
+  (if best is some(tunnel) {
+    (any it in candidates { it.hop == tunnel.hop and it.end == tunnel.end })
+      and is_second_leg(distances, primary.from, obstacles, tunnel.end, destination)
+      and tunnel.is_node_protecting
+        == protects_node(distances, primary, destination, tunnel.hop, tunnel.end)
+  })
+    and every it in candidates {
+      if is_second_leg(distances, primary.from, obstacles, it.end, destination) {
+        best is some(tunnel)
+          and tunnel.is_preferred(distances, primary, destination, it.hop, it.end)
+      }
+    }
+}
+
 // Picks the best of the candidates whose second leg is loop-free and stays off the `obstacles`.
 pub fn best_tunnel(
   distances: Distances,
@@ -158,15 +317,30 @@ pub fn best_tunnel(
   candidates: [Candidate],
   obstacles: [Size] = [],
 ) -> Tunnel? {
+  require destination < distances.topology.routers.size
+  proved require distances.topology.hops.has(primary)
+  proved require every it in candidates { it.is_for(distances, primary) }
+  proved require every obstacle in obstacles { obstacle < distances.topology.routers.size }
+  claim is_best_of(distances, primary, destination, candidates, obstacles, result)
+
   from_router = distance(distances, primary.from, destination)
   from_next = distance(distances, primary.to, destination)
-  var best: Tunnel? = none, best_rank = (true, 0, u32(0), u16(0))
-  for candidate in candidates {
+  var best: Tunnel? = none, best_rank = (true, 0, u32(0), u16(0), u16(0))
+  for at, candidate in candidates {
+    invariant is_best_of(distances, primary, destination, candidates[..at], obstacles, best)
+    invariant if best is some(tunnel) {
+      best_rank.0 == not tunnel.is_node_protecting
+        and distances.at(tunnel.end, destination) == some(best_rank.1 - best_rank.2)
+        and distances.at(tunnel.hop.to, tunnel.end) == some(Int(best_rank.2) - tunnel.hop.metric)
+        and best_rank.3 == tunnel.hop.link
+        and best_rank.4 == tunnel.end
+    }
+
     Candidate { hop, end, reach, avoids_next, end_to_router, end_to_next } = candidate
     rest = distance(distances, end, destination)
     if rest >= end_to_router + from_router { continue }
     is_node_protecting = avoids_next and rest < end_to_next + from_next
-    rank = (not is_node_protecting, reach + rest, reach, hop.link)
+    rank = (not is_node_protecting, reach + rest, reach, hop.link, end)
     if best is not none and rank >= best_rank { continue }
     if obstacles.all(obstacle => avoids(distances, end, obstacle, destination)) {
       (best, best_rank) = (Tunnel { hop, end, is_node_protecting }, rank)
@@ -176,21 +350,90 @@ pub fn best_tunnel(
   best
 }
 
-// Returns the tunnel for each of a router's routes, or an empty list if none of them can have one.
+// A route with no backup has the first tunnel that doesn't begin on its primary link, if there's
+// one. Any other has none.
+pub spec fn is_right_tunnel(
+  distances: Distances,
+  destination: Int,
+  entry: Route?,
+  shown: Tunnel?,
+) -> Bool {
+  route = entry else return shown is none
+  primary = route.primary
+  if route.backup is not none { return shown is none }
+  (if shown is some(tunnel) {
+    tunnel.hop.from == primary.from
+      and tunnel.hop != primary
+      and is_tunnel(distances, tunnel.hop, tunnel.end, destination)
+      and tunnel.is_node_protecting
+        == protects_node(distances, primary, destination, tunnel.hop, tunnel.end)
+  })
+    and every hop in distances.topology.hops {
+      every end in 0..distances.topology.routers.size {
+        if hop.from == primary.from
+            and hop != primary
+            and is_tunnel(distances, hop, end, destination) {
+          shown is some(tunnel) and tunnel.is_preferred(distances, primary, destination, hop, end)
+        }
+      }
+    }
+}
+
+// Whether each of a router's routes has its tunnel. The list may be empty if none has one.
+pub spec fn are_right_tunnels(distances: Distances, routes: [Route?], tunnels: [Tunnel?]) -> Bool {
+  (tunnels.is_empty() or tunnels.size == routes.size) and every destination, route in routes {
+    is_right_tunnel(distances, destination, route, tunnels.get(destination) else none)
+  }
+}
+
+// Whether these are all of a router's first legs, but for those that another stands in for.
+spec fn are_all_legs(distances: Distances, router: Int, legs: [List<Hop>]) -> Bool {
+  are_first_legs(distances, legs) and every end, hops in legs {
+    (every kept in hops { kept.from == router }) and every hop in distances.topology.hops {
+      if hop.from == router and is_first_leg(distances, hop, end) {
+        any kept in hops { stands_in(kept, hop) }
+      }
+    }
+  }
+}
+
 pub fn tunnels_from(distances: Distances, router: Size, routes: [Route?]) -> List<Tunnel?> {
+  require router < distances.topology.routers.size, routes.size == distances.topology.routers.size
+  proved require every destination, entry in routes {
+    if entry is some(route) { is_right_route(distances, router, destination, route) }
+  }
+
+  claim are_right_tunnels(distances, routes, result)
+
   if not distances.topology.is_tunnel_router[router] { return [] }
   primaries = routes.map(route => if route?.backup is none { route?.primary } else { none })
   if primaries.all(primary => primary is none) { return [] }
 
   hops = distances.topology.hops_from[router]
   legs = first_legs(distances, hops, (_, _) => true)
+  prove are_all_legs(distances, router, legs)
   var tunnels = List.filled<Tunnel?>(routes.size, none)
-  for primary in hops {
+  for at, primary in hops {
+    invariant tunnels.size == routes.size
+    invariant every to in 0..routes.size {
+      is_right_tunnel(distances, to, routes[to], tunnels[to])
+        or (primaries[to] is some(left) and hops[at..].has(left))
+    }
+
     if not primaries.has(primary) { continue }
     candidates = shortlist(distances, primary, legs, barred: primary)
     for destination, its_primary in primaries {
+      invariant tunnels.size == routes.size
+      invariant every to in 0..routes.size {
+        is_right_tunnel(distances, to, routes[to], tunnels[to])
+          or (primaries[to] is some(left) and hops[at + 1..].has(left))
+          or (primaries[to] == primary and to >= destination)
+      }
+
       if its_primary == primary {
-        tunnels[destination] = best_tunnel(distances, primary, destination, candidates)
+        tunnel = best_tunnel(distances, primary, destination, candidates)
+        proof best_is_right(distances, routes[destination], destination, legs, candidates, tunnel)
+        tunnels[destination] = tunnel
       }
     }
   }
