@@ -110,8 +110,8 @@ proof fn is_bounded(topology: Topology, from: Int, row: [Int?], to: Int) {
   is_bounded(topology, from, row, last.from)
 }
 
-pub proof fn Distances.is_never_negative(self, from: Int, to: Int) {
-  claim if @at(from, to) is some(distance) { distance >= 0 }
+pub proof fn Distances.is_in_range(self, from: Int, to: Int) {
+  claim if @at(from, to) is some(distance) { 0 <= distance <= max_distance }
 
   if @at(from, to) is not none { is_bounded(@topology, from, @rows[from], to) }
 }

@@ -5,14 +5,14 @@
 // neither relies on another router's repair.
 must only panic explicitly
 
-part proofs/obstacles, proofs/repairs
+part proofs/obstacles, proofs/packets, proofs/repairs
 
 import ./alternates {
   Route, best_alternate, first_hops, has_first_hop, is_first_hop, is_loop_free, is_nearer_than_via,
   is_preferred, is_right_route,
 }
 import ./damage { Damage }
-import ./distances { Distances }
+import ./distances { Distances, max_distance }
 import ./outage { Outage }
 import ./plan { Plan }
 import ./topology { Hop, is_in_link_order }
@@ -378,7 +378,7 @@ fn choose(distances: Distances, route: Route, destination: Size, safe: [Hop]) ->
     }
   }
 
-  proof distances.is_never_negative(route.primary.to, route.primary.from)
+  proof distances.is_in_range(route.primary.to, route.primary.from)
   if safe.has(route.primary) { return route.primary }
   if route.backup is some(backup) and safe.has(backup.hop) { return backup.hop }
   best_alternate(distances, route.primary, destination, safe)?.hop
@@ -433,7 +433,8 @@ pub proof fn repaired_traffic_is_spared(
   trail_stays_clear(distances, outage, known, destination, repaired.to, end, trail)
 }
 
-// No packet comes back to a router that it has left, however far behind each agent is.
+// Without tunnels, no packet comes back to a router that it has left, however far behind each agent
+// is. proofs/packets.stet has the same two rules for packets that tunnels carry.
 pub proof fn traffic_never_loops(
   distances: Distances,
   known: [Outage],

@@ -84,7 +84,7 @@ proof fn obstacle_endangers(
     prove every hop in distances.topology.hops {
       if hop.from == to { not is_first_hop(distances, hop, to) }
     } by {
-      distances.is_never_negative(hop.to, to)
+      distances.is_in_range(hop.to, to)
     }
 
     prove not outage.spares(distances.topology, lead[lead.size - 1])

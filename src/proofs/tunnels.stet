@@ -44,7 +44,7 @@ proof fn best_is_right(
   claim is_right_tunnel(distances, destination, entry, best)
 
   primary = entry?.primary else return
-  distances.is_never_negative(primary.to, primary.from)
+  distances.is_in_range(primary.to, primary.from)
 
   // A link that's parallel to the primary would be a backup, so the primary stands in for no other.
   prove every hop in distances.topology.hops {
