@@ -7,9 +7,11 @@ must only panic explicitly
 
 part proofs/tunnels
 
-import ./alternates { Route, avoids, is_loop_free, is_nearer_than_via, is_right_route }
+import ./alternates {
+  Route, avoids, is_loop_free, is_nearer_than_via, is_right_route, traffic_never_reaches,
+}
 import ./distances { Distances, max_distance }
-import ./topology { Hop }
+import ./topology { Description, Hop }
 
 pub data Tunnel { hop: Hop, end: u16, is_node_protecting: Bool }
 
@@ -22,6 +24,29 @@ pub spec fn is_first_leg(distances: Distances, hop: Hop, end: Int) -> Bool {
 // Whether the operator listed both the router and the end, and both legs are loop-free.
 pub spec fn is_tunnel(distances: Distances, hop: Hop, end: Int, destination: Int) -> Bool {
   is_first_leg(distances, hop, end) and is_nearer_than_via(distances, end, hop.from, destination)
+}
+
+// In the operator's words: both of a tunnel's routers are in the upload's list, and no shortest
+// path of either leg touches the router that began it.
+pub proof fn tunnel_is_listed_and_never_returns(
+  distances: Distances,
+  upload: Description,
+  tunnel: Tunnel,
+  destination: Int,
+  first: [Hop],
+  second: [Hop],
+) {
+  require distances.topology.is_graph_of(upload)
+  require is_tunnel(distances, tunnel.hop, tunnel.end, destination)
+  require distances.is_shortest_path(tunnel.hop.to, tunnel.end, first)
+  require distances.is_shortest_path(tunnel.end, destination, second)
+  claim upload.tunnel_routers is some(listed)
+    and listed.has(upload.routers[tunnel.hop.from])
+    and listed.has(upload.routers[tunnel.end])
+  claim every hop in [tunnel.hop] + first + second { hop.to != tunnel.hop.from }
+
+  traffic_never_reaches(distances, tunnel.hop.to, tunnel.hop.from, tunnel.end, first)
+  traffic_never_reaches(distances, tunnel.end, tunnel.hop.from, destination, second)
 }
 
 // Whether both legs also stay off the primary next router.
