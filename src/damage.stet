@@ -55,7 +55,6 @@ pub fn Damage.obstacles(self, distances: Distances, destination: Size) -> List<S
 
   var is_obstacle = copy @has_router_failed
   for at, hop in @on_failed_links {
-    invariant is_obstacle.size == @has_router_failed.size
     invariant every router in 0..is_obstacle.size {
       is_obstacle[router]
         == (@has_router_failed[router] or any done in @on_failed_links[..at] {

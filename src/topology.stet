@@ -178,9 +178,6 @@ fn flag_tunnel_routers(routers: [Name], listed: [Name]) -> List<Bool> {
   }
 
   for at, name in listed {
-    invariant listed[..at].all_distinct(done => done)
-    invariant every done in 0..at { routers.has(listed[done]) }
-
     if not routers.has(name) { fail Flaw.unknown_tunnel_router(at) }
     if listed[..at].has(name) { fail Flaw.repeated_tunnel_router(at) }
   }

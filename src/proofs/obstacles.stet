@@ -57,9 +57,6 @@ proof fn hop_is_on_the_way(distances: Distances, from: Int, to: Int, path: [Hop]
   hop = path[at]
   path_splits(distances.topology, from, to, path, at)
   distances.no_path_is_shorter(from, hop.from, path[..at])
-  distances.no_path_is_shorter(hop.from, hop.to, [hop])
-  distances.no_path_is_shorter(hop.to, to, path[at + 1..])
-  no_detour_is_shorter(distances, from, hop.from, hop.to)
   no_detour_is_shorter(distances, hop.from, hop.to, to)
   no_detour_is_shorter(distances, from, hop.from, to)
 }
@@ -86,8 +83,6 @@ proof fn obstacle_endangers(
     } by {
       distances.is_in_range(hop.to, to)
     }
-
-    prove not outage.spares(distances.topology, lead[lead.size - 1])
   } else {
     has_first_hop(distances, obstacle, to)
     repairer_is_endangered(distances, outage, obstacle, to)

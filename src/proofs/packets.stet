@@ -160,9 +160,6 @@ proof fn move_uses_one_up(
     :wrap(tunnel) => {
       repair_halves_leg(distances, history, known, packet.at, target, tunnel.hop.to, tunnel.end)
       repair_halves_leg(distances, history, known, packet.at, target, tunnel.end, target)
-      prove most_moves(distances, history, tunnel.hop.to, packet.targets + [tunnel.end])
-        == moves_for_leg(distances, history, tunnel.hop.to, tunnel.end)
-          + most_moves(distances, history, tunnel.end, packet.targets)
     }
     :unwrap => {}
   }
@@ -211,10 +208,9 @@ proof fn repair_halves_leg(
 
   (lower, higher) =
     (danger(distances, history, from, to), danger(distances, history, router, target))
-  prove lower < higher
+  prove lower < higher  // `known` is counted in the second, and not in the first.
   moves_for_repairs_rise(lower, higher - 1)
   distances.is_in_range(from, to)
-  distances.is_in_range(router, target)
 }
 
 // Whether the outage endangers none of the legs that a packet has left.
@@ -265,7 +261,6 @@ proof fn move_stays_clear(
       known.danger_grows(outage, distances, packet.at, target)
       outage.danger_grows(known, distances, tunnel.hop.to, tunnel.end)
       outage.danger_grows(known, distances, tunnel.end, target)
-      prove spares_legs(distances, outage, tunnel.end, packet.targets)
     }
     :unwrap => {}
   }

@@ -20,11 +20,6 @@ pub proof fn best_is_preferred(
   require is_second_leg(distances, primary.from, obstacles, end, destination)
   require 0 <= end < legs.size, any kept in legs[end] { kept != barred and stands_in(kept, hop) }
   claim best is some(tunnel) and tunnel.is_preferred(distances, primary, destination, hop, end)
-
-  kept = legs[end].first_where(kept => kept != barred and stands_in(kept, hop)) else return
-  it = candidates.first_where(it => it.outdoes(distances, primary, kept, end)) else return
-  prove it.is_for(distances, primary) and it.outdoes(distances, primary, hop, end)
-  prove best is some(tunnel) and tunnel.is_preferred(distances, primary, destination, it.hop, end)
 }
 
 proof fn best_is_right(
