@@ -1,7 +1,7 @@
 # Notes
 
 ## Open questions
-None.
+- **Should a restart serve repairs before the routes' tunnels are planned?** It makes the whole plan first, as it always has, but for a ring of 1,000 listed routers that now takes up to 9 s and not 0.2 s. Reports and agents have to wait that long. Repairs don't need the routes' tunnels, so the alternative is to plan those afterward, and have routes and coverage wait instead.
 
 ## Rules that must always hold
 1. A backup never sends my traffic back. N is offered for destination D at router S only if distance(N, D) < distance(N, S) + distance(S, D).

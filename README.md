@@ -1,6 +1,6 @@
 # Loop-Free Alternate Planner
 
-An HTTP service for a network that runs link-state routing. Operators upload its topology, and the service precomputes each router's shortest paths and loop-free backups (RFC 5286). When a monitor reports a failed link or router, each router's agent is streamed its repairs.
+An HTTP service for a network that runs link-state routing. Operators upload its topology, and the service precomputes each router's shortest paths and loop-free backups (RFC 5286), and tunnels where no neighbor will do (RFC 7490). When a monitor reports a failed link or router, each router's agent is streamed its repairs.
 
 ## Running it
 Build it with `stet build`, and start it with the first operator's name and password:
@@ -25,20 +25,47 @@ It listens on 127.0.0.1:8080 and keeps its data in data/. HOST, PORT and DATA ch
 
 The stream sends an event named `repairs`, with this data:
 
-    {"version":1,"repairs":[{"destination":"D","neighbor":"N","link":"S-N"}],"unrepairable":["E"]}
+    {"version":1,"repairs":[{"destination":"D","neighbor":"N","link":"S-N"}],"tunnels":[],"unrepairable":["E"]}
 
 Each event is the router's whole table, so an agent replaces all of its repairs with the new ones. It reconnects with the last event's id in `Last-Event-ID`, and is then sent a table only if its own is out of date.
 
 **If you write an agent, have it drop its repairs once its own router's routing has settled,** as RFC 5286 has it. The server never times a repair out, and one that's kept can loop with a router that has settled. An agent confirms nothing, and is only sent the table that holds now.
 
+## Tunnels
+On a ring, a neighbor usually sends traffic straight back. So a router can instead wrap it and send it over a link to a neighbor. Routing carries it from there to an **end**, which unwraps it and forwards it to the destination. Only the routers in an upload's `tunnel_routers` begin or end tunnels, but any may carry them. With no list there are none.
+
+A route with no backup shows its `tunnel`, if it has one. A plain repair always comes first, and a destination that has none gets the first safe tunnel, which needn't be the one that its route shows. NOTES.md has the rules. On the ring S, E, D, C, B, A, with link S-E down, S's agent is sent:
+
+    {"version":1,"repairs":[{"destination":"C","neighbor":"A","link":"A-S"}],
+     "tunnels":[{"destination":"E","neighbor":"A","link":"A-S","end":"C"},{"destination":"D","neighbor":"A","link":"A-S","end":"B"}],
+     "unrepairable":[]}
+
+If you write an agent:
+- For each entry in `tunnels`, wrap the `destination`'s traffic, address it to `end`, and send it over `link` to `neighbor`. An end unwraps what's addressed to it, and treats what's inside like any other traffic.
+- `tunnels` is always there, in the order of `routers`. Each destination with a failed first hop is in just one of `repairs`, `tunnels` and `unrepairable`. So an older agent never takes a tunnel for a plain hop, and leaves that destination to routing.
+- A change to tunnels alone is a new table, on a stream and after a reconnect. Replace and drop tunnels along with the plain repairs.
+- **Treat wrapped traffic like any other traffic for its end, repairs included.** So while an agent is behind, its tunnel may be wrapped in another router's, and tunnels can nest.
+- **Traffic may pass a router again inside a tunnel,** so don't drop it for that. It loops only if it could go on for ever.
+
+These are the worst times measured on four cores, with 1,000 routers that are all listed. slow/tunnel_times.py measures them again.
+
+| Topology | Planned in | From a first failure's report to its agent |
+|-|-|-|
+| A ring with equal metrics | 5.5 s | 0.05 s |
+| A ring with random metrics, and its routers in a random order | 8.1 s | 0.04 s |
+| A ring with 9,000 parallel links | 4.9 s | 0.15 s |
+| A hub that borders every router, with 10,000 links | 1 s | 0.18 s for the hub's agent. If the hub itself fails, 6.7 s until all 1,000 agents have their tables |
+
+**A restart makes the plan again before it serves anything,** which took up to 9.2 s for those rings. An earlier build can't open data that has an upload with `tunnel_routers`.
+
 ## Routes
 | Route | Who | What it does |
 |-|-|-|
-| `PUT /topology` | operators | Replaces the topology. It's 200 if the plan is ready, and 202 if it's being made in the background. A link may have a `reverse_metric`. It's 409 if it renames a failure (below) |
+| `PUT /topology` | operators | Replaces the topology. It's 200 if the plan is ready, and 202 if it's being made in the background. A link may have a `reverse_metric`, and the upload `tunnel_routers`. It's 409 if it renames a failure (below) |
 | `GET /topology`, `GET /topology/status` | operators | The last upload, and which version is in use |
-| `GET /routers/:router/routes` | operators | Each destination's distance, primary hop and backup, and those that are `unprotected` or `unreachable` |
+| `GET /routers/:router/routes` | operators | Each destination's distance, primary hop, backup and tunnel, and those that are `unreachable`, or `unprotected` by either |
 | `GET /routers/:router/routes/:destination` | operators | One route, with its path and its equal-cost hops |
-| `GET /coverage` | operators | How many destinations each router protects |
+| `GET /coverage` | operators | How many destinations each router protects, by backups and by tunnels |
 | `PUT`, `DELETE /failures/link/:id` or `/failures/router/:name` | monitors, operators | Reports a failure, or clears it |
 | `GET /failures` | monitors, operators | What's reported as failed |
 | `GET /routers/:router/repairs`, `…/repairs/stream` | its agent, operators | Its repairs, once or as server-sent events |
@@ -48,7 +75,7 @@ Each event is the router's whole table, so an agent replaces all of its repairs 
 | `POST`, `GET /operators`, `DELETE /operators/:id` | the admin | Adds, lists and removes operators |
 | `GET /healthz` | anyone | Says that it's up |
 
-A topology may have 1,000 routers and 10,000 links. On four cores, one of that size is planned in about a second and 150 MB. A repair for a first failure then reaches its agent in about 25 ms. Each report has every router that's next to any failure work its table out again, so with 20 routers down it takes about 0.5 s, and with one down that borders all of the others, 2 to 4 s.
+A topology may have 1,000 routers and 10,000 links. On four cores and with no tunnels, one of that size is planned in about a second and 150 MB. A repair for a first failure then reaches its agent in about 25 ms. Each report has every router that's next to any failure work its table out again, so with 20 routers down it takes about 0.5 s, and with one down that borders all of the others, 2 to 4 s.
 
 The server allows three streams for each MB of its memory limit, and logins need one of those places too. So for 1,000 agents, give it at least 400 MB (STET_MEMORY) and 4,096 open files.
 
@@ -64,14 +91,15 @@ Failures still go by name. So a rename that's spread over two uploads isn't noti
 
 ## What's proved
 These hold for every topology and every set of failures, whenever a call gives an answer:
-- **The graph is the upload's.** It has the same routers and link ids, and each link has its own ends and its own metric in each direction. An upload that's been read is turned into one unless it repeats a name or an id, or has a link to an unlisted router or from a router to itself.
+- **The graph is the upload's.** It has the same routers, tunnel routers and link ids, and each link has its own ends and its own metric in each direction. An upload that's been read is turned into one unless it repeats a name or an id in a list, has a link or a tunnel router that names an unknown router, or has a link from a router to itself.
 - **Distances.** A distance is the length of a real path, no path is shorter, and no sum overflows.
 - **Primaries.** A router has a route to each router that it can reach. Its primary hop begins a shortest path, and is the earliest link that does.
 - **Backups.** A backup meets the loop-free inequality, so none of its shortest paths comes back through the router. It's called node-protecting just when it meets the inequality for the primary next router too. No backup is missed, and the one chosen is the first in NOTES.md's order.
-- **What operators are shown.** Each route has the plan's distance, primary and backup under the right names, and a router's table lists just the right destinations as unprotected or unreachable.
-- **Repairs.** A repair's own hop, and every shortest path from there on, avoids all of the failures, by the names in the upload. Of the safe hops, it's the first in NOTES.md's order.
-- **An agent's table** has one entry for each destination with a failed first hop, and no others. Each names its own repair's neighbor and link, or is unrepairable because no neighbor is safe. An event's JSON says just that table.
-- **No packet loops** while failures add up, however far behind each agent is, and even if routers change their repairs as it travels. A repaired packet meets none of the failures that its repair was for. Both take it that a router with no repair still uses the upload's shortest paths. So they stop once routing settles, a failure is cleared or the topology changes, and loops can form then.
+- **Tunnels.** A tunnel begins and ends at routers in the upload's list, and no shortest path of either leg comes back through the router that began it. A route's tunnel is called node-protecting just when both legs meet their inequalities for the primary next router too. A route with a backup has no tunnel. Any other has the first in NOTES.md's order that doesn't begin on its primary link, if there is one.
+- **What operators are shown.** Each route has the plan's distance, primary, backup and tunnel under the right names, and a router's table lists just the right destinations as unprotected or unreachable.
+- **Repairs.** A plain repair's own hop, and every shortest path from there on, avoids all of the failures, by the names in the upload. Of the safe hops, it's the first in NOTES.md's order. A repair is a tunnel only if no hop is safe. Its link and every shortest path of both legs then avoid all of the failures, and it's the first such tunnel in NOTES.md's order.
+- **An agent's table** has one entry for each destination with a failed first hop, and no others. Each names its own repair's neighbor and link, and a tunnel's end, or is unrepairable because no neighbor and no tunnel is safe. An event's JSON says just that table.
+- **No packet loops** while failures add up, however far behind each agent is, and even if routers change their repairs as it travels. With plain repairs alone it never passes a router twice. With tunnels too, however they nest, it can't go on for ever. A repaired packet meets none of the failures that its repair or tunnel was for. These take it that a router with no repair still uses the upload's shortest paths, and that routers handle wrapped traffic as described above. So they stop once routing settles, a failure is cleared or the topology changes, and loops can form then.
 - **Reconnecting.** Whatever id an agent comes back with, its stream's first look at the data leaves it with the current table's id, and each later look keeps it so. The id only changes with an event that carries that table. No route or job changes the plan or the failures in a way that a look would skip.
 - **Failures stand.** Reporting or clearing one changes no other, and no upload or recomputation changes any. An upload that's been overtaken is never put to use.
 - **Renames.** No route or job saves an upload that both leaves out something that's failed and brings in something new, whatever came before it. No other upload is refused as a rename, and a refusal changes nothing. So one upload never moves a failed link's id to a link between other routers.
@@ -84,8 +112,8 @@ The proofs trust the store's library code, and that two tables never share an id
 
 ## What's only tested
 - The proofs stop at the HTTP handlers. That each passes on what it was sent, and replies with what was worked out, is tested on a simulated server. So is that a stream looks again after each change and sends what it finds. One test compares two agents with a model through drawn uploads, failures, reconnects and power cuts.
-- A route's `path` and `equal_cost`, and the counts in `/coverage`, are compared with a model that tries every path on small networks. So are the routes and repairs themselves.
+- A route's `path` and `equal_cost`, the counts in `/coverage`, and the order of a table's lists are compared with a model that tries every path on small networks. So are the routes, tunnels and repairs themselves.
 - That an acknowledged report or upload outlasts crashes and disk faults, who may call what, and that an agent or a stranger can't learn of other routers or their keys, are tested on the simulated server.
 - So are that a busy server keeps a report whose monitor has hung up, and that an upload gets its plan however long planning has failed.
 - So are that removing an operator revokes their monitors' keys and no others, through crashes, races and a full disk, and that a refused rename's message names a failure that the upload left out.
-- test/largest.py runs the largest topologies, 1,000 agents, a flapping link and a rename with 10,000 links down on the real one.
+- test/largest.py runs the largest topologies, 1,000 agents, a flapping link and a rename with 10,000 links down on the real one. test/tunnels.py runs a ring and a hub of 1,000 listed routers, and slow/tunnel_times.py, which the gate doesn't run, checks the ring's times.
