@@ -4,7 +4,7 @@ must only panic explicitly
 import ./alternates { Route, is_right_route, route_for }
 import ./distances { Distances }
 import ./topology { Topology }
-import ./tunnels { Tunnel, are_right_tunnels, tunnels_from }
+import ./tunnels { Tunnel, are_right_tunnels, is_right_tunnel, tunnels_from }
 
 // Tunnels are kept apart from the routes, so that a router with none can have an empty row.
 pub type Plan {
@@ -37,6 +37,10 @@ pub fn Plan.of(topology: Topology) -> Plan {
 }
 
 pub fn Plan.tunnel(self, router: Int, destination: Int) -> Tunnel? {
+  claim if @routes.get(router)?.get(destination) is some(route) {
+    is_right_tunnel(@distances, destination, route, result)
+  }
+
   try (try @tunnels.get(router)).get(destination)
 }
 
