@@ -1,7 +1,8 @@
 # Notes
 
 ## Open questions
-- **Should a restart serve repairs before the routes' tunnels are planned?** It makes the whole plan first, as it always has, but for a ring of 1,000 listed routers that now takes up to 9 s and not 0.2 s. Reports and agents have to wait that long. Repairs don't need the routes' tunnels, so the alternative is to plan those afterward, and have routes and coverage wait instead.
+- **Should an agent's key still report once the operator who made it is removed?** The keys that agents already have are meant to report with nothing to reissue, but rule 10 says that no key of a removed operator's making can. Rule 10 wins: such a key still reads its repairs, and gets 403 for every report and clear until its router is given a new one. The alternative is to limit rule 10 to monitors' keys, and then a removed operator who kept an agent's key could clear that router's links.
+- **Whose link is an id that the upload being planned gives to other routers?** Failures go by id, so until that plan is in use, the agents at both the old ends and the new may report and clear it. What an old end reports then stands against the new link, as a monitor's report would. The alternative is to refuse all of those agents meanwhile, and leave that link to the monitors.
 
 ## Rules that must always hold
 1. A backup never sends my traffic back. N is offered for destination D at router S only if distance(N, D) < distance(N, S) + distance(S, D).
@@ -16,6 +17,8 @@
 10. Once I remove an operator, no key of their making can report or clear a failure, even after a crash.
 11. A tunnel begins and ends only at routers that I listed, and neither leg comes back through the router that began it. With S as that router, N its neighbor, P the end and D the destination, distance(N, P) < distance(N, S) + distance(S, P) and distance(P, D) < distance(P, S) + distance(S, D).
 12. No tunnel sends my traffic over a failed link or through a failed router, before its end or after.
+13. An agent never reports or clears anything but its own router's links, however its call races with an upload. A link is a router's own if the router is at either end of it, in the topology in use or in the one being planned.
+14. A report or a clear that's refused changes nothing, and tells the agent nothing about the rest of my network.
 
 ## Other rules
 - A server has one network, which all of its operators share.
@@ -39,8 +42,9 @@
 - `tunnel_routers` belongs to its version, so the old list holds until the new upload's plan is in use. It plays no part in `failure_renamed`.
 - `tunnel_routers` is checked after the routers and the links, and is refused for its first bad entry. One that couldn't be a name gets `bad_request`, as a link's end does.
 - A link fails in both directions.
-- A new report gets 404 unless the topology in use or the one being planned has that name. Repeating a report, or clearing what hasn't failed, succeeds and changes nothing.
-- A busy server still saves a report whose monitor has hung up, unless it's had to wait 30 s. It may skip a clear whose monitor has. A report and a clear that overlap may be saved in either order.
+- A monitor's or an operator's new report gets 404 unless the topology in use or the one being planned has that name. Repeating a report, or clearing what hasn't failed, succeeds and changes nothing.
+- An agent gets its 403 even for a kind or an id that couldn't be one, where a monitor gets 404.
+- A busy server still saves a report whose monitor or agent has hung up, unless it's had to wait 30 s. It may skip a clear whose sender has. A report and a clear that overlap may be saved in either order.
 - A metric that isn't 1 to 65535 is told so, however large it is. One that isn't whole or has an exponent, such as 1.5 or 1e5, is told that instead.
 - A name or a link's id has 1 to 64 ASCII letters, digits or `._:-`, and doesn't begin with a dot. Case matters.
 - A router that isn't in the topology can have keys, and its table of repairs is empty. Removing a router revokes no key.
