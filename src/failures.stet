@@ -42,14 +42,14 @@ fn report(monitor: Monitor, request: Request, kind: Kind, name: Name) -> Respons
     }
 
     tx.allow_when_full()  // Traffic depends on it, and the topology limits how many there are.
-    state.report(kind, name, tx.now)
+    state.report(:monitor, kind, name, tx.now)
     http.empty(204)
   })
 }
 
 fn clear(monitor: Monitor, request: Request, kind: Kind, name: Name) -> Response {
   database.write(request, monitor.by, (state, _) => {
-    state.clear(kind, name)
+    state.clear(:monitor, kind, name)
     http.empty(204)
   })
 }

@@ -123,6 +123,45 @@ pub fn State.knows(self, kind: Kind, name: Str) -> Bool {
   })
 }
 
+// Who reports a failure or clears it. An operator may do all that a monitor may.
+pub type Role = monitor | agent(router: Text)
+
+// Whether the router is at either end of this link, in the topology in use or the one that's being
+// planned.
+pub fn State.is_own_link(self, router: Str, id: Str) -> Bool {
+  [@version_in_use, @last_version].any(version => {
+    found = @uploads.read(version, upload => {
+      upload.links.any(
+        link => (link.from[..] == router or link.to[..] == router) and link.id[..] == id
+      )
+    })
+
+    found == true
+  })
+}
+
+spec fn State.has_link_at(self, version: Int, router: Str, id: Str) -> Bool {
+  upload = @uploads.row(version) else return false
+  any link in upload.links {
+    link.id[..] == id and (link.from[..] == router or link.to[..] == router)
+  }
+}
+
+// Whether someone in this role may report this failure, and clear it.
+pub fn State.allows(self, role: Role, kind: Kind, name: Str) -> Bool {
+  claim result == match role {
+    :monitor => true
+    :agent(router) => kind == :link
+      and (@has_link_at(@version_in_use, router, name) or @has_link_at(@last_version, router, name))
+  }
+
+  // So an agent that's let through is never told that its link isn't in the topology.
+  claim if result and role is :agent(_) { @knows(kind, name) }
+
+  :agent(router) = role else return true
+  kind == :link and @is_own_link(router, name)
+}
+
 pub fn State.has_failed(self, kind: Kind, name: Str) -> Bool {
   match kind {
     :link => @failed_links.has(name)
@@ -140,7 +179,8 @@ spec fn State.has_other_failures_of(self, before: State, kind: Kind, name: Str) 
   }
 }
 
-pub fn State.report(edit self, kind: Kind, name: Str, now: Moment) {
+pub fn State.report(edit self, by: Role, kind: Kind, name: Str, now: Moment) {
+  proved require @allows(by, kind, name)
   claim @has_failed(kind, name)
   claim @has_other_failures_of(old self, kind, name)
 
@@ -153,7 +193,8 @@ pub fn State.report(edit self, kind: Kind, name: Str, now: Moment) {
   @revision += 1
 }
 
-pub fn State.clear(edit self, kind: Kind, name: Str) {
+pub fn State.clear(edit self, by: Role, kind: Kind, name: Str) {
+  proved require @allows(by, kind, name)
   claim not @has_failed(kind, name)
   claim @has_other_failures_of(old self, kind, name)
 

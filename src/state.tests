@@ -60,17 +60,45 @@ test "a failure may name what's in use or what's being planned, and outlasts bot
   expect state.knows(:link, "A-B") and state.knows(:link, "C-D") and state.knows(:router, "D")
   expect not state.knows(:link, "A") and not state.knows(:router, "A-B")
 
-  state.report(:link, "A-B", Moment.epoch())
+  state.report(:monitor, :link, "A-B", Moment.epoch())
   state.adopt(pending, planned("C-D 1"))
   expect state.has_failed(:link, "A-B") and not state.knows(:link, "A-B")
+}
+
+// The links that a router's agent may report, of all those that the next tests name.
+fn links_of(state: State, router: Str) -> List<Str> {
+  ["A-B", "B-C", "A-C", "A-D"].filter(id => state.allows(:agent(router), :link, id))
+}
+
+test "a router's own links are those in use or being planned, and not an overtaken upload's" {
+  expect links_of(State {}, "A").is_empty()
+  var state = in_use("A-B 1, B-C 1")
+  expect links_of(state, "A") == ["A-B"] and links_of(state, "B") == ["A-B", "B-C"]
+  expect links_of(state, "a").is_empty()
+
+  _ = state.upload(described("A-C 1"))
+  expect links_of(state, "A") == ["A-B", "A-C"]
+  pending = state.upload(described("A-D 1"))
+  expect links_of(state, "A") == ["A-B", "A-D"]
+  state.adopt(pending, planned("A-D 1"))
+  expect links_of(state, "A") == ["A-D"]
+}
+
+test "an id that's moving to other routers belongs to both pairs until its plan is in use" {
+  var state = in_use("A-B 1, C, D, E"), moved = described("C-D 1, A, B, E")
+  moved.links[0].id = "A-B"
+  pending = state.upload(moved)
+  expect moved.routers.filter(router => links_of(state, router) == ["A-B"]) == ["C", "D", "A", "B"]
+  state.adopt(pending, Frozen.of(Plan.of(Topology.of(moved))))
+  expect moved.routers.filter(router => links_of(state, router) == ["A-B"]) == ["C", "D"]
 }
 
 test "the rules refuse an upload that loses a failure" {
   var before = State {}
   kind = each(Kind.all)
-  before.report(kind, "A", Moment.epoch())
+  before.report(:monitor, kind, "A", Moment.epoch())
   var after = copy before
-  after.clear(kind, "A")
+  after.clear(:monitor, kind, "A")
   expect refusal(before, after) is none
   _ = after.upload(described("A-B 1"))
   expect refusal(before, after) == "an upload or a recomputation leaves the failures as they were"
@@ -79,15 +107,15 @@ test "the rules refuse an upload that loses a failure" {
 test "the rules refuse to let the server end a failure by itself" {
   var before = State {}
   kind = each(Kind.all)
-  before.report(kind, "A", Moment.epoch())
+  before.report(:monitor, kind, "A", Moment.epoch())
   var after = copy before
-  after.clear(kind, "A")
+  after.clear(:monitor, kind, "A")
   expect refusal(before, after, caller: "") == "no job or restart ends a failure"
 }
 
 test "the rules refuse a change that streams wouldn't hear of" {
   var after = State {}
-  after.report(each(Kind.all), "A", Moment.epoch())
+  after.report(:monitor, each(Kind.all), "A", Moment.epoch())
   expect refusal(State {}, after) is none
   after.revision = 0
   unheard = "streams hear of each new plan and each change to the failures"
