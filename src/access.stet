@@ -3,8 +3,9 @@
 import error
 import server/api_keys
 import server/http { SignedIn }
+import server/members { Members }
 import server/verbs
-import ./state { database }
+import ./state { Kind, Role, State, database }
 import ./topology { Name }
 
 pub const for_machines = http.Options { caller_kinds: ["_", "team_key"] }
@@ -12,15 +13,17 @@ pub const for_machines = http.Options { caller_kinds: ["_", "team_key"] }
 // A key belongs to one of server/api_keys' teams: the monitors', or one router's.
 pub const monitors_team = "monitors"
 
-pub fn agent_team(router: Name) -> Text { "router:{router}" }
+const agent_prefix = "router:"
+
+pub fn agent_team(router: Name) -> Text { "{agent_prefix}{router}" }
 
 fn require_operator_or(team: Str, by: SignedIn<Text>) {
-  members = database.members()
-  is_operator = members.get(by.id) is not none
-  if not is_operator and api_keys.team_of(members, by) != team { fail error.forbidden() }
+  accounts = database.members()
+  is_operator = accounts.get(by.id) is not none
+  if not is_operator and api_keys.team_of(accounts, by) != team { fail error.forbidden() }
 }
 
-// A caller who may report failures and clear them.
+// A caller who may list the failures.
 pub check Monitor { pub readonly by: SignedIn<Text> }
 
 pub Monitor is verbs.Caller<Text> {
@@ -29,6 +32,52 @@ pub Monitor is verbs.Caller<Text> {
     require_operator_or(monitors_team, by)
     Monitor { by }
   }
+}
+
+// Removing an operator leaves their agents' keys, so that those go on reading their repairs.
+fn is_maker_an_operator(accounts: Members, team: Str, by: SignedIn<Text>) -> Bool {
+  api_keys.list(accounts, :team(team)).any(key => {
+    by.id == "key:{key.id}" and key.creator is some(maker) and accounts.get(maker) is not none
+  })
+}
+
+// Refuses a caller who may not report or clear anything.
+fn role_of(accounts: Members, by: SignedIn<Text>) -> Role {
+  if accounts.get(by.id) is not none { return :monitor }
+  team = api_keys.team_of(accounts, by) else fail error.forbidden()
+  if team == monitors_team { return :monitor }
+  router = team.strip_prefix(agent_prefix) else fail error.forbidden()
+  if not is_maker_an_operator(accounts, team, by) { fail error.forbidden() }
+  :agent(router)
+}
+
+// A caller who could report and clear the failure in the path, when their request came.
+pub check Reporter { pub readonly by: SignedIn<Text> }
+
+// These take any text, so that an agent gets the same 403 for what couldn't be a kind or a name.
+pub data OfFailure { kind: Text, name: Text }
+
+pub Reporter is verbs.Caller<Text> {
+  checks = ["operator, monitor or an agent of the link"]
+  fn admit(take by: SignedIn<Text>, given: OfFailure, edit _tx: verbs.NoDatabase) -> Reporter {
+    if role_of(database.members(), by) is :agent(router) {
+      is_link = given.kind == Kind.link.name
+      if not (is_link and database.state().is_own_link(router, given.name)) {
+        fail error.forbidden()
+      }
+    }
+
+    Reporter { by }
+  }
+}
+
+// Call this in the change, since an upload or an operator's removal may have come after `admit`.
+pub fn Reporter.confirm(self, state: State, accounts: Members, kind: Kind, name: Name) -> Role {
+  claim if succeeds { state.allows(result, kind, name) }
+
+  role = role_of(accounts, @by)
+  if not state.allows(role, kind, name) { fail error.forbidden() }
+  role
 }
 
 // A caller who may read the repairs of the router in the path.

@@ -1,10 +1,10 @@
-// The routes by which monitors report failures, and clear them.
+// The routes by which monitors and agents report failures, and clear them.
 import error
 import json { Json }
 import server/http { Request, Response }
 import server/store
 import server/verbs { Verbs }
-import ./access { Monitor, for_machines }
+import ./access { Monitor, Reporter, for_machines }
 import ./state { Kind, database }
 import ./topology { Name }
 
@@ -13,7 +13,7 @@ pub fn add_routes(edit router: http.Router<Text>) {
     group.read("GET /failures", list)
     group.write("DELETE /failures/:kind/:name", clear)
 
-    // A busy server would skip a report whose monitor has hung up. It may still skip such a clear,
+    // A busy server would skip a report whose sender has hung up. It may still skip such a clear,
     // which errs on the safe side.
     group.with(http.Options { slow: :finish }, reports => {
       reports.write("PUT /failures/:kind/:name", report)
@@ -34,22 +34,24 @@ fn list(_: Monitor, request: Request) -> Failures {
   })
 }
 
-// Several monitors may report one failure, so a repeat succeeds.
-fn report(monitor: Monitor, request: Request, kind: Kind, name: Name) -> Response {
-  database.write(request, monitor.by, (state, tx) => {
+// Several monitors and agents may report one failure, so a repeat succeeds.
+fn report(reporter: Reporter, request: Request, kind: Kind, name: Name) -> Response {
+  database.write(request, reporter.by, (state, tx) => {
+    role = reporter.confirm(state, tx.members, kind, name)
     if not state.has_failed(kind, name) and not state.knows(kind, name) {
       fail error.new(404, code: "not_in_topology")
     }
 
     tx.allow_when_full()  // Traffic depends on it, and the topology limits how many there are.
-    state.report(:monitor, kind, name, tx.now)
+    state.report(role, kind, name, tx.now)
     http.empty(204)
   })
 }
 
-fn clear(monitor: Monitor, request: Request, kind: Kind, name: Name) -> Response {
-  database.write(request, monitor.by, (state, _) => {
-    state.clear(:monitor, kind, name)
+fn clear(reporter: Reporter, request: Request, kind: Kind, name: Name) -> Response {
+  database.write(request, reporter.by, (state, tx) => {
+    role = reporter.confirm(state, tx.members, kind, name)
+    state.clear(role, kind, name)
     http.empty(204)
   })
 }

@@ -71,7 +71,8 @@ fn revoke(operator: Operator, request: Request, team: Str, id: Str) -> Response 
   })
 }
 
-// The agents' keys that they made are left, since those only read and the routers depend on them.
+// The agents' keys that they made are left, since the routers depend on them for their repairs.
+// src/access.stet keeps those from reporting or clearing.
 pub fn revoke_monitor_keys_of(edit tx: Tx, operator_id: Str) {
   for key in api_keys.list(tx.members, :team(monitors_team)) {
     if key.creator == operator_id { api_keys.revoke(edit tx, :team(monitors_team), key.id) }

@@ -347,7 +347,7 @@ test "a monitor reports failures, which stand until they're cleared" {
   })
 }
 
-test "an agent or a revoked monitor can't report or clear a failure" {
+test "an agent or a revoked monitor can't report or clear a router" {
   with_server(() => {
     ann = log_in("ann")
     _ = upload(ann, "monitors-B 1")
@@ -414,9 +414,7 @@ type KeySteps = List<KeyStep> where it.size <= 10
 // `maker` is the path of the operator who made it.
 data Issued { key: Reply, is_for_monitor: Bool, maker: Text }
 
-test "a key can report and clear just while it's a monitor's and its maker is an operator" (
-  steps: KeySteps,
-) {
+test "a key can report and clear just while its maker is an operator" (steps: KeySteps) {
   set_time_limit(5m)
   with_square([], ann => {
     var paths = Colleague.all.map(who => add_operator(ann, who.name))
@@ -443,12 +441,12 @@ test "a key can report and clear just while it's a monitor's and its maker is an
       expect monitor_key_ids(ann) == working.map(issued => issued.key.text_at("id"))
       for issued in keys {
         holder = holder_of(issued.key)
-        status = if not issued.is_for_monitor {
-          403
-        } else if paths.has(issued.maker) {
+        status = if paths.has(issued.maker) {
           204
-        } else {
+        } else if issued.is_for_monitor {
           401
+        } else {
+          403
         }
 
         expect holder.put("/failures/link/S-E", "").status() == status
@@ -1089,6 +1087,152 @@ test "a tunnel moves to another end when one of its equal-cost paths breaks" {
   })
 }
 
+// `failure` is a kind and a name, as in "link/S-E".
+fn report(client: TestClient, failure: Str) -> Reply { client.put("/failures/{failure}", "") }
+
+fn clear(client: TestClient, failure: Str) -> Reply { client.delete("/failures/{failure}") }
+
+fn failures_seen_by(operator: TestClient) -> List<Text> {
+  listed = operator.get("/failures")
+  ["link", "router"].flat_map(kind => List.filled_by(listed.int_at("{kind}s.size"), at => {
+    "{kind}/{listed.text_at("{kind}s.{at}.name")}"
+  }))
+}
+
+// Whether both a report and a clear get the 403 that an agent gets for listing the failures.
+fn is_kept_from(agent: TestClient, failure: Str) -> Bool {
+  usual = agent.get("/failures")
+  [usual, report(agent, failure), clear(agent, failure)].all(
+    reply => reply.status() == 403 and reply.body == usual.body
+  )
+}
+
+test "an agent reports its own link, which stays failed across a restart until it clears it" {
+  with_square([], ann => {
+    agent = machine_of(ann, "/routers/S")
+    live = agent.stream(stream_path)
+    _ = live.next(1s)
+    expect report(agent, "link/S-E").status() == 204 and failures_seen_by(ann) == ["link/S-E"]
+    expect live.next(1s).body
+      == `{"version":1,"repairs":[{"destination":"E","neighbor":"N","link":"S-N"},`
+        + `{"destination":"D","neighbor":"N","link":"S-N"}],"tunnels":[],"unrepairable":[]}`
+    live.close()
+
+    power_loss()
+    start([])
+    expect failures_seen_by(ann) == ["link/S-E"]
+    expect clear(agent, "link/S-E").status() == 204
+    expect agent.get("/routers/S/repairs").body == all_through_n(1, [])
+    expect clear(agent, "link/S-E").status() == 204
+  })
+}
+
+test "a link has one failure, whichever of its ends and the monitors report it or clear it" {
+  with_square([], ann => {
+    monitor = machine_of(ann, "/monitors")
+    (s, e) = (machine_of(ann, "/routers/S"), machine_of(ann, "/routers/E"))
+    live = s.stream(stream_path)
+    _ = live.next(1s)
+    fail_link(e, "S-E")
+    expect live.next(1s).body == all_through_n(1, ["E", "D"])
+    first = ann.get("/failures").body
+
+    wait(1s)
+    fail_link(s, "S-E")
+    expect live.read_for(20s).is_empty() and ann.get("/failures").body == first
+    expect clear(s, "link/S-E").status() == 204 and failures_seen_by(ann).is_empty()
+
+    for (reporter, clearer) in [(monitor, e), (e, monitor), (e, ann)] {
+      fail_link(reporter, "S-E")
+      expect failures_seen_by(ann) == ["link/S-E"]
+      expect clear(clearer, "link/S-E").status() == 204 and failures_seen_by(ann).is_empty()
+    }
+  })
+}
+
+test "an agent gets one and the same 403 for every other link, and for every router" {
+  with_square([], ann => {
+    (monitor, agent) = (machine_of(ann, "/monitors"), machine_of(ann, "/routers/S"))
+    fail_link(monitor, "N-D")
+    for failure in ["link/N-D", "link/E-D", "link/Q-R", "router/S", "router/E"] {
+      expect is_kept_from(agent, failure)
+    }
+
+    expect failures_seen_by(ann) == ["link/N-D"]
+    expect report(monitor, "link/Q-R").status() == 404
+  })
+}
+
+test "what couldn't be a kind or a name gets 403 for an agent, and 404 for a monitor" {
+  with_square([], ann => {
+    (monitor, agent) = (machine_of(ann, "/monitors"), machine_of(ann, "/routers/S"))
+    for failure in ["cable/S-E", "Link/S-E", "link/.x", "link/S%20E", "link/{"x".repeat(65)}"] {
+      expect is_kept_from(agent, failure)
+      expect report(monitor, failure).status() == 404 and clear(monitor, failure).status() == 404
+    }
+  })
+}
+
+test "a failed router's agent still reports its links, and a link isn't the router of its name" {
+  with_server(() => {
+    ann = log_in("ann")
+    var network = described("{square}, S-N.2 9")
+    network.links[4].id = "E"
+    _ = ann.put("/topology", json.encode(network))
+    expect report(machine_of(ann, "/monitors"), "router/S").status() == 204
+
+    agent = machine_of(ann, "/routers/S")
+    fail_link(agent, "E")
+    expect is_kept_from(agent, "router/E") and is_kept_from(agent, "router/S")
+    expect is_kept_from(machine_of(ann, "/routers/E"), "link/E")
+    expect failures_seen_by(ann) == ["link/E", "router/S"]
+  })
+}
+
+test "an agent's links come and go with uploads, and only a monitor clears one that's gone" {
+  with_square([], ann => {
+    (z, s) = (machine_of(ann, "/routers/Z"), machine_of(ann, "/routers/S"))
+    expect is_kept_from(z, "link/Z-S")
+    _ = upload(ann, "{square}, Z-S 1")
+    fail_link(z, "Z-S")
+
+    expect upload(ann, square).status() == 200
+    expect is_kept_from(z, "link/Z-S") and is_kept_from(s, "link/Z-S")
+    expect failures_seen_by(ann) == ["link/Z-S"]
+    expect clear(machine_of(ann, "/monitors"), "link/Z-S").status() == 204
+  })
+}
+
+test "an agent's report blocks a rename, and outlasts its key" {
+  with_square([], ann => {
+    key = new_key(ann, "/routers/S")
+    fail_link(holder_of(key), "S-E")
+    var renamed = described(square)
+    renamed.links[0].id = "S-E2"
+    expect is_refused_for(ann.put("/topology", json.encode(renamed)), "link S-E")
+
+    expect ann.delete("/routers/S/keys/{key.text_at("id")}").status() == 204
+    expect clear(holder_of(key), "link/S-E").status() == 401
+    expect report(holder_of(key), "link/S-N").status() == 401
+    expect failures_seen_by(ann) == ["link/S-E"]
+  })
+}
+
+test "an agent's key only reads once its maker is removed, and the router's other keys report" {
+  with_square([], ann => {
+    bobs_path = add_operator(ann, "bob")
+    (bobs, anns) = (machine_of(log_in("bob"), "/routers/S"), machine_of(ann, "/routers/S"))
+    live = bobs.stream(stream_path)
+    fail_link(bobs, "S-E")
+
+    expect ann.delete(bobs_path).status() == 204
+    expect is_kept_from(bobs, "link/S-E") and is_kept_from(bobs, "link/S-N")
+    expect failures_seen_by(ann) == ["link/S-E"]
+    expect clear(anns, "link/S-E").status() == 204
+    expect live.read_for(5s).last()?.body == all_through_n(1, [])
+  })
+}
+
 // Most names are in several of these, so that a failure carries over from one to the next.
 table Network | listed: Str | sketch: Str {
   plain       | ""          | "S-E 1, E-D 1, S-N 2, N-D 2, S-M 5, M-D 5"
@@ -1300,7 +1444,7 @@ fn set_up_roles(name: Str) -> Customer {
     staff_only: ["/operators/*"],
     refused: [
       (monitor, "/* except /failures/* /login /healthz"),
-      (agent, "/* except /routers/:router/repairs/* /login /healthz"),
+      (agent, "/* except /routers/:router/repairs/* /failures/:kind/:name /login /healthz"),
     ],
   }
 }
@@ -1333,9 +1477,20 @@ test "no machine or stranger can tell that another router has a key" {
   })
 }
 
+// None of these is S's to report. The next two tests have some in one world and not in the other.
+fn try_others_failures(outsiders: [TestClient]) {
+  for outsider in outsiders {
+    for failure in ["link/E-D", "link/E-N", "link/D-N", "link/N-M", "router/D", "router/N"] {
+      _ = report(outsider, failure)
+      _ = clear(outsider, failure)
+    }
+  }
+}
+
+// A report of S's own link is left out, since the repairs that it brings name S's destinations.
 test "an agent or a stranger can't tell what else is in the network" {
   set_time_limit(5m)
-  two_worlds.run(with_server, worlds => {
+  two_worlds.run(with_server, except: ["PUT /failures/:kind/:name"], worlds => {
     ann = log_in("ann")
     outsiders = [machine_of(ann, "/routers/S"), anonymous()]
     _ = worlds.secretly_either(
@@ -1346,6 +1501,29 @@ test "an agent or a stranger can't tell what else is in the network" {
     )
 
     try_writes(outsiders)
+    try_others_failures(outsiders)
     worlds.also_get(["/routers/D/repairs", "/routers/N/repairs"])
+  })
+}
+
+// S has the same destinations in both worlds, so this one leaves out no route.
+test "reporting and clearing tell an agent nothing of other links, or of what has failed" {
+  set_time_limit(5m)
+  two_worlds.run(with_server, worlds => {
+    ann = log_in("ann")
+    outsiders = [machine_of(ann, "/routers/S"), anonymous()]
+    _ = worlds.secretly_either(
+      owner: ann,
+      outsiders,
+      () => upload(ann, "S-E 1, E-D 1, D-N 1"),
+      () => {
+        _ = upload(ann, "S-E 1, E-D 1, E-N 7, M-K 1")
+        report(ann, "link/E-D")
+      },
+    )
+
+    try_writes(outsiders)
+    try_others_failures(outsiders)
+    _ = report(outsiders[0], "link/S-E")
   })
 }
