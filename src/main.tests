@@ -1233,6 +1233,106 @@ test "an agent's key only reads once its maker is removed, and the router's othe
   })
 }
 
+test "agents report links of the topology in use and of the one that's waiting for its plan" {
+  scenarios.run(failing_server.main, settings: admin_settings, () => {
+    ann = log_in("ann")
+    (s, a) = (machine_of(ann, "/routers/S"), machine_of(ann, "/routers/A"))
+    _ = upload(ann, square)
+    start(["PLANNING=fails"])
+    expect upload(ann, enlarged("A-B 1, B-C 1")).status() == 202
+    fail_link(a, "A-B")
+    fail_link(s, "S-E")
+    expect is_kept_from(a, "link/B-C") and is_kept_from(a, "link/S-E")
+
+    start(["PLANNING=works"])
+    await_plan(ann)
+    expect a.get("/routers/A/repairs").json_at("unrepairable") == `["B","C"]`
+    expect is_kept_from(s, "link/S-E") and failures_seen_by(ann) == ["link/A-B", "link/S-E"]
+  })
+}
+
+// The square, with S-E's id given to a link that doesn't touch S.
+fn square_with_id_moved() -> Text {
+  var moved = described(square)
+  moved.links[0].from = "N"
+  json.encode(moved)
+}
+
+test "of an agent's report and an upload that gives its link's id away, just one is accepted" {
+  set_time_limit(5m)
+  with_square([], ann => {
+    agent = machine_of(ann, "/routers/S")
+    (reported, moved) = simulate(
+      only: [],
+      () => tasks.all(
+        () => report(agent, "link/S-E"),
+        () => ann.put("/topology", square_with_id_moved()),
+      ),
+    )
+
+    expect (reported.status(), moved.status()) is (204, 409) | (403, 200)
+    expect failures_seen_by(ann).is_empty() == (reported.status() == 403)
+  })
+}
+
+// These each take link S-E away from the key that bob made for S's agent.
+type Ending = upload | removal | revocation
+
+test "an agent's call that's waiting behind the change that ends its right is refused" {
+  with_square(["link/S-E"], ann => {
+    bobs_path = add_operator(ann, "bob")
+    key = new_key(log_in("bob"), "/routers/S")
+    (ending, is_report) = (each(Ending.all), each(true, false))
+
+    // The slow disk keeps the change from being saved until the agent has been let in.
+    set_disk_fault(:slow(1s))
+    (_, reply) = tasks.all(
+      () => match ending {
+        :upload => upload(ann, "E-D 4, N-D 3, S")
+        :removal => ann.delete(bobs_path)
+        :revocation => ann.delete("/routers/S/keys/{key.text_at("id")}")
+      },
+      () => {
+        wait(500ms)
+        if is_report {
+          report(holder_of(key), "link/S-N")
+        } else {
+          clear(holder_of(key), "link/S-E")
+        }
+      },
+    )
+
+    expect reply.status() == if ending is :revocation { 401 } else { 403 }
+    if reply.status() == 403 { expect reply.body == holder_of(key).get("/failures").body }
+    expect failures_seen_by(ann) == ["link/S-E"]
+  })
+}
+
+test "whatever order they take, both ends' reports are one failure, and a third agent's is none" {
+  set_time_limit(5m)
+  with_square(["link/S-N"], ann => {
+    agents = ["S", "E", "D"].map(router => machine_of(ann, "/routers/{router}"))
+    statuses = simulate(only: [], () => {
+      tasks.map(
+        agents,
+        agent => (report(agent, "link/S-E").status(), clear(agent, "link/S-N").status()),
+      )
+    })
+
+    expect statuses == [(204, 204), (204, 403), (403, 403)]
+    expect failures_seen_by(ann) == ["link/S-E"]
+  })
+}
+
+test "a clear that's repeated with its idempotency key is refused once the link is gone" {
+  with_square([], ann => {
+    agent = machine_of(ann, "/routers/S").with_header("idempotency-key", "a-clear-of-S-E-0001")
+    expect clear(agent, "link/S-E").status() == 204
+    _ = upload(ann, "E-D 4")
+    expect clear(agent, "link/S-E").status() == 403
+  })
+}
+
 // Most names are in several of these, so that a failure carries over from one to the next.
 table Network | listed: Str | sketch: Str {
   plain       | ""          | "S-E 1, E-D 1, S-N 2, N-D 2, S-M 5, M-D 5"
@@ -1252,7 +1352,17 @@ table Part    | kind: Str | id: Str {
   own_router  | "router"  | "S"
 }
 
-type Action = upload(Network) | upload_large(Network) | report(Part) | clear(Part) | roam | crash
+// `agent_report` and `agent_clear` are by S's agent, and the other two by a monitor.
+type Action =
+  | upload(Network)
+  | upload_large(Network)
+  | report(Part)
+  | clear(Part)
+  | agent_report(Part)
+  | agent_clear(Part)
+  | roam
+  | crash
+
 type Actions = List<Action> where it.size <= 16
 
 // What the server should hold.
@@ -1290,6 +1400,19 @@ fn World.set(edit self, monitor: TestClient, part: Part, is_down: Bool) {
     names.add(part.id)
   } else {
     expect monitor.put(path, "").status() == 404
+  }
+}
+
+fn World.failures(self) -> List<Text> {
+  (@down.links.map(id => "link/{id}") + @down.routers.map(name => "router/{name}")).sorted()
+}
+
+fn World.set_by_agent(edit self, agent: TestClient, part: Part, is_down: Bool) {
+  is_own = @network.links.any(link => link.id == part.id and [link.from, link.to].has("S"))
+  if part.kind == "link" and is_own {
+    @set(agent, part, is_down)
+  } else {
+    expect is_kept_from(agent, "{part.kind}/{part.id}")
   }
 }
 
@@ -1361,6 +1484,8 @@ test "an agent that stays and one that comes and goes both get the model's repai
         :upload_large(network) => world.upload(ann, network.listed, enlarged(network.sketch))
         :report(part) => world.set(monitor, part, is_down: true)
         :clear(part) => world.set(monitor, part, is_down: false)
+        :agent_report(part) => world.set_by_agent(agent, part, is_down: true)
+        :agent_clear(part) => world.set_by_agent(agent, part, is_down: false)
         :roam => {
           roaming.leave()
           is_away = not is_away
@@ -1378,6 +1503,7 @@ test "an agent that stays and one that comes and goes both get the model's repai
       expect steady.catch_up() == expected
       if not is_away { expect roaming.catch_up() == expected }
       expect ann.get("/routers/N/repairs").body == world.table_of("N")
+      expect failures_seen_by(ann) == world.failures()
     }
 
     expect roaming.catch_up() == world.table_of("S")
@@ -1386,8 +1512,9 @@ test "an agent that stays and one that comes and goes both get the model's repai
 
 type Ticks = Int where 1 <= it <= 20
 
-// A report, when it's sent, and how long its monitor waits for the reply.
-data Attempt { part: Part, after: Ticks, patience: Ticks }
+// A report, when it's sent, how long its sender waits for the reply, and whether S's agent sends it
+// if it may.
+data Attempt { part: Part, after: Ticks, patience: Ticks, prefers_agent: Bool }
 type Attempts = List<Attempt> where 3 <= it.size <= 12
 
 // A handful of requests is enough to keep this one busy.
@@ -1403,12 +1530,18 @@ test "every report that reaches a busy server is kept, however soon its monitor 
   set_time_limit(5m)
   scenarios.run(cramped_main, settings: admin_settings, () => {
     ann = log_in("ann")
-    monitor = holder_of(new_key(ann, "/monitors"))
+    (monitor, agent) = (machine_of(ann, "/monitors"), machine_of(ann, "/routers/S"))
     _ = upload(ann, three_ways)
     set_disk_fault(:slow(100ms * sync_time))
     _ = tasks.map(attempts, attempt => {
       wait(10ms * attempt.after)
-      monitor.with_timeout(50ms * attempt.patience)
+      sender = if attempt.prefers_agent and attempt.part is :first_link | :backup_link {
+        agent
+      } else {
+        monitor
+      }
+
+      sender.with_timeout(50ms * attempt.patience)
         .put("/failures/{attempt.part.kind}/{attempt.part.id}", "")
     })
 
