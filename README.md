@@ -1,6 +1,6 @@
 # Loop-Free Alternate Planner
 
-An HTTP service for a network that runs link-state routing. Operators upload its topology, and the service precomputes each router's shortest paths and loop-free backups (RFC 5286), and tunnels where no neighbor will do (RFC 7490). When a monitor reports a failed link or router, each router's agent is streamed its repairs.
+An HTTP service for a network that runs link-state routing. Operators upload its topology, and the service precomputes each router's shortest paths and loop-free backups (RFC 5286), and tunnels where no neighbor will do (RFC 7490). When a monitor reports a failed link or router, or an agent one of its own router's links, each router's agent is streamed its repairs.
 
 ## Running it
 Build it with `stet build`, and start it with the first operator's name and password:
@@ -30,6 +30,19 @@ The stream sends an event named `repairs`, with this data:
 Each event is the router's whole table, so an agent replaces all of its repairs with the new ones. It reconnects with the last event's id in `Last-Event-ID`, and is then sent a table only if its own is out of date.
 
 **If you write an agent, have it drop its repairs once its own router's routing has settled,** as RFC 5286 has it. The server never times a repair out, and one that's kept can loop with a router that has settled. An agent confirms nothing, and is only sent the table that holds now.
+
+## Reporting a link from an agent
+An agent reports one of its router's links, and clears it, with the key that it already has. Use the link's `id` in the upload:
+
+    curl -s -X PUT $api/failures/link/S-E -H "$agent"
+    curl -s -X DELETE $api/failures/link/S-E -H "$agent"
+
+A link is a router's own if the router is at either end, in the topology in use or the one being planned, even if the router is reported as failed. Each call gets 204, and does just what a monitor's does. If you write an agent:
+- A repeat changes nothing, so retry a call that got no reply or a 5xx. Wait for a report's reply before you clear the link, since calls that overlap may be saved in either order.
+- **A link has one failure, however many report it.** Your clear also ends what the other end's agent or a monitor reported, so only clear a link that works in both directions.
+- Any other link gets 403, with the same reply whether it's another router's, has failed or doesn't exist. So does any router, even your own, and `GET /failures`. A revoked key gets 401.
+- If a failed link is no longer in either topology, it stays failed, and only a monitor or an operator can clear it.
+- **If your own link gets 403, your key's maker may have been removed** (see "Removing an operator"). Ask for a new key.
 
 ## Tunnels
 On a ring, a neighbor usually sends traffic straight back. So a router can instead wrap it and send it over a link to a neighbor. Routing carries it from there to an **end**, which unwraps it and forwards it to the destination. Only the routers in an upload's `tunnel_routers` begin or end tunnels, but any may carry them. With no list there are none.
@@ -66,7 +79,8 @@ These are the worst times measured on four cores, with 1,000 routers that are al
 | `GET /routers/:router/routes` | operators | Each destination's distance, primary hop, backup and tunnel, and those that are `unreachable`, or `unprotected` by either |
 | `GET /routers/:router/routes/:destination` | operators | One route, with its path and its equal-cost hops |
 | `GET /coverage` | operators | How many destinations each router protects, by backups and by tunnels |
-| `PUT`, `DELETE /failures/link/:id` or `/failures/router/:name` | monitors, operators | Reports a failure, or clears it |
+| `PUT`, `DELETE /failures/link/:id` | the agents at its ends, monitors, operators | Reports a failed link, or clears it |
+| `PUT`, `DELETE /failures/router/:name` | monitors, operators | Reports a failed router, or clears it |
 | `GET /failures` | monitors, operators | What's reported as failed |
 | `GET /routers/:router/repairs`, `…/repairs/stream` | its agent, operators | Its repairs, once or as server-sent events |
 | `POST`, `GET /monitors/keys` or `/routers/:router/keys`, `DELETE …/keys/:id` | operators | Makes, lists and revokes keys. Ten minutes after logging in, making one takes your `password` too |
@@ -80,7 +94,9 @@ A topology may have 1,000 routers and 10,000 links. On four cores and with no tu
 The server allows three streams for each MB of its memory limit, and logins need one of those places too. So for 1,000 agents, give it at least 400 MB (STET_MEMORY) and 4,096 open files.
 
 ## Removing an operator
-Removing an operator revokes every monitor's key that they made, in the same step. **So give those monitors new keys first,** or their reports will get 401. `GET /monitors/keys` shows each key's `creator`. The agents' keys that the operator made keep working, and failures that were reported stand. If an earlier build removed an operator, their monitors' keys still work until you revoke them.
+Removing an operator revokes every monitor's key that they made, in the same step. **So give those monitors new keys first,** or their reports will get 401. `GET /monitors/keys` shows each key's `creator`. Failures that were reported stand. If an earlier build removed an operator, their monitors' keys still work until you revoke them.
+
+The agents' keys that the operator made still read their repairs, but get 403 for every report and clear, whichever build removed the operator. **So give those agents new keys too,** or their links are left to the monitors. `GET /routers/:router/keys` shows each key's `creator`.
 
 ## Uploading while something has failed
 **An upload that leaves out something that's failed can't also bring in anything new.** It gets 409 with the error `failure_renamed`, and nothing changes. The message names one such failure. Either clear it, or first upload the network without it. An upload that's flawed anyway gets its 400.
@@ -102,6 +118,7 @@ These hold for every topology and every set of failures, whenever a call gives a
 - **No packet loops** while failures add up, however far behind each agent is, and even if routers change their repairs as it travels. With plain repairs alone it never passes a router twice. With tunnels too, however they nest, it can't go on for ever. A repaired packet meets none of the failures that its repair or tunnel was for. These take it that a router with no repair still uses the upload's shortest paths, and that routers handle wrapped traffic as described above. So they stop once routing settles, a failure is cleared or the topology changes, and loops can form then.
 - **Reconnecting.** Whatever id an agent comes back with, its stream's first look at the data leaves it with the current table's id, and each later look keeps it so. The id only changes with an event that carries that table. No route or job changes the plan or the failures in a way that a look would skip.
 - **Failures stand.** Reporting or clearing one changes no other, and no upload or recomputation changes any. An upload that's been overtaken is never put to use.
+- **An agent's reports.** Each report and clear is made in a role, as a monitor or as one router's agent. One that's made as an agent is for a link with that router at an end, in the upload in use or the one being planned, as they are in the change that saves it. Finding a key's role, and that an agent's own link gets 204, are only tested.
 - **Renames.** No route or job saves an upload that both leaves out something that's failed and brings in something new, whatever came before it. No other upload is refused as a rename, and a refusal changes nothing. So one upload never moves a failed link's id to a link between other routers.
 
 The proofs trust the store's library code, and that two tables never share an id, which is 128 bits of a SHA-256 hash. They don't say that a call gives an answer in time, or at all.
@@ -114,6 +131,8 @@ The proofs trust the store's library code, and that two tables never share an id
 - The proofs stop at the HTTP handlers. That each passes on what it was sent, and replies with what was worked out, is tested on a simulated server. So is that a stream looks again after each change and sends what it finds. One test compares two agents with a model through drawn uploads, failures, reconnects and power cuts.
 - A route's `path` and `equal_cost`, the counts in `/coverage`, and the order of a table's lists are compared with a model that tries every path on small networks. So are the routes, tunnels and repairs themselves.
 - That an acknowledged report or upload outlasts crashes and disk faults, who may call what, and that an agent or a stranger can't learn of other routers or their keys, are tested on the simulated server.
-- So are that a busy server keeps a report whose monitor has hung up, and that an upload gets its plan however long planning has failed.
+- So are that a busy server keeps a report whose monitor or agent has hung up, and that an upload gets its plan however long planning has failed.
 - So are that removing an operator revokes their monitors' keys and no others, through crashes, races and a full disk, and that a refused rename's message names a failure that the upload left out.
+- So are that an agent's key stops reporting once its maker is removed, and that a refused report or clear changes nothing and gets the same reply whatever else is in the network. How long that reply takes isn't compared. An agent does learn its router's destinations from its repairs, which it can bring about by reporting its own link.
+- test/agent_reports.py has agents report to the real server while a ring of 1,000 and a topology of 10,000 links are planned.
 - test/largest.py runs the largest topologies, 1,000 agents, a flapping link and a rename with 10,000 links down on the real one. test/tunnels.py runs a ring and a hub of 1,000 listed routers, and slow/tunnel_times.py, which the gate doesn't run, checks the ring's times.
