@@ -106,8 +106,8 @@ It's compared with the last accepted upload, planned or not, and a failure whose
 Failures still go by name. So a rename that's spread over two uploads isn't noticed, nor is a report under the old name while the renaming upload is being planned, nor are two routers that swap names. Repairs can then cross what's dead until it's reported under its new name.
 
 ## What's proved
-These hold for every topology and every set of failures, whenever a call gives an answer:
-- **The graph is the upload's.** It has the same routers, tunnel routers and link ids, and each link has its own ends and its own metric in each direction. An upload that's been read is turned into one unless it repeats a name or an id in a list, has a link or a tunnel router that names an unknown router, or has a link from a router to itself.
+These hold for every topology and every set of failures, whenever a call gives an answer. Routes and repairs are for the upload in use, and a failure is whatever has the reported name in that upload.
+- **The network that's planned is the one you uploaded.** It has the same routers, tunnel routers and link ids, and each link has its own ends and its own metric in each direction. A well-formed upload is only called flawed if it repeats a name or an id in a list, names an unknown router, or links a router to itself.
 - **Distances.** A distance is the length of a real path, no path is shorter, and no sum overflows.
 - **Primaries.** A router has a route to each router that it can reach. Its primary hop begins a shortest path, and is the earliest link that does.
 - **Backups.** A backup meets the loop-free inequality, so none of its shortest paths comes back through the router. It's called node-protecting just when it meets the inequality for the primary next router too. No backup is missed, and the one chosen is the first in NOTES.md's order.
@@ -116,10 +116,10 @@ These hold for every topology and every set of failures, whenever a call gives a
 - **Repairs.** A plain repair's own hop, and every shortest path from there on, avoids all of the failures, by the names in the upload. Of the safe hops, it's the first in NOTES.md's order. A repair is a tunnel only if no hop is safe. Its link and every shortest path of both legs then avoid all of the failures, and it's the first such tunnel in NOTES.md's order.
 - **An agent's table** has one entry for each destination with a failed first hop, and no others. Each names its own repair's neighbor and link, and a tunnel's end, or is unrepairable because no neighbor and no tunnel is safe. An event's JSON says just that table.
 - **No packet loops** while failures add up, however far behind each agent is, and even if routers change their repairs as it travels. With plain repairs alone it never passes a router twice. With tunnels too, however they nest, it can't go on for ever. A repaired packet meets none of the failures that its repair or tunnel was for. These take it that a router with no repair still uses the upload's shortest paths, and that routers handle wrapped traffic as described above. So they stop once routing settles, a failure is cleared or the topology changes, and loops can form then.
-- **Reconnecting.** Whatever id an agent comes back with, its stream's first look at the data leaves it with the current table's id, and each later look keeps it so. The id only changes with an event that carries that table. No route or job changes the plan or the failures in a way that a look would skip.
+- **Reconnecting.** Whatever id an agent comes back with, it's sent the current table unless that's the one with its id. Each later check for news does the same, and misses no change to the plan or the failures that still holds. This is about what an agent was sent, so one that has dropped its repairs isn't sent the same table again.
 - **Failures stand.** Reporting or clearing one changes no other, and no upload or recomputation changes any. An upload that's been overtaken is never put to use.
-- **An agent's reports.** Each report and clear is made in a role, as a monitor or as one router's agent. One that's made as an agent is for a link with that router at an end, in the upload in use or the one being planned, as they are in the change that saves it. Finding a key's role, and that an agent's own link gets 204, are only tested.
-- **Renames.** No route or job saves an upload that both leaves out something that's failed and brings in something new, whatever came before it. No other upload is refused as a rename, and a refusal changes nothing. So one upload never moves a failed link's id to a link between other routers.
+- **An agent's reports.** A caller who's taken for a router's agent can only report or clear a link with that router at an end. That goes by the upload in use or the one being planned, at the moment the call is saved. Telling whose key it is, and that an agent's own link gets 204, are only tested.
+- **Renames.** No upload is saved that, compared with the last accepted one, both leaves out something that's failed and brings in something new. No other upload is refused as a rename, and a refusal changes nothing. This only covers what had been reported when the upload was accepted. A failure that's reported while it's being planned can still lose its link, or pass to another link that's given its id (see "Uploading while something has failed").
 
 The proofs trust the store's library code, and that two tables never share an id, which is 128 bits of a SHA-256 hash. They don't say that a call gives an answer in time, or at all.
 
