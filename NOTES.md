@@ -1,9 +1,5 @@
 # Notes
 
-## Open questions
-- **Should an agent's key still report once the operator who made it is removed?** The keys that agents already have are meant to report with nothing to reissue, but rule 10 says that no key of a removed operator's making can. Rule 10 wins: such a key still reads its repairs, and gets 403 for every report and clear until its router is given a new one. The alternative is to limit rule 10 to monitors' keys, and then a removed operator who kept an agent's key could clear that router's links.
-- **Whose link is an id that the upload being planned gives to other routers?** Failures go by id, so until that plan is in use, the agents at both the old ends and the new may report and clear it. What an old end reports then stands against the new link, as a monitor's report would. The alternative is to refuse all of those agents meanwhile, and leave that link to the monitors.
-
 ## Rules that must always hold
 1. A backup never sends my traffic back. N is offered for destination D at router S only if distance(N, D) < distance(N, S) + distance(S, D).
 2. A backup that's called node-protecting never needs the next router. It meets the same inequality with the primary next router in place of S.
@@ -43,6 +39,8 @@
 - `tunnel_routers` is checked after the routers and the links, and is refused for its first bad entry. One that couldn't be a name gets `bad_request`, as a link's end does.
 - A link fails in both directions.
 - A monitor's or an operator's new report gets 404 unless the topology in use or the one being planned has that name. Repeating a report, or clearing what hasn't failed, succeeds and changes nothing.
+- An agent's key whose maker has been removed only reads. It gets 403 for every report and clear.
+- An id that the upload being planned gives to other routers belongs to both pairs of ends until that plan is in use. What an old end reports then stands against the new link, as a monitor's report would.
 - An agent gets its 403 even for a kind or an id that couldn't be one, where a monitor gets 404.
 - A busy server still saves a report whose monitor or agent has hung up, unless it's had to wait 30 s. It may skip a clear whose sender has. A report and a clear that overlap may be saved in either order.
 - A metric that isn't 1 to 65535 is told so, however large it is. One that isn't whole or has an exponent, such as 1.5 or 1e5, is told that instead.
