@@ -20,10 +20,11 @@ const admin_settings: [Str] = ["ADMIN_NAME=ann", "ADMIN_PASSWORD=ann password"]
 
 fn with_server(scene: fn()) { scenarios.run(main, settings: admin_settings, scene) }
 
-fn log_in(name: Str) -> TestClient {
-  as_user(name)
-    .with_login(anonymous().post("/login", "name={name}&password={name}+password", :form))
+fn try_login(name: Str) -> Reply {
+  anonymous().post("/login", "name={name}&password={name}+password", :form)
 }
+
+fn log_in(name: Str) -> TestClient { as_user(name).with_login(try_login(name)) }
 
 fn upload(operator: TestClient, network: Str) -> Reply {
   operator.put("/topology", json.encode(described(network)))
@@ -495,6 +496,49 @@ test "a clear or a new key that races with an operator's removal has no effect a
     expect ann.get("/failures").body == at_removal
     expect monitor_key_ids(ann).is_empty()
     if late_key.status() == 201 { expect holder_of(late_key).get("/failures").status() == 401 }
+  })
+}
+
+fn restart_with_admin(name: Str) {
+  start(["ADMIN_NAME={name}", "ADMIN_PASSWORD={name} password"])
+}
+
+fn path_of(name: Str) -> Text { "/operators/{try_login(name).text_at("id")}" }
+
+fn is_outranked(reply: Reply) -> Bool {
+  reply.status() == 403 and reply.text_at("error") == "outranked"
+}
+
+test "a new admin removes the first one, who stays removed" {
+  with_square([], ann => {
+    (monitor, agent) = (machine_of(ann, "/monitors"), machine_of(ann, "/routers/S"))
+    fail_link(monitor, "S-E")
+    restart_with_admin("zoe")
+    zoe = log_in("zoe")
+    for admin in [ann, zoe] { expect is_outranked(admin.delete(path_of("zoe"))) }
+
+    expect zoe.delete(path_of("ann")).status() == 204
+    for _ in 0..2 {
+      expect ann.get("/topology").status() == 401 and try_login("ann").status() == 401
+      expect clear(monitor, "link/S-E").status() == 401
+      expect agent.get("/routers/S/repairs").body == all_through_n(1, ["E", "D"])
+      expect clear(agent, "link/S-E").status() == 403
+      expect failures_seen_by(log_in("zoe")) == ["link/S-E"]
+      kill()
+      restart_with_admin("ann")
+    }
+  })
+}
+
+test "a third admin removes both of the earlier ones, and an operator can't remove an admin" {
+  with_server(() => {
+    restart_with_admin("zoe")
+    restart_with_admin("max")
+    expect is_outranked(log_in("ann").delete(path_of("max")))
+    newest = log_in("max")
+    for name in ["ann", "zoe"] { expect newest.delete(path_of(name)).status() == 204 }
+    _ = add_operator(newest, "bob")
+    expect log_in("bob").delete(path_of("max")).status() == 403
   })
 }
 
