@@ -542,6 +542,78 @@ test "a third admin removes both of the earlier ones, and an operator can't remo
   })
 }
 
+type AdminName = ann | zoe | max
+
+// A restart follows a power cut, and may find that the clock has gone back.
+type AdminStep = restart(AdminName, is_clock_back: Bool) | remove(by: AdminName, whom: AdminName)
+type AdminSteps = List<AdminStep> where it.size <= 8
+
+data Admin { name: AdminName, path: Text, clients: [TestClient; 3], is_removed: Bool = false }
+
+fn Admin.new(name: AdminName) -> Admin {
+  session = log_in(name.name)
+  clients = [session, machine_of(session, "/monitors"), machine_of(session, "/routers/S")]
+  Admin { name, path: path_of(name.name), clients }
+}
+
+test "an admin removes just the earlier ones, and nothing of theirs reports or clears again" (
+  steps: AdminSteps,
+) {
+  set_time_limit(5m)
+  with_square([], _ => {
+    var admins: List<Admin> = [Admin(:ann)]
+    for step in [AdminStep.restart(:zoe, is_clock_back: true)] + steps {
+      match step {
+        :restart(name, is_clock_back) => {
+          power_loss()
+          if is_clock_back { scenarios.move_clock(-1h) }
+          restart_with_admin(name.name)
+          if not admins.any(admin => admin.name == name) { admins.push(Admin(name)) }
+        }
+        :remove(by, whom) => {
+          remover = admins.find_where(admin => admin.name == by) else continue
+          target = admins.find_where(admin => admin.name == whom) else continue
+          reply = admins[remover].clients[0].delete(admins[target].path)
+          if admins[remover].is_removed {
+            expect reply.status() == 401
+          } else if admins[target].is_removed {
+            expect reply.status() == 404
+          } else if target < remover {
+            expect reply.status() == 204
+            admins[target].is_removed = true
+          } else {
+            expect is_outranked(reply)
+          }
+        }
+      }
+
+      for admin in admins {
+        statuses: List<Int> = if admin.is_removed { [401, 401, 403] } else { [204, 204, 204] }
+        expect admin.clients.map(client => report(client, "link/S-E").status()) == statuses
+        expect admin.clients.map(client => clear(client, "link/S-E").status()) == statuses
+      }
+    }
+
+    for admin in admins {
+      expect try_login(admin.name.name).status() == if admin.is_removed { 401 } else { 200 }
+    }
+  })
+}
+
+test "of two admins who remove each other at once, the later one is left" {
+  set_time_limit(5m)
+  with_server(() => {
+    restart_with_admin("zoe")
+    (ann, zoe) = (log_in("ann"), log_in("zoe"))
+    (anns_path, zoes_path) = (path_of("ann"), path_of("zoe"))
+    _ = simulate(
+      only: [],
+      () => tasks.all(() => ann.delete(zoes_path), () => zoe.delete(anns_path)),
+    )
+    expect zoe.get("/operators").int_at("operators.size") == 1
+  })
+}
+
 // S reaches D through E. Its backup is N, and M is a dearer way round.
 const three_ways = "S-E 1, E-D 1, S-N 2, N-D 2, S-M 5, M-D 5"
 const stream_path = "/routers/S/repairs/stream"
