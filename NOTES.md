@@ -15,6 +15,7 @@
 12. No tunnel sends my traffic over a failed link or through a failed router, before its end or after.
 13. An agent never reports or clears anything but its own router's links, however its call races with an upload. A link is a router's own if the router is at either end of it, in the topology in use or in the one being planned.
 14. A report or a clear that's refused changes nothing, and tells the agent nothing about the rest of my network.
+15. Once an admin is removed, neither their password, their sessions nor any key of their making can report or clear a failure, even after a crash or a restart under their name.
 
 ## Other rules
 - A server has one network, which all of its operators share.
@@ -46,4 +47,5 @@
 - A metric that isn't 1 to 65535 is told so, however large it is. One that isn't whole or has an exponent, such as 1.5 or 1e5, is told that instead.
 - A name or a link's id has 1 to 64 ASCII letters, digits or `._:-`, and doesn't begin with a dot. Case matters.
 - A router that isn't in the topology can have keys, and its table of repairs is empty. Removing a router revokes no key.
+- An operator's `role` is 0, and each new admin's is one more than the highest so far. Admins whom an earlier build added all have 1, and rank by the server's clock when each was added.
 - Each router may have 1,000 keys, and so may the monitors together.

@@ -86,7 +86,7 @@ These are the worst times measured on four cores, with 1,000 routers that are al
 | `POST`, `GET /monitors/keys` or `/routers/:router/keys`, `DELETE …/keys/:id` | operators | Makes, lists and revokes keys. Ten minutes after logging in, making one takes your `password` too |
 | `POST /login` | anyone | Takes a `name` and a `password`, and gives a token |
 | `POST /logout`, `PUT /password` | operators | The second takes a `password` and a `new_password` |
-| `POST`, `GET /operators`, `DELETE /operators/:id` | the admin | Adds, lists and removes operators |
+| `POST`, `GET /operators`, `DELETE /operators/:id` | admins | Adds, lists and removes operators |
 | `GET /healthz` | anyone | Says that it's up |
 
 A topology may have 1,000 routers and 10,000 links. On four cores and with no tunnels, one of that size is planned in about a second and 150 MB. A repair for a first failure then reaches its agent in about 25 ms. Each report has every router that's next to any failure work its table out again, so with 20 routers down it takes about 0.5 s, and with one down that borders all of the others, 2 to 4 s.
@@ -97,6 +97,11 @@ The server allows three streams for each MB of its memory limit, and logins need
 Removing an operator revokes every monitor's key that they made, in the same step. **So give those monitors new keys first,** or their reports will get 401. `GET /monitors/keys` shows each key's `creator`. Failures that were reported stand. If an earlier build removed an operator, their monitors' keys still work until you revoke them.
 
 The agents' keys that the operator made still read their repairs, but get 403 for every report and clear, whichever build removed the operator. **So give those agents new keys too,** or their links are left to the monitors. `GET /routers/:router/keys` shows each key's `creator`.
+
+## Replacing an admin
+Restart the server with an ADMIN_NAME that's new, and its ADMIN_PASSWORD. That adds an admin, who can remove any earlier one by `DELETE /operators/:id`. It does all that removing an operator does, **so first replace the keys that the old admin made.** The operators whom they added stay, so look through `GET /operators` too.
+
+An admin gets 403 `outranked` for removing themselves or a later admin. Each ADMIN_NAME is only used once, so a restart doesn't bring a removed admin back, and nor does it make an admin of an operator who has that name.
 
 ## Uploading while something has failed
 **An upload that leaves out something that's failed can't also bring in anything new.** It gets 409 with the error `failure_renamed`, and nothing changes. The message names one such failure. Either clear it, or first upload the network without it. An upload that's flawed anyway gets its 400.
@@ -133,6 +138,7 @@ The proofs trust the store's library code, and that two tables never share an id
 - That an acknowledged report or upload outlasts crashes and disk faults, who may call what, and that an agent or a stranger can't learn of other routers or their keys, are tested on the simulated server.
 - So are that a busy server keeps a report whose monitor or agent has hung up, and that an upload gets its plan however long planning has failed.
 - So are that removing an operator revokes their monitors' keys and no others, through crashes, races and a full disk, and that a refused rename's message names a failure that the upload left out.
+- So are which admin may remove which, and that a removed one stays out, through drawn restarts and power cuts.
 - So are that an agent's key stops reporting once its maker is removed, and that a refused report or clear changes nothing and gets the same reply whatever else is in the network. How long that reply takes isn't compared. An agent does learn its router's destinations from its repairs, which it can bring about by reporting its own link.
 - test/agent_reports.py has agents report to the real server while a ring of 1,000 and a topology of 10,000 links are planned.
 - test/largest.py runs the largest topologies, 1,000 agents, a flapping link and a rename with 10,000 links down on the real one. test/tunnels.py runs a ring and a hub of 1,000 listed routers, and slow/tunnel_times.py, which the gate doesn't run, checks the ring's times.

@@ -9,5 +9,5 @@ limits src/main.stet
   // A failure only ends by the route that clears it, and no change skips the proofs of the rules.
   only src/failures may use src/state.State.clear
   // An operator is only removed by the route that also revokes their monitors' keys.
-  only src/operators may use members.remove_account, members.delete_account
+  only src/operators may use members.remove_account, members.delete_account, members.allowed_by_app
   nobody may use saved_state.Tx.skip_proof

@@ -1,7 +1,7 @@
 // A planner of loop-free alternates. NOTES.md lists the rules that must always hold.
 //
 // Settings: HOST, PORT, HOSTS (the names that the server answers to), DATA (the folder for its
-// data), and ADMIN_NAME and ADMIN_PASSWORD for the first operator.
+// data), and ADMIN_NAME and ADMIN_PASSWORD to add an admin.
 
 import cores
 import settings
@@ -50,7 +50,7 @@ pub fn serve(http_config: http.Config, max_waiting_plans: Size) {
   http_config.validate(host)
   with saved_state.Store = database.open(), Planners = work_queue.new(max_waiting_plans) {
     restore_plan()
-    members.add_admin_from_env("ADMIN_NAME", "ADMIN_PASSWORD", database)
+    operators.add_admin_from_settings()
     cores.each(config.core_count(port), _ => {
       http.serve(
         host,

@@ -13,6 +13,7 @@ import ./model { Down }
 import ./repair_table { Redirection, RepairTable, TunnelEntry }
 import ./sketch { described, listing, ring }
 import ./topology { Description, Link }
+import ./upgraded_server
 
 with scenarios
 
@@ -530,9 +531,31 @@ test "a new admin removes the first one, who stays removed" {
   })
 }
 
+// An earlier build added ann, and then zoe.
+fn with_earlier_admins(scene: fn()) {
+  scenarios.run(upgraded_server.main, autostart: false, settings: ["BUILD=earlier"], () => {
+    for name in ["ann", "zoe"] { restart_with_admin(name) }
+    start(["BUILD=this"])
+    scene()
+  })
+}
+
+test "of two admins whom an earlier build added, only the later removes the other" {
+  with_earlier_admins(() => {
+    for (by, whom) in [("ann", "ann"), ("ann", "zoe"), ("zoe", "zoe")] {
+      expect is_outranked(log_in(by).delete(path_of(whom)))
+    }
+
+    expect log_in("zoe").delete(path_of("ann")).status() == 204
+    for name in ["ann", "Ann"] {
+      restart_with_admin(name)
+      expect try_login(name).status() == 401
+    }
+  })
+}
+
 test "a third admin removes both of the earlier ones, and an operator can't remove an admin" {
-  with_server(() => {
-    restart_with_admin("zoe")
+  with_earlier_admins(() => {
     restart_with_admin("max")
     expect is_outranked(log_in("ann").delete(path_of("max")))
     newest = log_in("max")

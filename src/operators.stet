@@ -3,7 +3,7 @@ import error
 import json { Json }
 import server/account
 import server/http { Anyone, NoLimit, Request, Response, SignedIn, Staff }
-import server/members
+import server/members { Members }
 import server/verbs { Verbs }
 import ./keys
 import ./state { database }
@@ -19,6 +19,12 @@ pub fn add_routes(edit router: http.Router<Text>) {
     group.write("PUT /password", change_password)
     group.write("POST /operators", add)
   })
+}
+
+// A new admin outranks all of the earlier ones, and so can remove one who has left.
+pub fn add_admin_from_settings() {
+  highest = database.members().list().items.map(member => member.role).max() else 0
+  members.add_admin_from_env("ADMIN_NAME", "ADMIN_PASSWORD", database, role: highest + 1)
 }
 
 // server/members limits the rate of this itself.
@@ -69,11 +75,22 @@ fn add(admin: Staff<Text>, request: Request, new: NewOperator) -> Response {
   })
 }
 
+// `as_staff` only covers lower roles. Earlier builds gave every admin the same one, so those rank
+// by when they joined.
+fn permission_over(id: Str, admin: Staff<Text>, accounts: Members) -> members.Permission {
+  for peer in accounts.list().items.filter(member => member.role == admin.role) {
+    if peer.id == admin.id { break }
+    if peer.id == id { return members.allowed_by_app() }
+  }
+
+  members.as_staff(admin)
+}
+
 fn remove(admin: Staff<Text>, request: Request, id: Str) -> Response {
   database.write(request, admin, (_, tx) => {
     _ = error.found(tx.members.get(id))
     keys.revoke_monitor_keys_of(edit tx, id)
-    members.remove_account(edit tx, id, members.as_staff(admin), database)
+    members.remove_account(edit tx, id, permission_over(id, admin, tx.members), database)
     http.empty(204)
   })
 }
