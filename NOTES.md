@@ -7,7 +7,7 @@
 4. Until routing settles, plain repairs and tunnels together never send my traffic round in a loop, however many failures add up, and however late each agent hears of them. Traffic may pass a router again inside a tunnel, and loops only if it could go on for ever. This stops at a clear or an upload, after which an agent that's behind can loop with one that isn't, until it catches up.
 5. Metrics are 1 to 65535, and a distance is the exact length of a shortest path, with no overflow.
 6. A failure that I reported stands until it's cleared, even across uploads, and even if it came during a recomputation or just before a crash.
-7. An agent that reconnects ends up with the same repairs as one that never left.
+7. An agent that reconnects ends up with the same repairs as one that never left, so long as it forgets its last event's id when it drops its repairs.
 8. An upload that's been overtaken is never put to use.
 9. No upload is accepted that both leaves out something that's failed and brings in something new, however it races with reports and other uploads.
 10. Once I remove an operator, no key of their making can report or clear a failure, even after a crash.

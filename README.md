@@ -31,6 +31,8 @@ Each event is the router's whole table, so an agent replaces all of its repairs 
 
 **If you write an agent, have it drop its repairs once its own router's routing has settled,** as RFC 5286 has it. The server never times a repair out, and one that's kept can loop with a router that has settled. An agent confirms nothing, and is only sent the table that holds now.
 
+**When it drops its repairs, have it forget the last event's id too,** so that it reconnects without a `Last-Event-ID`. The server can't know what an agent has dropped. If a link is cleared and fails again while the agent is away, its table is the same, and the old id would bring it nothing. Drop the table that then comes like any other, and at once if routing has already settled.
+
 ## Reporting a link from an agent
 An agent reports one of its router's links, and clears it, with the key that it already has. Use the link's `id` in the upload:
 

@@ -915,6 +915,22 @@ fn all_through_n(version: Int, destinations: [Str]) -> Text {
   json.encode(RepairTable { version, repairs })
 }
 
+test "an agent that dropped its repairs is sent them again only if it has forgotten its id" {
+  with_square(["link/S-E"], ann => {
+    agent = machine_of(ann, "/routers/S")
+    live = agent.stream(stream_path)
+    first = live.next(1s)
+    expect first.body == all_through_n(1, ["E", "D"])
+    live.close()
+
+    expect clear(ann, "link/S-E").status() == 204
+    fail_link(ann, "S-E")
+    expect agent.stream(stream_path).next(1s).body == first.body
+    resuming = agent.with_header("last-event-id", first.header("id"))
+    expect resuming.stream(stream_path).read_for(20s).is_empty()
+  })
+}
+
 test "an upload can't rename a failed link until it's cleared" {
   with_square(["link/S-E", "link/N-D"], ann => {
     refused = upload(ann, square_renamed)
