@@ -3,6 +3,7 @@ import heapq
 import http.client
 import json
 import os
+import re
 import resource
 import subprocess
 import time
@@ -13,6 +14,12 @@ PORT = int(os.environ["PORT"])
 LOGIN = {"name": "ann", "password": "a long password"}
 NAMES = [f"R{at}".ljust(64, "x") for at in range(ROUTERS)]
 server = token = None
+
+
+def size_in_readme():
+    with open(os.path.join(os.path.dirname(__file__), "..", "README.md")) as readme:
+        advice = re.search(r"(\d+) MB \(STET_MEMORY\) and ([\d,]+) open files", readme.read())
+    return {"megabytes": int(advice[1]), "files": int(advice[2].replace(",", ""))}
 
 
 def start():
@@ -31,9 +38,11 @@ def crash_and_restart():
 
 
 @contextmanager
-def serving():
+def serving(megabytes=None, files=None):
     global token
-    most_files = resource.getrlimit(resource.RLIMIT_NOFILE)[1]
+    if megabytes:
+        os.environ["STET_MEMORY"] = f"{megabytes}M"
+    most_files = files or resource.getrlimit(resource.RLIMIT_NOFILE)[1]
     resource.setrlimit(resource.RLIMIT_NOFILE, (min(most_files, 8192), most_files))
     start()
     try:

@@ -1,0 +1,158 @@
+"""A thousand agents that stream from the built server at once, and the networks that they're on."""
+import json
+import random
+import selectors
+import socket
+import threading
+import time
+from concurrent.futures import ThreadPoolExecutor
+
+from harness import LINKS, PORT, ROUTERS, await_plan, call
+
+SHORT_NAMES = [f"r{at}" for at in range(ROUTERS)]
+
+
+def upload(names, links):
+    call("PUT", "/topology", {"routers": names, "links": links, "tunnel_routers": names}, 202)
+    await_plan()
+    return [link["id"] for link in links]
+
+
+def upload_hub(names):
+    """Gives the links' ids, which are as long as the names."""
+    draw = random.Random(2)
+    pairs = [(names[0], name) for name in names[1:]]
+    pairs += [draw.sample(names[1:], 2) for _ in range(LINKS - len(pairs))]
+    return upload(names, [
+        {"id": f"L{at}".ljust(len(names[0]), "x"), "from": a, "to": b, "metric": 1}
+        for at, (a, b) in enumerate(pairs)
+    ])
+
+
+def upload_ring(names):
+    pairs = zip(names, names[1:] + names[:1])
+    return upload(names, [{"id": f"{a}-{b}", "from": a, "to": b, "metric": 10} for a, b in pairs])
+
+
+def keys_for(names):
+    return {name: call("POST", f"/routers/{name}/keys", {"label": "a"}, 201)["key"] for name in names}
+
+
+def at_once(count, work, items):
+    with ThreadPoolExecutor(count) as callers:
+        return list(callers.map(work, items))
+
+
+def wait_until(is_done, why, seconds=300):
+    deadline = time.monotonic() + seconds
+    while not is_done():
+        assert time.monotonic() < deadline, why
+        time.sleep(0.02)
+
+
+class Agent:
+    """One stream. It keeps its last table, and notes any that names what's `forbidden`."""
+
+    def __init__(self, router, key):
+        self.router, self.status, self.has_ended = router, None, False
+        self.unread, self.body, self.last = b"", b"", None
+        self.forbidden, self.is_excused, self.stale = [], False, 0
+        self.socket = socket.socket()
+        # With loopback's own packet size, the kernel would hold megabytes for each stream.
+        self.socket.setsockopt(socket.IPPROTO_TCP, socket.TCP_MAXSEG, 1400)
+        self.socket.connect(("127.0.0.1", PORT))
+        self.socket.sendall(
+            f"GET /routers/{router}/repairs/stream HTTP/1.1\r\n"
+            f"Host: localhost\r\nAuthorization: Bearer {key}\r\n\r\n".encode()
+        )
+
+    def read(self):
+        try:
+            received = self.socket.recv(1 << 20)
+        except ConnectionError:
+            received = b""
+        self.has_ended = not received
+        self.unread += received
+        if self.status is None and b"\r\n\r\n" in self.unread:
+            head, _, self.unread = self.unread.partition(b"\r\n\r\n")
+            self.status = int(head.split()[1])
+            self.has_ended = self.status != 200
+
+        while self.status == 200 and (line_end := self.unread.find(b"\r\n")) >= 0:
+            start, size = line_end + 2, int(self.unread[:line_end], 16)
+            if len(self.unread) < start + size + 2:
+                break
+            self.has_ended |= size == 0
+            self.body += self.unread[start : start + size]
+            self.unread = self.unread[start + size + 2 :]
+
+        *events, self.body = self.body.split(b"\n\n")
+        for event in events:
+            if b"data: " in event:
+                self.last = event.partition(b"data: ")[2]
+                self.stale += not self.is_excused and any(text in event for text in self.forbidden)
+            self.is_excused = False
+
+    def table(self):
+        assert self.status in (None, 200), f"{self.router}'s agent got {self.status}"
+        assert not self.has_ended, f"{self.router}'s stream ended"
+        return self.last and json.loads(self.last)
+
+
+class Crowd:
+    """Streams for all of these keys, which a thread reads promptly."""
+
+    def __init__(self, keys):
+        self.agents = [Agent(router, key) for router, key in keys.items()]
+        self.selector = selectors.DefaultSelector()
+        for agent in self.agents:
+            self.selector.register(agent.socket, selectors.EVENT_READ, agent)
+        self.start_reading()
+
+    def __enter__(self):
+        for agent in self.agents:
+            wait_until(agent.table, f"{agent.router}'s agent got no table")
+        return self
+
+    def __exit__(self, *_):
+        self.stop_reading()
+        for agent in self.agents:
+            agent.socket.close()
+
+    def start_reading(self):
+        def keep_reading():
+            while self.is_reading:
+                self.read(0.01)
+
+        self.is_reading, self.reader = True, threading.Thread(target=keep_reading, daemon=True)
+        self.reader.start()
+
+    def stop_reading(self):
+        self.is_reading = False
+        self.reader.join()
+
+    def read(self, timeout):
+        for ready, _ in self.selector.select(timeout):
+            ready.data.read()
+            if ready.data.has_ended:
+                self.selector.unregister(ready.fileobj)
+
+    def forbid(self, texts):
+        """Excuses the tables that have begun to arrive, however far behind the reader is."""
+        self.stop_reading()
+        self.read(0)
+        for agent in self.agents:
+            agent.forbidden, agent.is_excused = texts, bool(agent.unread or agent.body)
+        self.start_reading()
+
+    def await_tables(self, table_of):
+        def await_table(agent):
+            table = table_of(agent.router)
+            wait_until(lambda: agent.table() == table, f"{agent.router}'s agent is out of date")
+
+        at_once(4, await_table, self.agents)
+        assert not any(agent.has_ended for agent in self.agents), "a stream ended"
+
+
+def current_table(router):
+    return call("GET", f"/routers/{router}/repairs")
