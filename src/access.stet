@@ -92,3 +92,10 @@ pub Agent is verbs.Caller<Text> {
     Agent { by, router: given.router }
   }
 }
+
+pub fn Agent.is_still_allowed(self, stream: http.BodyWriter) -> Bool {
+  // `still_signed_in` would notice these too, but it breaks the stream off where this lets it end.
+  accounts = database.members()
+  if accounts.get(@by.id) is none and api_keys.team_of(accounts, @by) is none { return false }
+  stream.still_signed_in() is :yes
+}

@@ -9,10 +9,9 @@ import json
 import sha256
 import sse
 import server/http { Request }
-import server/rules
-import server/updates
 import server/verbs { Verbs }
 import ./access { Agent, for_machines }
+import ./feed
 import ./repair_table { RepairTable }
 import ./state { State, database }
 import ./topology { Name }
@@ -20,7 +19,9 @@ import ./topology { Name }
 // A router with a thousand neighbors searches the network once for each.
 const cpu_per_table = 5s
 
-const stream_cpu = 20s
+// A stream is cut off if it uses up its CPU time between two sends. It may spend all of the time
+// from one heartbeat to the next on tables that haven't changed, and then have one to finish.
+const stream_cpu = feed.heartbeat + cpu_per_table
 
 pub fn add_routes(edit router: http.Router<Text>) {
   router.with(http.Options { ..for_machines, cpu: cpu_per_table }, group => {
@@ -58,24 +59,17 @@ data Position { revision: Int? = none, event_id: Text? }
 fn Position.resuming(last_event_id: Text?) -> Position { Position { event_id: last_event_id } }
 
 fn stream(agent: Agent, edit out: http.Stream, request: Request) {
-  // A stream is cut off if it uses up its CPU time between two sends. It may spend all of the time
-  // from one heartbeat to the next on tables that haven't changed, and then have one to finish.
-  claim before updates.stream(_, _, options, _, _, _, _) {
-    options.heartbeat + cpu_per_table <= stream_cpu
-  }
+  var position = Position.resuming(request.header("last-event-id"))
+  feed.follow(agent, edit out, to => {
+    (event, reached) = database.read(request, state => {
+      var moved = position
+      (next_event(state, agent.router, edit moved), moved)
+    })
 
-  updates.stream(
-    request,
-    rules.caller(agent.by),
-    updates.Options {},
-    edit out,
-    Position.resuming(request.header("last-event-id")),
-    () => (database.state(), database.members()),
-    (state, position, events) => {
-      if next_event(state, agent.router, edit position) is some(event) { events.push(event) }
-      :wait
-    },
-  )
+    position = reached
+    if event is some(news) and agent.is_still_allowed(to) { to.add_now(news.encode()) }
+    position.revision
+  })
 }
 
 // An event's id is a hash of its table, so it says what the agent has even after a restart or a

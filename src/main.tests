@@ -725,6 +725,37 @@ test "a stream is for its own router's agent, until its key is revoked" {
   })
 }
 
+type SignOut = logout | new_password | removal
+
+test "an operator's stream ends within a second of their session, and is sent nothing more" {
+  with_square([], ann => {
+    bobs_path = add_operator(ann, "bob")
+    bob = log_in("bob")
+    live = bob.stream(stream_path)
+    _ = live.next(1s)
+    _ = match each(SignOut.all) {
+      :logout => bob.post("/logout", "")
+      :new_password =>
+        bob.put("/password", "password=bob+password&new_password=a+second+one", :form)
+      :removal => ann.delete(bobs_path)
+    }
+
+    if each(true, false) { fail_link(ann, "S-E") }
+    expect live.next(1s).is_closed()
+  })
+}
+
+test "one key may have 100 streams, and each of them is sent its repairs" {
+  with_square([], ann => {
+    agent = machine_of(ann, "/routers/S")
+    streams = List.filled_by(100, _ => agent.stream(stream_path))
+    expect agent.get(stream_path).status() == 429
+    for live in streams { _ = live.next(1s) }
+    fail_link(ann, "S-E")
+    for live in streams { expect live.next(1s).body == all_through_n(1, ["E", "D"]) }
+  })
+}
+
 test "a failure that's reported during a recomputation is applied to its result" {
   set_time_limit(5m)
   with_server(() => {

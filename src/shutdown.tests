@@ -11,7 +11,7 @@ const admin = [("ADMIN_NAME", "ann"), ("ADMIN_PASSWORD", "ann password")]
 
 with fake_net,
   Env = FakeEnv { vars: Map.of(admin, ((name, value)) => (Text(name), Text(value))) },
-  Signal = FakeSignal { at_ms: 10_000 },
+  Signal = FakeSignal { at_ms: 20_000 },
   Fs, Disk, FileInfo, FileControl = FakeDisk.new()
 
 // Returns all that the server sent before it closed the connection.
@@ -39,6 +39,7 @@ test "a shutdown ends an agent's stream cleanly, after its last whole event" {
 
       sent = send("GET /routers/S/repairs/stream", key)
       expect sent.starts_with("HTTP/1.1 200") and sent.contains("text/event-stream")
+      expect sent.contains(": open\nheartbeat: 15000\n\n") and sent.contains(": ping\n\n")
       expect sent.contains("event: repairs\n")
       expect sent.contains(
         `data: {"version":1,"repairs":[],"tunnels":[],"unrepairable":["D"]}` + "\n\n"
