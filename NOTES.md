@@ -16,6 +16,7 @@
 13. An agent never reports or clears anything but its own router's links, however its call races with an upload. A link is a router's own if the router is at either end of it, in the topology in use or in the one being planned.
 14. A report or a clear that's refused changes nothing, and tells the agent nothing about the rest of my network.
 15. Once an admin is removed, neither their password, their sessions nor any key of their making can report or clear a failure, even after a crash or a restart under their name.
+16. On a server that's sized as README.md says, no outage, however large, keeps an agent from its repairs.
 
 ## Other rules
 - A server has one network, which all of its operators share.

@@ -5,10 +5,12 @@
 part proofs/agents
 
 import codec
+import error
 import json
 import sha256
 import sse
 import server/http { Request }
+import server/slots
 import server/verbs { Verbs }
 import ./access { Agent, for_machines }
 import ./feed
@@ -49,8 +51,14 @@ fn table_for(state: State, router: Name) -> RepairTable {
   RepairTable.of(state.version_in_use, state.plan(), state.outage(), router)
 }
 
+// In a large outage a table takes megabytes to work out, and every agent wants one at once.
+const max_tables_at_once = 8
+
+// Streams have a queue of their own, so that a request doesn't wait behind a thousand of them.
 fn show(agent: Agent, request: Request) -> RepairTable {
-  database.read(request, state => table_for(state, agent.router))
+  slots.run_when_free("shown tables", () => max_tables_at_once, forever, () => {
+    database.read(request, state => table_for(state, agent.router))
+  }) else fail error.unavailable()
 }
 
 // How far a stream has got: the revision that it last looked at, and the event that its agent has.
@@ -58,13 +66,25 @@ data Position { revision: Int? = none, event_id: Text? }
 
 fn Position.resuming(last_event_id: Text?) -> Position { Position { event_id: last_event_id } }
 
+// With none, the streams that are waiting give up, and so don't delay a shutdown.
+fn turns_for_streams() -> Int? {
+  if http.is_draining() { none } else { max_tables_at_once }
+}
+
 fn stream(agent: Agent, edit out: http.Stream, request: Request) {
   var position = Position.resuming(request.header("last-event-id"))
   feed.follow(agent, edit out, to => {
-    (event, reached) = database.read(request, state => {
-      var moved = position
-      (next_event(state, agent.router, edit moved), moved)
-    })
+    (event, reached) = try slots.run_when_free(
+      "streamed tables",
+      turns_for_streams,
+      forever,
+      () => {
+        database.read(request, state => {
+          var moved = position
+          (next_event(state, agent.router, edit moved), moved)
+        })
+      },
+    )
 
     position = reached
     if event is some(news) and agent.is_still_allowed(to) { to.add_now(news.encode()) }

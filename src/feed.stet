@@ -14,7 +14,8 @@ const recheck_interval = 500ms
 
 const streams_per_caller = slots.Limit { name: "streams", max_per_key: 100 }
 
-// Calls `catch_up` now, and whenever the revision isn't the one that it last returned.
+// Calls `catch_up` now, and whenever the revision isn't the one that it last returned. The stream
+// ends if it returns none.
 pub fn follow(
   agent: Agent,
   edit out: http.Stream,
@@ -25,7 +26,7 @@ pub fn follow(
     to.add_now(": open\nheartbeat: {heartbeat.ms()}\n\n")
     var seen: Int? = none, next_ping = Clock.monotonic() + heartbeat
     while agent.is_still_allowed(to) {
-      if database.state().revision != seen { seen = catch_up(edit to) }
+      if database.state().revision != seen { seen = some(catch_up(edit to) else break) }
       if Clock.monotonic() >= next_ping {
         to.add_now(": ping\n\n")
         next_ping = Clock.monotonic() + heartbeat
