@@ -1,4 +1,5 @@
 """A thousand agents that stream from the built server at once, and the networks that they're on."""
+import itertools
 import json
 import random
 import selectors
@@ -6,6 +7,7 @@ import socket
 import threading
 import time
 from concurrent.futures import ThreadPoolExecutor
+from contextlib import contextmanager
 
 from harness import LINKS, PORT, ROUTERS, await_plan, call
 
@@ -48,6 +50,26 @@ def wait_until(is_done, why, seconds=300):
     while not is_done():
         assert time.monotonic() < deadline, why
         time.sleep(0.02)
+
+
+@contextmanager
+def flapping(flappers):
+    """Each flapper is some links and a key, which reports and clears them as fast as it can."""
+    is_over = threading.Event()
+
+    def flap(links, key):
+        for link in itertools.takewhile(lambda _: not is_over.is_set(), itertools.cycle(links)):
+            for method in ["PUT", "DELETE"]:
+                call(method, f"/failures/link/{link}", status=204, key=key)
+
+    with ThreadPoolExecutor(len(flappers)) as threads:
+        running = [threads.submit(flap, *flapper) for flapper in flappers]
+        try:
+            yield
+        finally:
+            is_over.set()
+        for flapper in running:
+            flapper.result()
 
 
 class Agent:
@@ -142,7 +164,8 @@ class Crowd:
         self.stop_reading()
         self.read(0)
         for agent in self.agents:
-            agent.forbidden, agent.is_excused = texts, bool(agent.unread or agent.body)
+            agent.forbidden += texts
+            agent.is_excused = bool(agent.unread or agent.body)
         self.start_reading()
 
     def await_tables(self, table_of):

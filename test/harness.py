@@ -62,8 +62,8 @@ def send(method, path, body=None, headers={}):
     return connection.getresponse()
 
 
-def call(method, path, body=None, status=200):
-    reply = send(method, path, body)
+def call(method, path, body=None, status=200, key=None):
+    reply = send(method, path, body, {"Authorization": f"Bearer {key}"} if key else {})
     text = reply.read()
     assert reply.status == status, (method, path, reply.status, text[:200])
     return json.loads(text) if text else None

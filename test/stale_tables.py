@@ -1,24 +1,48 @@
 #!/usr/bin/env python3
 """Reports failures while the built server is working out a thousand agents' tables."""
+import random
 import time
 
-from crowd import SHORT_NAMES, Crowd, current_table, keys_for, upload_hub
+from crowd import SHORT_NAMES, Crowd, current_table, flapping, keys_for, upload_hub, upload_ring
+from crowd import wait_until
 from harness import call, serving
 
 
-def second_router_fails(crowd):
-    call("PUT", "/failures/router/r0", status=204)
-    time.sleep(0.5)
-    call("PUT", "/failures/router/r500", status=204)
-    time.sleep(0.1)
-    crowd.forbid([b'"neighbor":"r500"', b'"end":"r500"'])
-    crowd.await_tables(current_table)
-    stale = sum(agent.stale for agent in crowd.agents)
-    assert stale == 0, f"{stale} tables went through r500 after its report"
+def fail_router(crowd, router):
+    call("PUT", f"/failures/router/{router}", status=204)
+    crowd.forbid([f'"{field}":"{router}"'.encode() for field in ["neighbor", "end"]])
+
+
+def routers_fail_one_after_another(keys, draw):
+    upload_hub(SHORT_NAMES)
+    routers = ["r500"] + draw.sample(SHORT_NAMES, 30)
+    with Crowd(keys) as crowd:
+        fail_router(crowd, "r0")
+        time.sleep(0.5)
+        for router in routers:
+            fail_router(crowd, router)
+            time.sleep(draw.random() / 20)
+
+        crowd.await_tables(current_table)
+        stale = sum(agent.stale for agent in crowd.agents)
+        assert stale == 0, f"{stale} tables went through a router after its report"
+
+    for router in ["r0"] + routers:
+        call("DELETE", f"/failures/router/{router}", status=204)
+
+
+def reports_keep_coming(keys):
+    """Each of these links is in the way of r500's repairs."""
+    links = upload_ring(SHORT_NAMES)
+    for flappers in [[(links[:1], keys["r0"])], [(links[at:500:8], None) for at in range(8)]]:
+        with Crowd(keys) as crowd, flapping(flappers):
+            time.sleep(1)
+            call("PUT", "/failures/link/r500-r501", status=204, key=keys["r500"])
+            wait_until(lambda: b'"r501"' in crowd.agents[500].last, "r500 got no repairs", 60)
+        call("DELETE", "/failures/link/r500-r501", status=204)
 
 
 with serving():
     keys = keys_for(SHORT_NAMES)
-    upload_hub(SHORT_NAMES)
-    with Crowd(keys) as crowd:
-        second_router_fails(crowd)
+    routers_fail_one_after_another(keys, random.Random(1))
+    reports_keep_coming(keys)
