@@ -17,11 +17,13 @@
 14. A report or a clear that's refused changes nothing, and tells the agent nothing about the rest of my network.
 15. Once an admin is removed, neither their password, their sessions nor any key of their making can report or clear a failure, even after a crash or a restart under their name.
 16. On a server that's sized as README.md says, no outage, however large, keeps an agent from its repairs.
+17. Once my report has its 204, no agent's stream begins a table that sends traffic over that failure. Reports that keep coming don't keep agents from their tables.
 
 ## Other rules
 - A server has one network, which all of its operators share.
 - The server never times a repair out. An agent drops its repairs once its own router's routing has settled, as RFC 5286 has it.
 - Agents don't confirm repairs, and are only sent the table that holds now, not those that they missed.
+- A table is on its way once the server has begun to write it, even to a connection that isn't taking any more.
 - Of equal-cost paths, the primary is the one whose first link comes first in the upload. Routers are assumed to use any of them, so a repair is needed if any first hop fails, and may name the primary itself.
 - Of several backups, a node-protecting one comes first, then the one with the cheapest path, and then the earliest link. A parallel link to the same neighbor can be a backup.
 - A plain repair uses the primary if that's safe, then the precomputed backup, and then the best other safe neighbor, in the same order as backups. It never relies on another router's repair.

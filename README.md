@@ -33,6 +33,8 @@ Each event is the router's whole table, so an agent replaces all of its repairs 
 
 **When it drops its repairs, have it forget the last event's id too,** so that it reconnects without a `Last-Event-ID`. The server can't know what an agent has dropped. If a link is cleared and fails again while the agent is away, its table is the same, and the old id would bring it nothing. Drop the table that then comes like any other, and at once if routing has already settled.
 
+Once a report has its 204, no stream begins a table that crosses that failure, though one that's on its way may finish. A report is saved at once, and its reply then waits for any tables that were already being worked out.
+
 ## Reporting a link from an agent
 An agent reports one of its router's links, and clears it, with the key that it already has. Use the link's `id` in the upload:
 

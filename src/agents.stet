@@ -9,11 +9,14 @@ import error
 import json
 import sha256
 import sse
+import tasks
 import server/http { Request }
+import server/saved_state
 import server/slots
 import server/verbs { Verbs }
 import ./access { Agent, for_machines }
 import ./feed
+import ./holds { Hold }
 import ./repair_table { RepairTable }
 import ./state { State, database }
 import ./topology { Name }
@@ -74,22 +77,43 @@ fn turns_for_streams() -> Int? {
 fn stream(agent: Agent, edit out: http.Stream, request: Request) {
   var position = Position.resuming(request.header("last-event-id"))
   feed.follow(agent, edit out, to => {
-    (event, reached) = try slots.run_when_free(
-      "streamed tables",
-      turns_for_streams,
-      forever,
-      () => {
-        database.read(request, state => {
-          var moved = position
-          (next_event(state, agent.router, edit moved), moved)
-        })
-      },
-    )
+    (hold, event) = try slots.run_when_free("streamed tables", turns_for_streams, forever, () => {
+      look(request, agent.router, edit position)
+    })
 
-    position = reached
-    if event is some(news) and agent.is_still_allowed(to) { to.add_now(news.encode()) }
+    if not agent.is_still_allowed(to) { return none }
+    if event is some(text) { send(edit to, text, hold) }
     position.revision
   })
+}
+
+fn look(request: Request, router: Name, edit position: Position) -> (Hold, Text?) {
+  // So a report is either in the state that's read, or has its reply held.
+  claim before saved_state.Database.read { Hold.after returned _ }
+
+  hold = Hold.after(database.state().revision)
+  (event, reached) = database.read(request, state => {
+    var moved = position
+    (next_event(state, router, edit moved)?.encode(), moved)
+  })
+
+  position = reached
+  (hold, event)
+}
+
+// A slow or dead connection mustn't hold up reports, so a table counts as on its way once it has
+// been written, or its write has waited this long.
+const patience = 5ms
+
+fn send(edit to: http.BodyWriter, event: [u8], hold: Hold) {
+  tasks.cancel_when(
+    () => to.add_now(event),
+    () => {
+      _ = tasks.sleep(patience)
+      hold.end()
+      _ = tasks.sleep(forever)  // To return would cancel the write.
+    },
+  )
 }
 
 // An event's id is a hash of its table, so it says what the agent has even after a restart or a

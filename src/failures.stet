@@ -2,9 +2,11 @@
 import error
 import json { Json }
 import server/http { Request, Response }
+import server/saved_state
 import server/store
 import server/verbs { Verbs }
 import ./access { Monitor, Reporter, for_machines }
+import ./holds
 import ./state { Kind, database }
 import ./topology { Name }
 
@@ -36,7 +38,11 @@ fn list(_: Monitor, request: Request) -> Failures {
 
 // Several monitors and agents may report one failure, so a repeat succeeds.
 fn report(reporter: Reporter, request: Request, kind: Kind, name: Name) -> Response {
-  database.write(request, reporter.by, (state, tx) => {
+  claim if succeeds {
+    after saved_state.Database.write returned _ { holds.await_tables_before returned _ }
+  }
+
+  reply = database.write(request, reporter.by, (state, tx) => {
     role = reporter.confirm(state, tx.members, kind, name)
     if not state.has_failed(kind, name) and not state.knows(kind, name) {
       fail error.new(404, code: "not_in_topology")
@@ -46,6 +52,9 @@ fn report(reporter: Reporter, request: Request, kind: Kind, name: Name) -> Respo
     state.report(role, kind, name, tx.now)
     http.empty(204)
   })
+
+  holds.await_tables_before(database.state().revision)
+  reply
 }
 
 fn clear(reporter: Reporter, request: Request, kind: Kind, name: Name) -> Response {

@@ -14,6 +14,7 @@ import server/saved_state
 import server/work_queue
 import ./agents
 import ./failures
+import ./holds { Holds, OpenHolds }
 import ./keys
 import ./lookups
 import ./operators
@@ -48,7 +49,9 @@ pub fn serve(http_config: http.Config, max_waiting_plans: Size) {
 
   // Check the settings first, since opening the data may upgrade it, and that can't be undone.
   http_config.validate(host)
-  with saved_state.Store = database.open(), Planners = work_queue.new(max_waiting_plans) {
+  with saved_state.Store = database.open(),
+      Planners = work_queue.new(max_waiting_plans),
+      Holds = OpenHolds.new() {
     restore_plan()
     operators.add_admin_from_settings()
     cores.each(config.core_count(port), _ => {
