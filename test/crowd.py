@@ -1,9 +1,11 @@
 """A thousand agents that stream from the built server at once, and the networks that they're on."""
+import ctypes
 import itertools
 import json
 import random
 import selectors
 import socket
+import struct
 import threading
 import time
 from concurrent.futures import ThreadPoolExecutor
@@ -12,6 +14,7 @@ from contextlib import contextmanager
 from harness import LINKS, PORT, ROUTERS, await_plan, call
 
 SHORT_NAMES = [f"r{at}" for at in range(ROUTERS)]
+SO_ATTACH_FILTER, BPF_RETURN = 26, 6
 
 
 def upload(names, links):
@@ -152,6 +155,14 @@ class Crowd:
     def stop_reading(self):
         self.is_reading = False
         self.reader.join()
+
+    def go_silent(self):
+        """Has Linux drop every packet for these sockets, so that the server hears nothing back."""
+        self.stop_reading()
+        drop = ctypes.create_string_buffer(struct.pack("HBBI", BPF_RETURN, 0, 0, 0))
+        program = struct.pack("HP", 1, ctypes.addressof(drop))
+        for agent in self.agents:
+            agent.socket.setsockopt(socket.SOL_SOCKET, SO_ATTACH_FILTER, program)
 
     def read(self, timeout):
         for ready, _ in self.selector.select(timeout):

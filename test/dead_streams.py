@@ -1,7 +1,8 @@
 #!/usr/bin/env python3
 """Has every agent leave a dead stream behind, on a server of the size that README.md gives."""
-from crowd import SHORT_NAMES, Crowd, keys_for, upload_ring, wait_until
-from harness import LOGIN, call, serving, size_in_readme
+from crowd import SHORT_NAMES, Crowd, at_once, current_table, keys_for, upload, upload_ring
+from crowd import wait_until
+from harness import LOGIN, NAMES, call, serving, size_in_readme
 
 
 def ring_that_reconnects():
@@ -24,5 +25,27 @@ def ring_that_reconnects():
     call("DELETE", "/failures/link/r0-r1", status=204)
 
 
+def dead_streams_that_each_hold_a_full_table():
+    """Each router has two links to the first, and loses the one that it sends everything over."""
+    keys = keys_for(NAMES)
+    star = [
+        {"id": f"L{at}".ljust(64, "x"), "from": NAMES[0], "to": name, "metric": 2}
+        for at, name in enumerate(NAMES[1:] * 2)
+    ]
+    for inward in star[:999]:
+        inward |= {"metric": 3, "reverse_metric": 1}
+    links = upload(NAMES, star)
+    with Crowd(keys) as dead:
+        dead.go_silent()
+        at_once(50, lambda link: call("PUT", f"/failures/link/{link}", status=204), links[:999])
+        with Crowd(keys) as live:
+            upload(NAMES, star)
+            live.await_tables(current_table)
+            assert all(len(agent.table()["repairs"]) == 999 for agent in live.agents[1:])
+            call("POST", "/login", LOGIN)
+            call("DELETE", f"/failures/link/{links[0]}", status=204)
+
+
 with serving(**size_in_readme()):
     ring_that_reconnects()
+    dead_streams_that_each_hold_a_full_table()
