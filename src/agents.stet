@@ -17,6 +17,7 @@ import server/verbs { Verbs }
 import ./access { Agent, for_machines }
 import ./feed
 import ./holds { Hold }
+import ./packed { Packed }
 import ./repair_table { RepairTable }
 import ./state { State, database }
 import ./topology { Name }
@@ -82,19 +83,20 @@ fn stream(agent: Agent, edit out: http.Stream, request: Request) {
     })
 
     if not agent.is_still_allowed(to) { return none }
-    if event is some(text) { send(edit to, text, hold) }
+    if event is some(packed) { send(edit to, packed, hold) }
     position.revision
   })
 }
 
-fn look(request: Request, router: Name, edit position: Position) -> (Hold, Text?) {
+fn look(request: Request, router: Name, edit position: Position) -> (Hold, Packed?) {
   // So a report is either in the state that's read, or has its reply held.
   claim before saved_state.Database.read { Hold.after returned _ }
 
   hold = Hold.after(database.state().revision)
   (event, reached) = database.read(request, state => {
     var moved = position
-    (next_event(state, router, edit moved)?.encode(), moved)
+    news = next_event(state, router, edit moved)
+    (news.map(found => Packed.of(found.encode(), state.plan().router_names)), moved)
   })
 
   position = reached
@@ -105,9 +107,9 @@ fn look(request: Request, router: Name, edit position: Position) -> (Hold, Text?
 // been written, or its write has waited this long.
 const patience = 5ms
 
-fn send(edit to: http.BodyWriter, event: [u8], hold: Hold) {
+fn send(edit to: http.BodyWriter, event: Packed, hold: Hold) {
   tasks.cancel_when(
-    () => to.add_now(event),
+    () => event.unpack(16_000, piece => to.add_now(piece)),
     () => {
       _ = tasks.sleep(patience)
       hold.end()

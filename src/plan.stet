@@ -3,6 +3,7 @@ must only panic explicitly
 
 import ./alternates { Route, is_right_route, route_for }
 import ./distances { Distances }
+import ./packed { Glossary }
 import ./topology { Topology }
 import ./tunnels { Tunnel, are_right_tunnels, is_right_tunnel, tunnels_from }
 
@@ -11,6 +12,8 @@ pub type Plan {
   pub readonly distances: Distances,
   pub readonly routes: List<List<Route?>>,
   pub readonly tunnels: List<List<Tunnel?>>,
+  // Streams share this while they send, without keeping the rest of an old plan in memory.
+  pub readonly router_names: Frozen<Glossary>,
 }
   claim @routes.size == @distances.topology.routers.size
   claim every router, row in @routes { is_right_row(@distances, router, row) }
@@ -33,7 +36,7 @@ pub fn Plan.of(topology: Topology) -> Plan {
   distances = Distances.of(topology)
   routes = List.filled_by(topology.routers.size, router => routes_from(distances, router))
   tunnels = List.filled_by(routes.size, router => tunnels_from(distances, router, routes[router]))
-  Plan { distances, routes, tunnels }
+  Plan { distances, routes, tunnels, router_names: Frozen.of(Glossary.of(topology.routers)) }
 }
 
 pub fn Plan.tunnel(self, router: Int, destination: Int) -> Tunnel? {
