@@ -95,7 +95,12 @@ These are the worst times measured on four cores, with 1,000 routers that are al
 
 A topology may have 1,000 routers and 10,000 links. On four cores and with no tunnels, one of that size is planned in about a second and 150 MB. A repair for a first failure then reaches its agent in about 25 ms. Each report has every router that's next to any failure work its table out again, so with 20 routers down it takes about 0.5 s, and with one down that borders all of the others, 2 to 4 s.
 
-The server allows three streams for each MB of its memory limit, and logins need one of those places too. So for 1,000 agents, give it at least 400 MB (STET_MEMORY) and 4,096 open files.
+## Sizing it
+For 1,000 agents, give the server at least 400 MB (STET_MEMORY) and 8,192 open files. That's enough however much has failed, and even if every agent has left a dead stream behind.
+
+**With just those it has 2,400 places,** which streams and logins share. A stream whose agent has gone silent can keep its place for about a quarter of an hour. Once all are taken, a new stream or a login waits for 30 s and then gets 503, as does any other call that may take a password. Open streams, reports, clears and `GET …/repairs` go on working.
+
+For more places, allow 1 MB for every six and four open files for each. Raise both, since more memory alone can leave as few as 2,304. One key or operator may have 100 streams, and gets 429 beyond that.
 
 ## Removing an operator
 Removing an operator revokes every monitor's key that they made, in the same step. **So give those monitors new keys first,** or their reports will get 401. `GET /monitors/keys` shows each key's `creator`. Failures that were reported stand. If an earlier build removed an operator, their monitors' keys still work until you revoke them.

@@ -37,7 +37,13 @@ fn sign_in(request: http.SignInRequest) -> auth.SignIn<Text> {
   members.identify_caller(request, database.members())
 }
 
-pub const usual_config = http.Config { max_body: 65_536, staff_role: 1 }
+// A stream sends its table a piece at a time, so it needs half of the usual budget. That leaves
+// room for every agent to have a dead stream as well as a live one.
+pub const usual_config = http.Config {
+  max_body: 65_536,
+  staff_role: 1,
+  expected_memory_per_long_call: 64 << 10,
+}
 
 fn main() { serve(usual_config, planner.max_waiting) }
 
