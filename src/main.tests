@@ -531,6 +531,22 @@ test "a new admin removes the first one, who stays removed" {
   })
 }
 
+test "a restart only warns of its ADMIN_NAME if that isn't a working admin's" {
+  with_server(() => {
+    _ = add_operator(log_in("ann"), "bob")
+    for name in ["zoe", "max"] { restart_with_admin(name) }
+    expect log_in("max").delete(path_of("zoe")).status() == 204
+    for name in ["ann", "Ann", "max", "zoe", "bob"] {
+      since = checkpoint()
+      restart_with_admin(name)
+      expect since.was_logged("no working admin") == ["zoe", "bob"].has(name)
+    }
+
+    expect log_in("bob").get("/operators").status() == 403
+    expect is_outranked(log_in("ann").delete(path_of("max")))
+  })
+}
+
 // An earlier build added ann, and then zoe.
 fn with_earlier_admins(scene: fn()) {
   scenarios.run(upgraded_server.main, autostart: false, settings: ["BUILD=earlier"], () => {
