@@ -1,6 +1,7 @@
 // Operators' accounts. Nobody signs up: main's settings name an admin, who adds the others.
 import error
 import json { Json }
+import settings
 import server/account
 import server/http { Anyone, NoLimit, Request, Response, SignedIn, Staff }
 import server/members { Members }
@@ -21,10 +22,16 @@ pub fn add_routes(edit router: http.Router<Text>) {
   })
 }
 
-// A new admin outranks all of the earlier ones, and so can remove one who has left.
 pub fn add_admin_from_settings() {
-  highest = database.members().list().items.map(member => member.role).max() else 0
-  members.add_admin_from_env("ADMIN_NAME", "ADMIN_PASSWORD", database, role: highest + 1)
+  role = admin_role_for(database.members(), settings.text("ADMIN_NAME") else "")
+  members.add_admin_from_env("ADMIN_NAME", "ADMIN_PASSWORD", database, role)
+}
+
+// A new admin outranks all of the earlier ones, and so can remove one who has left.
+fn admin_role_for(accounts: Members, name: Str) -> Int {
+  // server/members would warn of an admin whose role is lower than the one that's asked for.
+  if accounts.by_name(name) is some(member) and member.role > 0 { return member.role }
+  (accounts.list().items.map(member => member.role).max() else 0) + 1
 }
 
 // server/members limits the rate of this itself.
