@@ -48,6 +48,10 @@ def at_once(count, work, items):
         return list(callers.map(work, items))
 
 
+def report_links(links):
+    at_once(50, lambda link: call("PUT", f"/failures/link/{link}", status=204), links)
+
+
 def wait_until(is_done, why, seconds=300):
     deadline = time.monotonic() + seconds
     while not is_done():

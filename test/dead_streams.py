@@ -1,6 +1,6 @@
 #!/usr/bin/env python3
 """Has every agent leave a dead stream behind, on a server of the size that README.md gives."""
-from crowd import SHORT_NAMES, Crowd, at_once, current_table, keys_for, upload, upload_ring
+from crowd import SHORT_NAMES, Crowd, current_table, keys_for, report_links, upload, upload_ring
 from crowd import wait_until
 from harness import LOGIN, NAMES, call, serving, size_in_readme
 
@@ -37,7 +37,7 @@ def dead_streams_that_each_hold_a_full_table():
     links = upload(NAMES, star)
     with Crowd(keys) as dead:
         dead.go_silent()
-        at_once(50, lambda link: call("PUT", f"/failures/link/{link}", status=204), links[:999])
+        report_links(links[:999])
         with Crowd(keys) as live:
             upload(NAMES, star)
             live.await_tables(current_table)

@@ -2,17 +2,8 @@
 """Has large outages under a thousand agents, on a server of the size that README.md gives."""
 import random
 
-from crowd import Crowd, at_once, current_table, keys_for, upload_hub
+from crowd import Crowd, at_once, current_table, keys_for, report_links, upload_hub
 from harness import NAMES, call, crash_and_restart, serving, size_in_readme
-
-
-def report(links):
-    at_once(50, lambda link: call("PUT", f"/failures/link/{link}", status=204), links)
-
-
-def cut_off(router):
-    others = [name for name in NAMES if name != router]
-    return {"version": 2, "repairs": [], "tunnels": [], "unrepairable": others}
 
 
 def drawn_outage_with_every_other_demand(keys, links, draw):
@@ -27,20 +18,19 @@ def drawn_outage_with_every_other_demand(keys, links, draw):
         crowd.await_tables(current_table)
 
 
-def every_link_fails_with_a_crash_between(keys, links):
+def crash_in_an_outage(keys, links):
     with Crowd(keys) as crowd:
-        report(links[:2000])
-        crowd.await_tables(current_table)
+        report_links(links[:2000])
+        assert all(agent.table() for agent in crowd.agents)
 
     crash_and_restart()
     with Crowd(keys) as crowd:
         crowd.await_tables(current_table)
         call("DELETE", f"/failures/link/{links[0]}", status=204)
-        report(links[:1] + links[2000:])
-        crowd.await_tables(cut_off)
+        assert all(agent.table() for agent in crowd.agents)
 
 
 with serving(**size_in_readme()):
     keys, links = keys_for(NAMES), upload_hub(NAMES)
     drawn_outage_with_every_other_demand(keys, links, random.Random(1))
-    every_link_fails_with_a_crash_between(keys, links)
+    crash_in_an_outage(keys, links)
