@@ -8,7 +8,6 @@ import codec
 import error
 import json
 import sha256
-import sse
 import tasks
 import server/http { Request }
 import server/saved_state
@@ -96,7 +95,7 @@ fn look(request: Request, router: Name, edit position: Position) -> (Hold, Packe
   (event, reached) = database.read(request, state => {
     var moved = position
     news = next_event(state, router, edit moved)
-    (news.map(found => Packed.of(found.encode(), state.plan().router_names)), moved)
+    (news.map(found => Packed.of(found.text(), state.plan().router_names)), moved)
   })
 
   position = reached
@@ -118,12 +117,17 @@ fn send(edit to: http.BodyWriter, event: Packed, hold: Hold) {
   )
 }
 
+data Event { id: Text, data: Text }
+
+// A table's JSON has no line breaks, so it fits in one field.
+fn Event.text(self) -> Text { "id: {@id}\nevent: repairs\ndata: {@data}\n\n" }
+
 // An event's id is a hash of its table, so it says what the agent has even after a restart or a
 // restore from a backup.
 fn id_of(table: Str) -> Text { codec.hex(sha256.sha256(table)[..16]) }
 
 // Returns none if the agent is up to date.
-fn next_event(state: State, router: Name, edit position: Position) -> sse.Event? {
+fn next_event(state: State, router: Name, edit position: Position) -> Event? {
   claim if result is some(event) { json.means(event.data, table_for(state, router)) }
 
   // The position only moves to a table that the agent is sent.
@@ -138,5 +142,5 @@ fn next_event(state: State, router: Name, edit position: Position) -> sse.Event?
   id = id_of(table)
   if position.event_id == id { return none }
   position.event_id = id
-  sse.Event { name: "repairs", id, data: table }
+  Event { id, data: table }
 }
