@@ -24,6 +24,8 @@
 - The server never times a repair out. An agent drops its repairs once its own router's routing has settled, as RFC 5286 has it.
 - Agents don't confirm repairs, and are only sent the table that holds now, not those that they missed.
 - A table is on its way once the server has begun to write it, even to a connection that isn't taking any more.
+- A report whose reply is still waiting for older tables when its 30 s run out gets 504, and stands all the same.
+- A stream is sent a heartbeat every 15 s, but not while it waits for its turn to work out a table.
 - Of equal-cost paths, the primary is the one whose first link comes first in the upload. Routers are assumed to use any of them, so a repair is needed if any first hop fails, and may name the primary itself.
 - Of several backups, a node-protecting one comes first, then the one with the cheapest path, and then the earliest link. A parallel link to the same neighbor can be a backup.
 - A plain repair uses the primary if that's safe, then the precomputed backup, and then the best other safe neighbor, in the same order as backups. It never relies on another router's repair.

@@ -96,7 +96,7 @@ These are the worst times measured on four cores, with 1,000 routers that are al
 A topology may have 1,000 routers and 10,000 links. On four cores and with no tunnels, one of that size is planned in about a second and 150 MB. A repair for a first failure then reaches its agent in about 25 ms. Each report has every router that's next to any failure work its table out again, so with 20 routers down it takes about 0.5 s, and with one down that borders all of the others, 2 to 4 s.
 
 ## Sizing it
-For 1,000 agents, give the server at least 400 MB (STET_MEMORY) and 8,192 open files. That's enough however much has failed, and even if every agent has left a dead stream behind.
+For 1,000 agents, give the server at least 400 MB (STET_MEMORY) and 8,192 open files. That's enough however much has failed, and even if every agent has left a dead stream behind. On the hub above, with names of 64 characters, it peaked at about 190 MB as every link failed, and at 280 MB with 2,000 links down and 1,000 dead streams. Streams take turns, so in so large an outage the last agent can wait 10 to 30 s for its table.
 
 **With just those it has 2,400 places,** which streams and logins share. A stream whose agent has gone silent can keep its place for about a quarter of an hour. Once all are taken, a new stream or a login waits for 30 s and then gets 503, as does any other call that may take a password. Open streams, reports, clears and `GET …/repairs` go on working.
 
@@ -142,12 +142,14 @@ The proofs trust the store's library code, and that two tables never share an id
 - A change is refused if it would leave a plan in use that isn't for the upload in use, or if it ends a failure with no caller, as a job or a restart would.
 
 ## What's only tested
-- The proofs stop at the HTTP handlers. That each passes on what it was sent, and replies with what was worked out, is tested on a simulated server. So is that a stream looks again after each change and sends what it finds. One test compares two agents with a model through drawn uploads, failures, reconnects and power cuts.
+- The proofs stop at the HTTP handlers. That each passes on what it was sent, and replies with what was worked out, is tested on a simulated server. So is that a stream looks again after each change, and sends what it finds with its text unchanged. One test compares two agents with a model through drawn uploads, failures, reconnects and power cuts.
 - A route's `path` and `equal_cost`, the counts in `/coverage`, and the order of a table's lists are compared with a model that tries every path on small networks. So are the routes, tunnels and repairs themselves.
 - That an acknowledged report or upload outlasts crashes and disk faults, who may call what, and that an agent or a stranger can't learn of other routers or their keys, are tested on the simulated server.
 - So are that a busy server keeps a report whose monitor or agent has hung up, and that an upload gets its plan however long planning has failed.
 - So are that removing an operator revokes their monitors' keys and no others, through crashes, races and a full disk, and that a refused rename's message names a failure that the upload left out.
 - So are which admin may remove which, and that a removed one stays out, through drawn restarts and power cuts.
 - So are that an agent's key stops reporting once its maker is removed, and that a refused report or clear changes nothing and gets the same reply whatever else is in the network. How long that reply takes isn't compared. An agent does learn its router's destinations from its repairs, which it can bring about by reporting its own link.
+- That no stream begins a table that crosses a failure after its report's 204, and that reports which keep coming stop no agent's tables, are tested with drawn timings, and on the real server by test/stale_tables.py.
+- That the size given above is enough is tested on the real server, by test/large_outage.py and test/dead_streams.py. slow/every_link_fails.py, which the gate doesn't run, fails all 10,000 links at that size.
 - test/agent_reports.py has agents report to the real server while a ring of 1,000 and a topology of 10,000 links are planned.
 - test/largest.py runs the largest topologies, 1,000 agents, a flapping link and a rename with 10,000 links down on the real one. test/tunnels.py runs a ring and a hub of 1,000 listed routers, and slow/tunnel_times.py, which the gate doesn't run, checks the ring's times.
