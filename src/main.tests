@@ -8,28 +8,18 @@ import server/scenarios {
   send_sigterm, set_disk_fault, start, wait,
 }
 import server/two_worlds
-import ./failing_server
 import ./model { Down }
 import ./repair_table { Redirection, RepairTable, TunnelEntry }
-import ./sketch { described, listing, ring }
+import ./scenes/steps {
+  add_operator, admin_settings, all_through_n, await_plan, clear, enlarged, failures_seen_by,
+  holder_of, is_kept_from, is_refused_for, log_in, monitor_key_ids, new_key, report, stream_path,
+  try_login, upload, upload_listing, way_to_d, with_failing_server, with_server, with_square,
+}
+import ./sketch { described, listing, ring, square, three_ways }
 import ./topology { Description, Link }
 import ./upgraded_server
 
 with scenarios
-
-const admin_settings: [Str] = ["ADMIN_NAME=ann", "ADMIN_PASSWORD=ann password"]
-
-fn with_server(scene: fn()) { scenarios.run(main, settings: admin_settings, scene) }
-
-fn try_login(name: Str) -> Reply {
-  anonymous().post("/login", "name={name}&password={name}+password", :form)
-}
-
-fn log_in(name: Str) -> TestClient { as_user(name).with_login(try_login(name)) }
-
-fn upload(operator: TestClient, network: Str) -> Reply {
-  operator.put("/topology", json.encode(described(network)))
-}
 
 test "only an operator uploads, and versions go on rising after a crash" {
   with_server(() => {
@@ -132,13 +122,6 @@ test "one route is shown with its path and its equal-cost hops" {
   })
 }
 
-// Adds enough routers to a network that it's planned in the background.
-fn enlarged(network: Str) -> Text { network + List.filled_by(320, at => ", X{at}").join("") }
-
-fn await_plan(operator: TestClient) {
-  expect becomes_true(1m, () => operator.get("/topology/status").json_at("recomputing") == "false")
-}
-
 test "a small topology is in use at once, and a large one once it's been planned" {
   with_server(() => {
     ann = log_in("ann")
@@ -189,7 +172,7 @@ test "whatever fails, an accepted upload gets its plan" {
 }
 
 test "an upload that couldn't be planned for four days is planned once that's mended" {
-  scenarios.run(failing_server.main, settings: admin_settings, () => {
+  with_failing_server(() => {
     ann = log_in("ann")
     start(["PLANNING=fails"])
     expect upload(ann, enlarged("A-B 7")).status() == 202
@@ -216,7 +199,7 @@ test "however long planning has failed, the last upload is in use soon after it'
   setbacks: Setbacks,
 ) {
   set_time_limit(5m)
-  scenarios.run(failing_server.main, settings: admin_settings, () => {
+  with_failing_server(() => {
     start(["PLANNING=fails"])
     var metric = 0
     for setback in [Setback.upload] + setbacks {
@@ -281,15 +264,6 @@ test "every route that shows an operator has the same fields and values" {
     expect changed.body.replace(token, "") == added.body
     expect ann.get("/operators").json_at("operators.1") == added.body
   })
-}
-
-// `owner` is "/monitors" or a router's path.
-fn new_key(operator: TestClient, owner: Str) -> Reply {
-  operator.post("{owner}/keys", `{"label":"a machine"}`)
-}
-
-fn holder_of(key: Reply) -> TestClient {
-  as_user("machine").with_header("authorization", "Bearer {key.text_at("key")}")
 }
 
 fn machine_of(operator: TestClient, owner: Str) -> TestClient {
@@ -361,17 +335,6 @@ test "an agent or a revoked monitor can't report or clear a router" {
     _ = ann.delete("/monitors/keys/{key.text_at("id")}")
     expect holder_of(key).put("/failures/router/B", "").status() == 401
   })
-}
-
-// Returns the new operator's path.
-fn add_operator(admin: TestClient, name: Str) -> Text {
-  login = json.object().put("name", name).put("password", "{name} password").finish()
-  "/operators/{admin.post("/operators", login).text_at("id")}"
-}
-
-fn monitor_key_ids(operator: TestClient) -> List<Text> {
-  listed = operator.get("/monitors/keys")
-  List.filled_by(listed.int_at("keys.size"), at => listed.text_at("keys.{at}.id"))
 }
 
 test "removing an operator revokes the monitors' keys that they made, and no others" {
@@ -653,23 +616,8 @@ test "of two admins who remove each other at once, the later one is left" {
   })
 }
 
-// S reaches D through E. Its backup is N, and M is a dearer way round.
-const three_ways = "S-E 1, E-D 1, S-N 2, N-D 2, S-M 5, M-D 5"
-const stream_path = "/routers/S/repairs/stream"
-
 fn fail_link(monitor: TestClient, link: Str) {
   expect monitor.put("/failures/link/{link}", "").status() == 204
-}
-
-// The neighbor that a table sends D's traffic to.
-fn way_to_d(table: Reply) -> Text? {
-  for at in 0..table.int_at("repairs.size") {
-    if table.text_at("repairs.{at}.destination") == "D" {
-      return table.text_at("repairs.{at}.neighbor")
-    }
-  }
-
-  none
 }
 
 test "an agent is sent its repairs as failures come and go, and nothing else" {
@@ -936,31 +884,8 @@ test "a burst of reports is kept, even if a slow disk makes the monitor hang up"
   })
 }
 
-// S reaches D through E, and N is its only other way.
-const square = "S-E 5, E-D 4, S-N 8, N-D 3"
 const square_renamed = "S-E 5, E-D 4, S-N 8, N-D.2 3"
 const square_without_n_d = "S-E 5, E-D 4, S-N 8"
-
-fn with_square(failures: [Str], scene: fn(TestClient)) {
-  with_server(() => {
-    ann = log_in("ann")
-    expect upload(ann, square).status() == 200
-    for failure in failures { expect ann.put("/failures/{failure}", "").status() == 204 }
-    scene(ann)
-  })
-}
-
-fn is_refused_for(reply: Reply, failure: Str) -> Bool {
-  reply.status() == 409
-    and reply.text_at("error") == "failure_renamed"
-    and reply.text_at("message").starts_with("{failure} ")
-}
-
-// The JSON of a table that repairs these destinations through N, and has no others.
-fn all_through_n(version: Int, destinations: [Str]) -> Text {
-  repairs = destinations.map(destination => Redirection { destination, neighbor: "N", link: "S-N" })
-  json.encode(RepairTable { version, repairs })
-}
 
 test "an agent that dropped its repairs is sent them again only if it has forgotten its id" {
   with_square(["link/S-E"], ann => {
@@ -1076,7 +1001,7 @@ test "an upload that races with another is compared with the one that was accept
 }
 
 test "an upload is compared with the last one, even if that's still waiting for its plan" {
-  scenarios.run(failing_server.main, settings: admin_settings, () => {
+  with_failing_server(() => {
     ann = log_in("ann")
     _ = upload(ann, square)
     fail_link(ann, "N-D")
@@ -1090,10 +1015,6 @@ test "an upload is compared with the last one, even if that's still waiting for 
     expect upload(ann, enlarged(square_renamed)).body
       == `{"version":4,"version_in_use":1,"recomputing":true}`
   })
-}
-
-fn upload_listing(operator: TestClient, names: Str, network: Str) -> Reply {
-  operator.put("/topology", json.encode(listing(names, described(network))))
 }
 
 test "an upload's tunnel routers are shown as they were given, even after a crash" {
@@ -1249,7 +1170,7 @@ test "repairs begin and end tunnels only at the routers that the upload in use l
 }
 
 test "a list that's waiting for its plan isn't in use yet" {
-  scenarios.run(failing_server.main, settings: admin_settings, () => {
+  with_failing_server(() => {
     ann = log_in("ann")
     _ = upload_listing(ann, "S B", ring)
     fail_link(ann, "S-E")
@@ -1287,26 +1208,6 @@ test "a tunnel moves to another end when one of its equal-cost paths breaks" {
     fail_link(ann, "C-B")
     expect table_of_s(ann) == "; D via A to X, C via A to X; E"
   })
-}
-
-// `failure` is a kind and a name, as in "link/S-E".
-fn report(client: TestClient, failure: Str) -> Reply { client.put("/failures/{failure}", "") }
-
-fn clear(client: TestClient, failure: Str) -> Reply { client.delete("/failures/{failure}") }
-
-fn failures_seen_by(operator: TestClient) -> List<Text> {
-  listed = operator.get("/failures")
-  ["link", "router"].flat_map(kind => List.filled_by(listed.int_at("{kind}s.size"), at => {
-    "{kind}/{listed.text_at("{kind}s.{at}.name")}"
-  }))
-}
-
-// Whether both a report and a clear get the 403 that an agent gets for listing the failures.
-fn is_kept_from(agent: TestClient, failure: Str) -> Bool {
-  usual = agent.get("/failures")
-  [usual, report(agent, failure), clear(agent, failure)].all(
-    reply => reply.status() == 403 and reply.body == usual.body
-  )
 }
 
 test "an agent reports its own link, which stays failed across a restart until it clears it" {
@@ -1436,7 +1337,7 @@ test "an agent's key only reads once its maker is removed, and the router's othe
 }
 
 test "agents report links of the topology in use and of the one that's waiting for its plan" {
-  scenarios.run(failing_server.main, settings: admin_settings, () => {
+  with_failing_server(() => {
     ann = log_in("ann")
     (s, a) = (machine_of(ann, "/routers/S"), machine_of(ann, "/routers/A"))
     _ = upload(ann, square)

@@ -21,20 +21,21 @@ fn repair_in(network: Str, failed: Str, at: Str = "S", listed: Str = "") -> Text
   }
 }
 
-const square = "S-E 1, E-D 1, S-N 2, N-D 2"
+// S reaches D through E, and N is its backup.
+const two_ways = "S-E 1, E-D 1, S-N 2, N-D 2"
 
-expect repair_in(square, "S-E") == "S-N" and repair_in(square, "E") == "S-N"
+expect repair_in(two_ways, "S-E") == "S-N" and repair_in(two_ways, "E") == "S-N"
 
 expect ["", "S-N", "E-D", "Unknown", "No-Such"].all(
-  failed => repair_in(square, failed) == "not needed"
+  failed => repair_in(two_ways, failed) == "not needed"
 )
 
-expect repair_in(square, "D", at: "E") == "unrepairable"
-expect repair_in(square, "S") == "unrepairable"
+expect repair_in(two_ways, "D", at: "E") == "unrepairable"
+expect repair_in(two_ways, "S") == "unrepairable"
 
 test "a backup isn't used if anything on its way has failed too" {
-  expect repair_in(square, "S-E {each("S-N", "N", "N-D")}") == "unrepairable"
-  expect repair_in("{square}, S-M 9, M-D 9", "S-E N-D") == "S-M"
+  expect repair_in(two_ways, "S-E {each("S-N", "N", "N-D")}") == "unrepairable"
+  expect repair_in("{two_ways}, S-M 9, M-D 9", "S-E N-D") == "S-M"
 }
 
 test "two routers that back each other up don't loop when their next router dies" {
@@ -60,9 +61,9 @@ test "a safe primary comes before the backup" {
 }
 
 test "past the backup, node protection comes first, then the cheaper path, then the earlier link" {
-  expect repair_in("{square}, S-K 1, K-E 1, S-M 9, M-D 9", "S-E S-N") == "S-M"
-  expect repair_in("{square}, S-K 4, K-D 4, S-M 3, M-D 3", "S-E S-N") == "S-M"
-  expect repair_in("M, {square}, S-K 3, K-D 3, S-M 3, M-D 3", "S-E S-N") == "S-K"
+  expect repair_in("{two_ways}, S-K 1, K-E 1, S-M 9, M-D 9", "S-E S-N") == "S-M"
+  expect repair_in("{two_ways}, S-K 4, K-D 4, S-M 3, M-D 3", "S-E S-N") == "S-M"
+  expect repair_in("M, {two_ways}, S-K 3, K-D 3, S-M 3, M-D 3", "S-E S-N") == "S-K"
 }
 
 test "a tunnel isn't used if anything on either leg has failed too" {

@@ -29,7 +29,13 @@ pub fn listing(names: Str, take network: Description) -> Description {
   network
 }
 
-// The ring of the ticket that brought tunnels in.
+// S reaches D through E, and N is its only other way.
+pub const square = "S-E 5, E-D 4, S-N 8, N-D 3"
+
+// S reaches D through E. Its backup is N, and M is a dearer way round.
+pub const three_ways = "S-E 1, E-D 1, S-N 2, N-D 2, S-M 5, M-D 5"
+
+// S has no backup for E or D, since A may send their traffic back, so those need tunnels.
 pub const ring = "S-E 1, E-D 1, D-C 1, C-B 1, B-A 1, A-S 1"
 
 pub fn drawn(sketch: Str) -> Topology { Topology.of(described(sketch)) }
