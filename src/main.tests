@@ -301,24 +301,24 @@ test "a monitor reports failures, which stand until they're cleared" {
     ann = log_in("ann")
     monitor = holder_of(new_key(ann, "/monitors"))
     _ = upload(ann, "A-B 1")
-    for path in ["link/A", "router/A-B", "cable/A-B"] {
-      expect monitor.put("/failures/{path}", "").status() == 404
+    for failure in ["link/A", "router/A-B", "cable/A-B"] {
+      expect report(monitor, failure).status() == 404
     }
 
-    expect monitor.put("/failures/link/A-B", "").status() == 204
-    expect monitor.put("/failures/router/B", "").status() == 204
+    expect report(monitor, "link/A-B").status() == 204
+    expect report(monitor, "router/B").status() == 204
     reported = monitor.get("/failures")
     expect reported.text_at("links.0.name") == "A-B" and reported.text_at("routers.0.name") == "B"
 
     wait(1s)
     for network in ["A", "C-D 1"] { expect upload(ann, network).status() == 200 }
-    expect monitor.put("/failures/link/A-B", "").status() == 204
+    expect report(monitor, "link/A-B").status() == 204
     power_loss()
     start([])
     expect monitor.get("/failures").body == reported.body
 
-    expect monitor.delete("/failures/link/A-B").status() == 204
-    expect ann.delete("/failures/router/B").status() == 204
+    expect clear(monitor, "link/A-B").status() == 204
+    expect clear(ann, "router/B").status() == 204
     expect monitor.get("/failures").body == `{"links":[],"routers":[]}`
   })
 }
@@ -328,12 +328,12 @@ test "an agent or a revoked monitor can't report or clear a router" {
     ann = log_in("ann")
     _ = upload(ann, "monitors-B 1")
     agent = holder_of(new_key(ann, "/routers/monitors"))
-    expect agent.put("/failures/router/B", "").status() == 403
-    expect agent.delete("/failures/router/B").status() == 403
+    expect report(agent, "router/B").status() == 403
+    expect clear(agent, "router/B").status() == 403
 
     key = new_key(ann, "/monitors")
     _ = ann.delete("/monitors/keys/{key.text_at("id")}")
-    expect holder_of(key).put("/failures/router/B", "").status() == 401
+    expect report(holder_of(key), "router/B").status() == 401
   })
 }
 
@@ -343,20 +343,20 @@ test "removing an operator revokes the monitors' keys that they made, and no oth
     bobs_path = add_operator(ann, "bob")
     bob = log_in("bob")
     (monitor, agent) = (machine_of(bob, "/monitors"), machine_of(bob, "/routers/S"))
-    fail_link(monitor, "S-E")
+    expect report(monitor, "link/S-E").status() == 204
 
     expect ann.delete(bobs_path).status() == 204
-    expect monitor.delete("/failures/link/S-E").status() == 401
-    expect monitor.put("/failures/link/N-D", "").status() == 401
+    expect clear(monitor, "link/S-E").status() == 401
+    expect report(monitor, "link/N-D").status() == 401
     expect monitor.get("/failures").status() == 401
     expect monitor_key_ids(ann) == [anns_key.text_at("id")]
     expect ann.get("/failures").text_at("links.0.name") == "S-E"
     expect agent.get("/routers/S/repairs").body == all_through_n(1, ["E", "D"])
-    expect holder_of(anns_key).delete("/failures/link/S-E").status() == 204
+    expect clear(holder_of(anns_key), "link/S-E").status() == 204
 
     kill()
     start([])
-    expect monitor.put("/failures/link/S-E", "").status() == 401
+    expect report(monitor, "link/S-E").status() == 401
   })
 }
 
@@ -414,8 +414,8 @@ test "a key can report and clear just while its maker is an operator" (steps: Ke
           403
         }
 
-        expect holder.put("/failures/link/S-E", "").status() == status
-        expect holder.delete("/failures/link/S-E").status() == status
+        expect report(holder, "link/S-E").status() == status
+        expect clear(holder, "link/S-E").status() == status
         if not issued.is_for_monitor { expect holder.get("/routers/S/repairs").status() == 200 }
       }
     }
@@ -433,8 +433,7 @@ test "whatever fails, an operator and their monitors' keys go together or not at
     is_removed = ann.get("/operators").int_at("operators.size") == 1
     expect is_removed or reply.end is not :status(204)
     for key in keys {
-      expect holder_of(key).put("/failures/link/S-E", "").status()
-        == if is_removed { 401 } else { 204 }
+      expect report(holder_of(key), "link/S-E").status() == if is_removed { 401 } else { 204 }
     }
   })
 }
@@ -452,7 +451,7 @@ test "a clear or a new key that races with an operator's removal has no effect a
           expect ann.delete(bobs_path).status() == 204
           ann.get("/failures").body
         },
-        () => monitor.delete("/failures/link/S-E"),
+        () => clear(monitor, "link/S-E"),
         () => new_key(bob, "/monitors"),
       ),
     )
@@ -476,7 +475,7 @@ fn is_outranked(reply: Reply) -> Bool {
 test "a new admin removes the first one, who stays removed" {
   with_square([], ann => {
     (monitor, agent) = (machine_of(ann, "/monitors"), machine_of(ann, "/routers/S"))
-    fail_link(monitor, "S-E")
+    expect report(monitor, "link/S-E").status() == 204
     restart_with_admin("zoe")
     zoe = log_in("zoe")
     for admin in [ann, zoe] { expect is_outranked(admin.delete(path_of("zoe"))) }
@@ -616,10 +615,6 @@ test "of two admins who remove each other at once, the later one is left" {
   })
 }
 
-fn fail_link(monitor: TestClient, link: Str) {
-  expect monitor.put("/failures/link/{link}", "").status() == 204
-}
-
 test "an agent is sent its repairs as failures come and go, and nothing else" {
   with_server(() => {
     ann = log_in("ann")
@@ -628,18 +623,18 @@ test "an agent is sent its repairs as failures come and go, and nothing else" {
     live = holder_of(new_key(ann, "/routers/S")).stream(stream_path)
     expect live.next(1s).body == `{"version":1,"repairs":[],"tunnels":[],"unrepairable":[]}`
 
-    fail_link(monitor, "D-Far")
+    expect report(monitor, "link/D-Far").status() == 204
     expect live.read_for(20s).is_empty()
 
     // N and M would both send some of E's traffic back through S.
-    fail_link(monitor, "S-E")
+    expect report(monitor, "link/S-E").status() == 204
     expect live.next(1s).body
       == `{"version":1,"repairs":[`
         + `{"destination":"D","neighbor":"N","link":"S-N"}],"tunnels":[],"unrepairable":["E","Far"]}`
 
-    _ = monitor.put("/failures/router/N", "")
+    _ = report(monitor, "router/N")
     expect way_to_d(live.next(1s)) == "M"
-    _ = monitor.delete("/failures/link/S-E")
+    _ = clear(monitor, "link/S-E")
     expect way_to_d(live.next(1s)) is none
     _ = upload(ann, "E-D 1")
     expect live.next(1s).body == `{"version":2,"repairs":[],"tunnels":[],"unrepairable":[]}`
@@ -661,8 +656,8 @@ test "an agent resumes after a restart, and isn't sent a repair that has gone st
     expect second.read_for(20s).is_empty()
     second.close()
 
-    fail_link(ann, "S-E")
-    fail_link(ann, "N-D")
+    expect report(ann, "link/S-E").status() == 204
+    expect report(ann, "link/N-D").status() == 204
     missed = resuming.stream(stream_path).read_for(20s)
     expect missed.size == 1 and way_to_d(missed[0]) == "M"
     expect missed[0].body == agent.get("/routers/S/repairs").body
@@ -704,7 +699,7 @@ test "an operator's stream ends within a second of their session, and is sent no
       :removal => ann.delete(bobs_path)
     }
 
-    if each(true, false) { fail_link(ann, "S-E") }
+    if each(true, false) { expect report(ann, "link/S-E").status() == 204 }
     expect live.next(1s).is_closed()
   })
 }
@@ -715,7 +710,7 @@ test "one key may have 100 streams, and each of them is sent its repairs" {
     streams = List.filled_by(100, _ => agent.stream(stream_path))
     expect agent.get(stream_path).status() == 429
     for live in streams { _ = live.next(1s) }
-    fail_link(ann, "S-E")
+    expect report(ann, "link/S-E").status() == 204
     for live in streams { expect live.next(1s).body == all_through_n(1, ["E", "D"]) }
   })
 }
@@ -734,7 +729,9 @@ test "a failure that's reported during a recomputation is applied to its result"
       () => upload(ann, enlarged(three_ways)),
       () => {
         wait(500ms)
-        tasks.each_index(2, at => fail_link(monitor, ["S-E", "N-D"][at]))
+        tasks.each_index(2, at => {
+          expect report(monitor, ["link/S-E", "link/N-D"][at]).status() == 204
+        })
       },
     )
 
@@ -756,8 +753,8 @@ test "whatever order an upload and reports take, an agent ends with a repair tha
       only: [],
       () => tasks.all(
         () => upload(ann, enlarged("{three_ways}, S-K 3, K-D 3")),
-        () => fail_link(monitor, "S-E"),
-        () => fail_link(monitor, "N-D"),
+        () => { expect report(monitor, "link/S-E").status() == 204 },
+        () => { expect report(monitor, "link/N-D").status() == 204 },
       ),
     )
 
@@ -774,8 +771,8 @@ test "an agent that reconnects amid an upload, a report and a clear ends like on
     ann = log_in("ann")
     agent = holder_of(new_key(ann, "/routers/S"))
     _ = upload(ann, three_ways)
-    fail_link(ann, "S-E")
-    fail_link(ann, "S-M")
+    expect report(ann, "link/S-E").status() == 204
+    expect report(ann, "link/S-M").status() == 204
     steady = agent.stream(stream_path)
     resuming = agent.with_header("last-event-id", steady.next(1s).header("id"))
     (resumed, _, _, _) = simulate(
@@ -783,8 +780,8 @@ test "an agent that reconnects amid an upload, a report and a clear ends like on
       () => tasks.all(
         () => resuming.stream(stream_path),
         () => upload(ann, "{three_ways}, S-K 9, K-D 9"),
-        () => fail_link(ann, "N-D"),
-        () => ann.delete("/failures/link/S-M"),
+        () => { expect report(ann, "link/N-D").status() == 204 },
+        () => clear(ann, "link/S-M"),
       ),
     )
 
@@ -804,7 +801,7 @@ test "whatever fails, a report that was acknowledged reaches an agent that resum
     id = live.next(1s).header("id")
     live.close()
 
-    reply = simulate(() => ann.put("/failures/router/E", ""))
+    reply = simulate(() => report(ann, "router/E"))
     is_saved = ann.get("/failures").int_at("routers.size") == 1
     expect is_saved or reply.end is not :status(204)
     missed = agent.with_header("last-event-id", id).stream(stream_path).read_for(5s)
@@ -817,11 +814,11 @@ test "a report that can't be saved is refused, and a full disk loses no earlier 
     ann = log_in("ann")
     monitor = holder_of(new_key(ann, "/monitors"))
     _ = upload(ann, three_ways)
-    fail_link(monitor, "S-E")
+    expect report(monitor, "link/S-E").status() == 204
 
     // This fails every write, even one that the store's reserve would have had room for.
     set_disk_fault(:full)
-    expect monitor.put("/failures/link/N-D", "").status() == 507
+    expect report(monitor, "link/N-D").status() == 507
 
     // Restoring the plan is a change to the store, so the server can't start until there's room.
     kill()
@@ -832,7 +829,7 @@ test "a report that can't be saved is refused, and a full disk loses no earlier 
     set_disk_fault(:ok)
     start([])
     expect way_to_d(ann.get("/routers/S/repairs")) == "N"
-    fail_link(monitor, "N-D")
+    expect report(monitor, "link/N-D").status() == 204
     expect way_to_d(ann.get("/routers/S/repairs")) == "M"
   })
 }
@@ -849,9 +846,9 @@ test "the store's reserve lets a report and a clear through once the disk is too
     scenarios.main_host().edit_disk(disk => { disk.free_bytes = 0 })
     expect becomes_true(1m, () => upload(bob, three_ways).status() == 507)
 
-    fail_link(monitor, "S-E")
+    expect report(monitor, "link/S-E").status() == 204
     expect way_to_d(ann.get("/routers/S/repairs")) == "N"
-    expect monitor.delete("/failures/link/S-E").status() == 204
+    expect clear(monitor, "link/S-E").status() == 204
     expect upload(bob, three_ways).status() == 507
   })
 }
@@ -878,7 +875,7 @@ test "a burst of reports is kept, even if a slow disk makes the monitor hang up"
     hasty = holder_of(new_key(ann, "/monitors")).with_timeout(100ms)
     _ = upload(ann, List.filled_by(600, at => "A-B.{at} 1").join(", "))
     set_disk_fault(:slow(1s))
-    tasks.each_index(600, at => { _ = hasty.put("/failures/link/A-B.{at}", "") })
+    tasks.each_index(600, at => { _ = report(hasty, "link/A-B.{at}") })
     wait(1m)
     expect ann.get("/failures").int_at("links.size") == 600
   })
@@ -896,7 +893,7 @@ test "an agent that dropped its repairs is sent them again only if it has forgot
     live.close()
 
     expect clear(ann, "link/S-E").status() == 204
-    fail_link(ann, "S-E")
+    expect report(ann, "link/S-E").status() == 204
     expect agent.stream(stream_path).next(1s).body == first.body
     resuming = agent.with_header("last-event-id", first.header("id"))
     expect resuming.stream(stream_path).read_for(20s).is_empty()
@@ -913,7 +910,7 @@ test "an upload can't rename a failed link until it's cleared" {
     expect ann.get("/routers/S/repairs").body
       == `{"version":1,"repairs":[],"tunnels":[],"unrepairable":["E","D"]}`
 
-    expect ann.delete("/failures/link/N-D").status() == 204
+    expect clear(ann, "link/N-D").status() == 204
     accepted = upload(ann, square_renamed)
     expect accepted.status() == 200 and accepted.int_at("version") == 2
     expect ann.get("/routers/S/repairs").body == all_through_n(2, ["E", "D"])
@@ -975,7 +972,7 @@ test "of a report and an upload that renames its link, just one is accepted" {
   with_square([], ann => {
     (reported, renamed) = simulate(
       only: [],
-      () => tasks.all(() => ann.put("/failures/link/N-D", ""), () => upload(ann, square_renamed)),
+      () => tasks.all(() => report(ann, "link/N-D"), () => upload(ann, square_renamed)),
     )
 
     expect (reported.status(), renamed.status()) is (204, 409) | (404, 200)
@@ -1004,10 +1001,10 @@ test "an upload is compared with the last one, even if that's still waiting for 
   with_failing_server(() => {
     ann = log_in("ann")
     _ = upload(ann, square)
-    fail_link(ann, "N-D")
+    expect report(ann, "link/N-D").status() == 204
     start(["PLANNING=fails"])
     expect upload(ann, enlarged("{square}, N-E 2")).status() == 202
-    fail_link(ann, "N-E")
+    expect report(ann, "link/N-E").status() == 204
     expect is_refused_for(upload(ann, enlarged("{square}, N-E.2 2")), "link N-E")
 
     // N-D is still in use after the first of these, but plays no part in the second.
@@ -1116,7 +1113,7 @@ test "a change to tunnels alone is a new table, for a stream and for an agent th
     _ = upload_listing(ann, "*", ring)
     live = agent.stream(stream_path)
     _ = live.next(1s)
-    fail_link(ann, "S-E")
+    expect report(ann, "link/S-E").status() == 204
     first = live.next(1s)
     plain = `{"version":1,"repairs":[{"destination":"C","neighbor":"A","link":"A-S"}],`
     expect first.body
@@ -1126,11 +1123,11 @@ test "a change to tunnels alone is a new table, for a stream and for an agent th
     live.close()
 
     // This link lies beyond both ends.
-    fail_link(ann, "D-C")
+    expect report(ann, "link/D-C").status() == 204
     resuming = agent.with_header("last-event-id", first.header("id"))
     resumed = resuming.stream(stream_path)
     expect resumed.next(1s).body == plain + `"tunnels":[],"unrepairable":["E","D"]}`
-    _ = ann.delete("/failures/link/D-C")
+    _ = clear(ann, "link/D-C")
     expect resumed.next(1s).body == first.body
     resumed.close()
 
@@ -1145,10 +1142,10 @@ test "an agent is sent a table in which only a tunnel's end has changed" {
   with_server(() => {
     ann = log_in("ann")
     _ = upload_listing(ann, "S P Q", "S-D 1, S-N 1, N-P 1, P-D 2, N-Q 1, Q-D 2, P-Q 1")
-    _ = ann.put("/failures/link/S-D", "")
+    _ = report(ann, "link/S-D")
     live = machine_of(ann, "/routers/S").stream(stream_path)
     first = live.next(1s).body
-    fail_link(ann, "P-D")
+    expect report(ann, "link/P-D").status() == 204
     expect live.next(1s).body == first.replace(`"end":"P"`, `"end":"Q"`)
   })
 }
@@ -1157,7 +1154,7 @@ test "repairs begin and end tunnels only at the routers that the upload in use l
   with_server(() => {
     ann = log_in("ann")
     _ = upload_listing(ann, "S B", ring)
-    fail_link(ann, "S-E")
+    expect report(ann, "link/S-E").status() == 204
     expect table_of_s(ann) == "C via A; D via A to B; E"
 
     expect upload_listing(ann, "C S", ring).status() == 200
@@ -1173,7 +1170,7 @@ test "a list that's waiting for its plan isn't in use yet" {
   with_failing_server(() => {
     ann = log_in("ann")
     _ = upload_listing(ann, "S B", ring)
-    fail_link(ann, "S-E")
+    expect report(ann, "link/S-E").status() == 204
     start(["PLANNING=fails"])
     expect upload_listing(ann, "C S", enlarged(ring)).status() == 202
     expect table_of_s(ann) == "C via A; D via A to B; E"
@@ -1192,9 +1189,9 @@ test "a destination whose route shows no tunnel gets one once its backup isn't s
     expect route.json_at("route.backup") == `{"neighbor":"A","link":"A-S","node_protecting":false}`
     expect route.json_at("route.tunnel") == "null"
 
-    fail_link(ann, "S-E")
+    expect report(ann, "link/S-E").status() == 204
     expect table_of_s(ann) == "E via A, D via A, C via A; ; "
-    _ = ann.put("/failures/router/E", "")
+    _ = report(ann, "router/E")
     expect table_of_s(ann) == "C via A; D via A to B; E"
   })
 }
@@ -1203,9 +1200,9 @@ test "a tunnel moves to another end when one of its equal-cost paths breaks" {
   with_server(() => {
     ann = log_in("ann")
     _ = upload_listing(ann, "*", "{ring}, A-X 1, X-C 1")
-    fail_link(ann, "S-E")
+    expect report(ann, "link/S-E").status() == 204
     expect table_of_s(ann) == "C via A; E via A to C, D via A to B; "
-    fail_link(ann, "C-B")
+    expect report(ann, "link/C-B").status() == 204
     expect table_of_s(ann) == "; D via A to X, C via A to X; E"
   })
 }
@@ -1236,17 +1233,17 @@ test "a link has one failure, whichever of its ends and the monitors report it o
     (s, e) = (machine_of(ann, "/routers/S"), machine_of(ann, "/routers/E"))
     live = s.stream(stream_path)
     _ = live.next(1s)
-    fail_link(e, "S-E")
+    expect report(e, "link/S-E").status() == 204
     expect live.next(1s).body == all_through_n(1, ["E", "D"])
     first = ann.get("/failures").body
 
     wait(1s)
-    fail_link(s, "S-E")
+    expect report(s, "link/S-E").status() == 204
     expect live.read_for(20s).is_empty() and ann.get("/failures").body == first
     expect clear(s, "link/S-E").status() == 204 and failures_seen_by(ann).is_empty()
 
     for (reporter, clearer) in [(monitor, e), (e, monitor), (e, ann)] {
-      fail_link(reporter, "S-E")
+      expect report(reporter, "link/S-E").status() == 204
       expect failures_seen_by(ann) == ["link/S-E"]
       expect clear(clearer, "link/S-E").status() == 204 and failures_seen_by(ann).is_empty()
     }
@@ -1256,7 +1253,7 @@ test "a link has one failure, whichever of its ends and the monitors report it o
 test "an agent gets one and the same 403 for every other link, and for every router" {
   with_square([], ann => {
     (monitor, agent) = (machine_of(ann, "/monitors"), machine_of(ann, "/routers/S"))
-    fail_link(monitor, "N-D")
+    expect report(monitor, "link/N-D").status() == 204
     for failure in ["link/N-D", "link/E-D", "link/Q-R", "router/S", "router/E"] {
       expect is_kept_from(agent, failure)
     }
@@ -1285,7 +1282,7 @@ test "a failed router's agent still reports its links, and a link isn't the rout
     expect report(machine_of(ann, "/monitors"), "router/S").status() == 204
 
     agent = machine_of(ann, "/routers/S")
-    fail_link(agent, "E")
+    expect report(agent, "link/E").status() == 204
     expect is_kept_from(agent, "router/E") and is_kept_from(agent, "router/S")
     expect is_kept_from(machine_of(ann, "/routers/E"), "link/E")
     expect failures_seen_by(ann) == ["link/E", "router/S"]
@@ -1297,7 +1294,7 @@ test "an agent's links come and go with uploads, and only a monitor clears one t
     (z, s) = (machine_of(ann, "/routers/Z"), machine_of(ann, "/routers/S"))
     expect is_kept_from(z, "link/Z-S")
     _ = upload(ann, "{square}, Z-S 1")
-    fail_link(z, "Z-S")
+    expect report(z, "link/Z-S").status() == 204
 
     expect upload(ann, square).status() == 200
     expect is_kept_from(z, "link/Z-S") and is_kept_from(s, "link/Z-S")
@@ -1309,7 +1306,7 @@ test "an agent's links come and go with uploads, and only a monitor clears one t
 test "an agent's report blocks a rename, and outlasts its key" {
   with_square([], ann => {
     key = new_key(ann, "/routers/S")
-    fail_link(holder_of(key), "S-E")
+    expect report(holder_of(key), "link/S-E").status() == 204
     var renamed = described(square)
     renamed.links[0].id = "S-E2"
     expect is_refused_for(ann.put("/topology", json.encode(renamed)), "link S-E")
@@ -1326,7 +1323,7 @@ test "an agent's key only reads once its maker is removed, and the router's othe
     bobs_path = add_operator(ann, "bob")
     (bobs, anns) = (machine_of(log_in("bob"), "/routers/S"), machine_of(ann, "/routers/S"))
     live = bobs.stream(stream_path)
-    fail_link(bobs, "S-E")
+    expect report(bobs, "link/S-E").status() == 204
 
     expect ann.delete(bobs_path).status() == 204
     expect is_kept_from(bobs, "link/S-E") and is_kept_from(bobs, "link/S-N")
@@ -1343,8 +1340,8 @@ test "agents report links of the topology in use and of the one that's waiting f
     _ = upload(ann, square)
     start(["PLANNING=fails"])
     expect upload(ann, enlarged("A-B 1, B-C 1")).status() == 202
-    fail_link(a, "A-B")
-    fail_link(s, "S-E")
+    expect report(a, "link/A-B").status() == 204
+    expect report(s, "link/S-E").status() == 204
     expect is_kept_from(a, "link/B-C") and is_kept_from(a, "link/S-E")
 
     start(["PLANNING=works"])
@@ -1494,15 +1491,15 @@ fn World.set(edit self, monitor: TestClient, part: Part, is_down: Bool) {
   }
 
   edit names = if is_link { @down.links } else { @down.routers }
-  path = "/failures/{part.kind}/{part.id}"
+  failure = "{part.kind}/{part.id}"
   if not is_down {
-    expect monitor.delete(path).status() == 204
+    expect clear(monitor, failure).status() == 204
     _ = names.swap_remove(part.id)
   } else if is_known or names.has(part.id) {
-    expect monitor.put(path, "").status() == 204
+    expect report(monitor, failure).status() == 204
     names.add(part.id)
   } else {
-    expect monitor.put(path, "").status() == 404
+    expect report(monitor, failure).status() == 404
   }
 }
 
@@ -1644,8 +1641,7 @@ test "every report that reaches a busy server is kept, however soon its monitor 
         monitor
       }
 
-      sender.with_timeout(50ms * attempt.patience)
-        .put("/failures/{attempt.part.kind}/{attempt.part.id}", "")
+      report(sender.with_timeout(50ms * attempt.patience), "{attempt.part.kind}/{attempt.part.id}")
     })
 
     wait(1m)
@@ -1671,7 +1667,7 @@ fn set_up_roles(name: Str) -> Customer {
     .with_header("authorization", "Bearer {new_key(operator, "/monitors").text_at("key")}")
   agent = as_user("{name} agent")
     .with_header("authorization", "Bearer {new_key(operator, "/routers/S").text_at("key")}")
-  fail_link(monitor, "S-E")
+  expect report(monitor, "link/S-E").status() == 204
   _ = operator.get("/routers/S/routes/D")
   _ = agent.get("/routers/S/repairs")
   Customer {
@@ -1697,7 +1693,7 @@ test "no sequence of requests breaks a rule or gets a 500" (seed: request_search
 // two_worlds can't make up the arguments of these.
 fn try_writes(outsiders: [TestClient]) {
   for outsider in outsiders {
-    _ = outsider.put("/failures/router/N", "")
+    _ = report(outsider, "router/N")
     _ = outsider.put("/password", `{"password":"ann password","new_password":"a new password"}`)
   }
 }
