@@ -13,7 +13,7 @@ import ./repair_table { Redirection, RepairTable, TunnelEntry }
 import ./scenes/steps {
   add_operator, admin_settings, all_through_n, await_plan, clear, enlarged, failures_seen_by,
   holder_of, is_kept_from, is_refused_for, log_in, monitor_key_ids, new_key, report, stream_path,
-  try_login, upload, upload_listing, way_to_d, with_failing_server, with_server, with_square,
+  try_login, upload, upload_description, way_to_d, with_failing_server, with_server, with_square,
 }
 import ./sketch { described, listing, ring, square, three_ways }
 import ./topology { Description, Link }
@@ -266,10 +266,6 @@ test "every route that shows an operator has the same fields and values" {
   })
 }
 
-fn machine_of(operator: TestClient, owner: Str) -> TestClient {
-  as_user(owner).with_header("authorization", "Bearer {new_key(operator, owner).text_at("key")}")
-}
-
 test "a key is shown once, is revoked through its owner, and isn't an operator" {
   with_server(() => {
     ann = log_in("ann")
@@ -342,7 +338,8 @@ test "removing an operator revokes the monitors' keys that they made, and no oth
     anns_key = new_key(ann, "/monitors")
     bobs_path = add_operator(ann, "bob")
     bob = log_in("bob")
-    (monitor, agent) = (machine_of(bob, "/monitors"), machine_of(bob, "/routers/S"))
+    monitor = holder_of(new_key(bob, "/monitors"))
+    agent = holder_of(new_key(bob, "/routers/S"))
     expect report(monitor, "link/S-E").status() == 204
 
     expect ann.delete(bobs_path).status() == 204
@@ -363,7 +360,7 @@ test "removing an operator revokes the monitors' keys that they made, and no oth
 test "a removal that's refused revokes no key" {
   with_server(() => {
     ann = log_in("ann")
-    monitor = machine_of(ann, "/monitors")
+    monitor = holder_of(new_key(ann, "/monitors"))
     own_id = ann.get("/operators").text_at("operators.0.id")
     expect ann.delete("/operators/{own_id}").status() == 403
     expect monitor.get("/failures").status() == 200
@@ -443,7 +440,7 @@ test "a clear or a new key that races with an operator's removal has no effect a
   with_square(["link/S-E"], ann => {
     bobs_path = add_operator(ann, "bob")
     bob = log_in("bob")
-    monitor = machine_of(bob, "/monitors")
+    monitor = holder_of(new_key(bob, "/monitors"))
     (at_removal, _, late_key) = simulate(
       only: [],
       () => tasks.all(
@@ -474,7 +471,8 @@ fn is_outranked(reply: Reply) -> Bool {
 
 test "a new admin removes the first one, who stays removed" {
   with_square([], ann => {
-    (monitor, agent) = (machine_of(ann, "/monitors"), machine_of(ann, "/routers/S"))
+    monitor = holder_of(new_key(ann, "/monitors"))
+    agent = holder_of(new_key(ann, "/routers/S"))
     expect report(monitor, "link/S-E").status() == 204
     restart_with_admin("zoe")
     zoe = log_in("zoe")
@@ -553,8 +551,9 @@ data Admin { name: AdminName, path: Text, clients: [TestClient; 3], is_removed: 
 
 fn Admin.new(name: AdminName) -> Admin {
   session = log_in(name.name)
-  clients = [session, machine_of(session, "/monitors"), machine_of(session, "/routers/S")]
-  Admin { name, path: path_of(name.name), clients }
+  monitor = holder_of(new_key(session, "/monitors"))
+  agent = holder_of(new_key(session, "/routers/S"))
+  Admin { name, path: path_of(name.name), clients: [session, monitor, agent] }
 }
 
 test "an admin removes just the earlier ones, and nothing of theirs reports or clears again" (
@@ -706,7 +705,7 @@ test "an operator's stream ends within a second of their session, and is sent no
 
 test "one key may have 100 streams, and each of them is sent its repairs" {
   with_square([], ann => {
-    agent = machine_of(ann, "/routers/S")
+    agent = holder_of(new_key(ann, "/routers/S"))
     streams = List.filled_by(100, _ => agent.stream(stream_path))
     expect agent.get(stream_path).status() == 429
     for live in streams { _ = live.next(1s) }
@@ -886,7 +885,7 @@ const square_without_n_d = "S-E 5, E-D 4, S-N 8"
 
 test "an agent that dropped its repairs is sent them again only if it has forgotten its id" {
   with_square(["link/S-E"], ann => {
-    agent = machine_of(ann, "/routers/S")
+    agent = holder_of(new_key(ann, "/routers/S"))
     live = agent.stream(stream_path)
     first = live.next(1s)
     expect first.body == all_through_n(1, ["E", "D"])
@@ -922,7 +921,7 @@ test "an upload can't give a failed link's id to another link" {
     var swapped = described(square)
     swapped.links[0].id = "N-D"
     swapped.links[3].id = "S-E"
-    expect is_refused_for(ann.put("/topology", json.encode(swapped)), "link N-D")
+    expect is_refused_for(upload_description(ann, swapped), "link N-D")
     expect ann.get("/routers/S/repairs").body
       == `{"version":1,"repairs":[],"tunnels":[],"unrepairable":[]}`
   })
@@ -955,7 +954,7 @@ test "an upload that keeps a failed link may turn it round, change its metric an
   with_square(["link/S-E"], ann => {
     var grown = described("{square}, D-X 1")
     grown.links[0] = Link { id: "S-E", from: "E", to: "S", metric: 6, reverse_metric: none }
-    expect ann.put("/topology", json.encode(grown)).status() == 200
+    expect upload_description(ann, grown).status() == 200
     expect ann.get("/routers/S/repairs").body == all_through_n(2, ["E", "D", "X"])
   })
 }
@@ -1033,12 +1032,12 @@ test "an upload's tunnel routers are shown as they were given, even after a cras
 test "an unknown or a repeated tunnel router is refused, however long the list is" {
   with_server(() => {
     ann = log_in("ann")
-    _ = upload_listing(ann, "*", ring)
-    unknown = upload_listing(ann, "S Z", ring)
+    _ = upload(ann, ring, listed: "*")
+    unknown = upload(ann, ring, listed: "S Z")
     expect unknown.status() == 400 and unknown.text_at("error") == "unknown_router"
     expect unknown.text_at("message") == "tunnel_routers[1] isn't one of the routers"
 
-    repeated = upload_listing(ann, "S ".repeat(each(2, 1_001)), ring)
+    repeated = upload(ann, ring, listed: "S ".repeat(each(2, 1_001)))
     expect repeated.status() == 400 and repeated.text_at("error") == "repeated_router"
     expect repeated.text_at("message") == "tunnel_routers[1] repeats an earlier name"
     expect ann.get("/topology/status").int_at("version") == 1
@@ -1047,15 +1046,15 @@ test "an unknown or a repeated tunnel router is refused, however long the list i
 
 test "a change of tunnel routers neither brings in something new nor leaves a failure out" {
   with_square(["link/N-D", "router/E"], ann => {
-    expect upload_listing(ann, "*", square_without_n_d).status() == 200
-    expect upload_listing(ann, "S", "{square_without_n_d}, D-X 1").status() == 200
+    expect upload(ann, square_without_n_d, listed: "*").status() == 200
+    expect upload(ann, "{square_without_n_d}, D-X 1", listed: "S").status() == 200
   })
 }
 
 test "on a ring, each route without a backup has a tunnel, even after a crash" {
   with_server(() => {
     ann = log_in("ann")
-    _ = upload_listing(ann, "*", ring)
+    _ = upload(ann, ring, listed: "*")
     table = ann.get("/routers/S/routes")
     expect List.filled_by(5, at => table.json_at("routes.{at}.tunnel")) == [
       `{"neighbor":"A","link":"A-S","end":"C","node_protecting":false}`,
@@ -1082,12 +1081,12 @@ test "on a ring, each route without a backup has a tunnel, even after a crash" {
 test "a destination is unprotected if no listed router will do as its tunnel's end" {
   with_server(() => {
     ann = log_in("ann")
-    _ = upload_listing(ann, "S B", ring)
+    _ = upload(ann, ring, listed: "S B")
     table = ann.get("/routers/S/routes")
     expect table.text_at("routes.1.tunnel.end") == "B"
     expect table.json_at("unprotected") == `["E","B","A"]`
 
-    _ = upload_listing(ann, "*", ring.replace("C-B 1", "C-B 10"))
+    _ = upload(ann, ring.replace("C-B 1", "C-B 10"), listed: "*")
     lopsided = ann.get("/routers/S/routes")
     for at in 0..5 { expect lopsided.json_at("routes.{at}.tunnel") == "null" }
     expect lopsided.json_at("unprotected") == `["E","D","C","B","A"]`
@@ -1109,8 +1108,8 @@ fn table_of_s(operator: TestClient) -> Text {
 test "a change to tunnels alone is a new table, for a stream and for an agent that reconnects" {
   with_server(() => {
     ann = log_in("ann")
-    agent = machine_of(ann, "/routers/S")
-    _ = upload_listing(ann, "*", ring)
+    agent = holder_of(new_key(ann, "/routers/S"))
+    _ = upload(ann, ring, listed: "*")
     live = agent.stream(stream_path)
     _ = live.next(1s)
     expect report(ann, "link/S-E").status() == 204
@@ -1141,9 +1140,9 @@ test "a change to tunnels alone is a new table, for a stream and for an agent th
 test "an agent is sent a table in which only a tunnel's end has changed" {
   with_server(() => {
     ann = log_in("ann")
-    _ = upload_listing(ann, "S P Q", "S-D 1, S-N 1, N-P 1, P-D 2, N-Q 1, Q-D 2, P-Q 1")
+    _ = upload(ann, "S-D 1, S-N 1, N-P 1, P-D 2, N-Q 1, Q-D 2, P-Q 1", listed: "S P Q")
     _ = report(ann, "link/S-D")
-    live = machine_of(ann, "/routers/S").stream(stream_path)
+    live = holder_of(new_key(ann, "/routers/S")).stream(stream_path)
     first = live.next(1s).body
     expect report(ann, "link/P-D").status() == 204
     expect live.next(1s).body == first.replace(`"end":"P"`, `"end":"Q"`)
@@ -1153,13 +1152,13 @@ test "an agent is sent a table in which only a tunnel's end has changed" {
 test "repairs begin and end tunnels only at the routers that the upload in use lists" {
   with_server(() => {
     ann = log_in("ann")
-    _ = upload_listing(ann, "S B", ring)
+    _ = upload(ann, ring, listed: "S B")
     expect report(ann, "link/S-E").status() == 204
     expect table_of_s(ann) == "C via A; D via A to B; E"
 
-    expect upload_listing(ann, "C S", ring).status() == 200
+    expect upload(ann, ring, listed: "C S").status() == 200
     expect table_of_s(ann) == "C via A; E via A to C, D via A to C; "
-    expect upload_listing(ann, "E D C B A", ring).status() == 200
+    expect upload(ann, ring, listed: "E D C B A").status() == 200
     expect table_of_s(ann) == "C via A; ; E, D"
     expect upload(ann, ring).status() == 200
     expect table_of_s(ann) == "C via A; ; E, D"
@@ -1169,10 +1168,10 @@ test "repairs begin and end tunnels only at the routers that the upload in use l
 test "a list that's waiting for its plan isn't in use yet" {
   with_failing_server(() => {
     ann = log_in("ann")
-    _ = upload_listing(ann, "S B", ring)
+    _ = upload(ann, ring, listed: "S B")
     expect report(ann, "link/S-E").status() == 204
     start(["PLANNING=fails"])
-    expect upload_listing(ann, "C S", enlarged(ring)).status() == 202
+    expect upload(ann, enlarged(ring), listed: "C S").status() == 202
     expect table_of_s(ann) == "C via A; D via A to B; E"
 
     start(["PLANNING=works"])
@@ -1184,7 +1183,7 @@ test "a list that's waiting for its plan isn't in use yet" {
 test "a destination whose route shows no tunnel gets one once its backup isn't safe" {
   with_server(() => {
     ann = log_in("ann")
-    _ = upload_listing(ann, "*", "{ring}, A-E 1")
+    _ = upload(ann, "{ring}, A-E 1", listed: "*")
     route = ann.get("/routers/S/routes/D")
     expect route.json_at("route.backup") == `{"neighbor":"A","link":"A-S","node_protecting":false}`
     expect route.json_at("route.tunnel") == "null"
@@ -1199,7 +1198,7 @@ test "a destination whose route shows no tunnel gets one once its backup isn't s
 test "a tunnel moves to another end when one of its equal-cost paths breaks" {
   with_server(() => {
     ann = log_in("ann")
-    _ = upload_listing(ann, "*", "{ring}, A-X 1, X-C 1")
+    _ = upload(ann, "{ring}, A-X 1, X-C 1", listed: "*")
     expect report(ann, "link/S-E").status() == 204
     expect table_of_s(ann) == "C via A; E via A to C, D via A to B; "
     expect report(ann, "link/C-B").status() == 204
@@ -1209,7 +1208,7 @@ test "a tunnel moves to another end when one of its equal-cost paths breaks" {
 
 test "an agent reports its own link, which stays failed across a restart until it clears it" {
   with_square([], ann => {
-    agent = machine_of(ann, "/routers/S")
+    agent = holder_of(new_key(ann, "/routers/S"))
     live = agent.stream(stream_path)
     _ = live.next(1s)
     expect report(agent, "link/S-E").status() == 204 and failures_seen_by(ann) == ["link/S-E"]
@@ -1229,8 +1228,9 @@ test "an agent reports its own link, which stays failed across a restart until i
 
 test "a link has one failure, whichever of its ends and the monitors report it or clear it" {
   with_square([], ann => {
-    monitor = machine_of(ann, "/monitors")
-    (s, e) = (machine_of(ann, "/routers/S"), machine_of(ann, "/routers/E"))
+    monitor = holder_of(new_key(ann, "/monitors"))
+    s = holder_of(new_key(ann, "/routers/S"))
+    e = holder_of(new_key(ann, "/routers/E"))
     live = s.stream(stream_path)
     _ = live.next(1s)
     expect report(e, "link/S-E").status() == 204
@@ -1252,7 +1252,8 @@ test "a link has one failure, whichever of its ends and the monitors report it o
 
 test "an agent gets one and the same 403 for every other link, and for every router" {
   with_square([], ann => {
-    (monitor, agent) = (machine_of(ann, "/monitors"), machine_of(ann, "/routers/S"))
+    monitor = holder_of(new_key(ann, "/monitors"))
+    agent = holder_of(new_key(ann, "/routers/S"))
     expect report(monitor, "link/N-D").status() == 204
     for failure in ["link/N-D", "link/E-D", "link/Q-R", "router/S", "router/E"] {
       expect is_kept_from(agent, failure)
@@ -1265,7 +1266,8 @@ test "an agent gets one and the same 403 for every other link, and for every rou
 
 test "what couldn't be a kind or a name gets 403 for an agent, and 404 for a monitor" {
   with_square([], ann => {
-    (monitor, agent) = (machine_of(ann, "/monitors"), machine_of(ann, "/routers/S"))
+    monitor = holder_of(new_key(ann, "/monitors"))
+    agent = holder_of(new_key(ann, "/routers/S"))
     for failure in ["cable/S-E", "Link/S-E", "link/.x", "link/S%20E", "link/{"x".repeat(65)}"] {
       expect is_kept_from(agent, failure)
       expect report(monitor, failure).status() == 404 and clear(monitor, failure).status() == 404
@@ -1278,20 +1280,21 @@ test "a failed router's agent still reports its links, and a link isn't the rout
     ann = log_in("ann")
     var network = described("{square}, S-N.2 9")
     network.links[4].id = "E"
-    _ = ann.put("/topology", json.encode(network))
-    expect report(machine_of(ann, "/monitors"), "router/S").status() == 204
+    _ = upload_description(ann, network)
+    expect report(holder_of(new_key(ann, "/monitors")), "router/S").status() == 204
 
-    agent = machine_of(ann, "/routers/S")
+    agent = holder_of(new_key(ann, "/routers/S"))
     expect report(agent, "link/E").status() == 204
     expect is_kept_from(agent, "router/E") and is_kept_from(agent, "router/S")
-    expect is_kept_from(machine_of(ann, "/routers/E"), "link/E")
+    expect is_kept_from(holder_of(new_key(ann, "/routers/E")), "link/E")
     expect failures_seen_by(ann) == ["link/E", "router/S"]
   })
 }
 
 test "an agent's links come and go with uploads, and only a monitor clears one that's gone" {
   with_square([], ann => {
-    (z, s) = (machine_of(ann, "/routers/Z"), machine_of(ann, "/routers/S"))
+    z = holder_of(new_key(ann, "/routers/Z"))
+    s = holder_of(new_key(ann, "/routers/S"))
     expect is_kept_from(z, "link/Z-S")
     _ = upload(ann, "{square}, Z-S 1")
     expect report(z, "link/Z-S").status() == 204
@@ -1299,7 +1302,7 @@ test "an agent's links come and go with uploads, and only a monitor clears one t
     expect upload(ann, square).status() == 200
     expect is_kept_from(z, "link/Z-S") and is_kept_from(s, "link/Z-S")
     expect failures_seen_by(ann) == ["link/Z-S"]
-    expect clear(machine_of(ann, "/monitors"), "link/Z-S").status() == 204
+    expect clear(holder_of(new_key(ann, "/monitors")), "link/Z-S").status() == 204
   })
 }
 
@@ -1309,7 +1312,7 @@ test "an agent's report blocks a rename, and outlasts its key" {
     expect report(holder_of(key), "link/S-E").status() == 204
     var renamed = described(square)
     renamed.links[0].id = "S-E2"
-    expect is_refused_for(ann.put("/topology", json.encode(renamed)), "link S-E")
+    expect is_refused_for(upload_description(ann, renamed), "link S-E")
 
     expect ann.delete("/routers/S/keys/{key.text_at("id")}").status() == 204
     expect clear(holder_of(key), "link/S-E").status() == 401
@@ -1321,7 +1324,8 @@ test "an agent's report blocks a rename, and outlasts its key" {
 test "an agent's key only reads once its maker is removed, and the router's other keys report" {
   with_square([], ann => {
     bobs_path = add_operator(ann, "bob")
-    (bobs, anns) = (machine_of(log_in("bob"), "/routers/S"), machine_of(ann, "/routers/S"))
+    bobs = holder_of(new_key(log_in("bob"), "/routers/S"))
+    anns = holder_of(new_key(ann, "/routers/S"))
     live = bobs.stream(stream_path)
     expect report(bobs, "link/S-E").status() == 204
 
@@ -1336,7 +1340,8 @@ test "an agent's key only reads once its maker is removed, and the router's othe
 test "agents report links of the topology in use and of the one that's waiting for its plan" {
   with_failing_server(() => {
     ann = log_in("ann")
-    (s, a) = (machine_of(ann, "/routers/S"), machine_of(ann, "/routers/A"))
+    s = holder_of(new_key(ann, "/routers/S"))
+    a = holder_of(new_key(ann, "/routers/A"))
     _ = upload(ann, square)
     start(["PLANNING=fails"])
     expect upload(ann, enlarged("A-B 1, B-C 1")).status() == 202
@@ -1352,21 +1357,21 @@ test "agents report links of the topology in use and of the one that's waiting f
 }
 
 // The square, with S-E's id given to a link that doesn't touch S.
-fn square_with_id_moved() -> Text {
+fn square_with_id_moved() -> Description {
   var moved = described(square)
   moved.links[0].from = "N"
-  json.encode(moved)
+  moved
 }
 
 test "of an agent's report and an upload that gives its link's id away, just one is accepted" {
   set_time_limit(5m)
   with_square([], ann => {
-    agent = machine_of(ann, "/routers/S")
+    agent = holder_of(new_key(ann, "/routers/S"))
     (reported, moved) = simulate(
       only: [],
       () => tasks.all(
         () => report(agent, "link/S-E"),
-        () => ann.put("/topology", square_with_id_moved()),
+        () => upload_description(ann, square_with_id_moved()),
       ),
     )
 
@@ -1411,7 +1416,7 @@ test "an agent's call that's waiting behind the change that ends its right is re
 test "whatever order they take, both ends' reports are one failure, and a third agent's is none" {
   set_time_limit(5m)
   with_square(["link/S-N"], ann => {
-    agents = ["S", "E", "D"].map(router => machine_of(ann, "/routers/{router}"))
+    agents = ["S", "E", "D"].map(router => holder_of(new_key(ann, "/routers/{router}")))
     statuses = simulate(only: [], () => {
       tasks.map(
         agents,
@@ -1426,7 +1431,8 @@ test "whatever order they take, both ends' reports are one failure, and a third 
 
 test "a clear that's repeated with its idempotency key is refused once the link is gone" {
   with_square([], ann => {
-    agent = machine_of(ann, "/routers/S").with_header("idempotency-key", "a-clear-of-S-E-0001")
+    agent =
+      holder_of(new_key(ann, "/routers/S")).with_header("idempotency-key", "a-clear-of-S-E-0001")
     expect clear(agent, "link/S-E").status() == 204
     _ = upload(ann, "E-D 4")
     expect clear(agent, "link/S-E").status() == 403
@@ -1470,7 +1476,7 @@ data World { version: Int, network: Description, down: Down }
 
 fn World.upload(edit self, operator: TestClient, listed: Str, sketch: Str) {
   network = listing(listed, described(sketch))
-  reply = operator.put("/topology", json.encode(network))
+  reply = upload_description(operator, network)
   renamed = model.renamed(@network, network, @down)
   if not renamed.is_empty() {
     expect renamed.any(failure => is_refused_for(reply, failure))
@@ -1630,7 +1636,8 @@ test "every report that reaches a busy server is kept, however soon its monitor 
   set_time_limit(5m)
   scenarios.run(cramped_main, settings: admin_settings, () => {
     ann = log_in("ann")
-    (monitor, agent) = (machine_of(ann, "/monitors"), machine_of(ann, "/routers/S"))
+    monitor = holder_of(new_key(ann, "/monitors"))
+    agent = holder_of(new_key(ann, "/routers/S"))
     _ = upload(ann, three_ways)
     set_disk_fault(:slow(100ms * sync_time))
     _ = tasks.map(attempts, attempt => {
@@ -1662,11 +1669,9 @@ fn set_up_roles(name: Str) -> Customer {
     .with_login(anonymous().post("/login", login))
     .put("/password", "password=a+first+password&new_password={name}+password", :form)
   operator = log_in(name)
-  _ = upload_listing(operator, "*", "{three_ways}, M-N 7 9")
-  monitor = as_user("{name} monitor")
-    .with_header("authorization", "Bearer {new_key(operator, "/monitors").text_at("key")}")
-  agent = as_user("{name} agent")
-    .with_header("authorization", "Bearer {new_key(operator, "/routers/S").text_at("key")}")
+  _ = upload(operator, "{three_ways}, M-N 7 9", listed: "*")
+  monitor = holder_of(new_key(operator, "/monitors"))
+  agent = holder_of(new_key(operator, "/routers/S"))
   expect report(monitor, "link/S-E").status() == 204
   _ = operator.get("/routers/S/routes/D")
   _ = agent.get("/routers/S/repairs")
@@ -1703,7 +1708,11 @@ test "no machine or stranger can tell that another router has a key" {
   two_worlds.run(with_server, worlds => {
     ann = log_in("ann")
     _ = upload(ann, three_ways)
-    outsiders = [machine_of(ann, "/monitors"), machine_of(ann, "/routers/S"), anonymous()]
+    outsiders = [
+      holder_of(new_key(ann, "/monitors")),
+      holder_of(new_key(ann, "/routers/S")),
+      anonymous(),
+    ]
     _ = worlds.secretly(owner: ann, outsiders, () => new_key(ann, "/routers/N"))
     try_writes(outsiders)
   })
@@ -1724,7 +1733,7 @@ test "an agent or a stranger can't tell what else is in the network" {
   set_time_limit(5m)
   two_worlds.run(with_server, except: ["PUT /failures/:kind/:name"], worlds => {
     ann = log_in("ann")
-    outsiders = [machine_of(ann, "/routers/S"), anonymous()]
+    outsiders = [holder_of(new_key(ann, "/routers/S")), anonymous()]
     _ = worlds.secretly_either(
       owner: ann,
       outsiders,
@@ -1743,7 +1752,7 @@ test "reporting and clearing tell an agent nothing of other links, or of what ha
   set_time_limit(5m)
   two_worlds.run(with_server, worlds => {
     ann = log_in("ann")
-    outsiders = [machine_of(ann, "/routers/S"), anonymous()]
+    outsiders = [holder_of(new_key(ann, "/routers/S")), anonymous()]
     _ = worlds.secretly_either(
       owner: ann,
       outsiders,

@@ -6,6 +6,7 @@ import ../failing_server
 import ../main
 import ../repair_table { Redirection, RepairTable }
 import ../sketch { described, listing, square }
+import ../topology { Description }
 
 // Starting the server, whose admin is ann
 
@@ -47,8 +48,10 @@ pub fn new_key(operator: TestClient, owner: Str) -> Reply {
   operator.post("{owner}/keys", `{"label":"a machine"}`)
 }
 
+// The monitor or the agent that has this key.
 pub fn holder_of(key: Reply) -> TestClient {
-  as_user("machine").with_header("authorization", "Bearer {key.text_at("key")}")
+  as_user("holder of {key.text_at("id")}")
+    .with_header("authorization", "Bearer {key.text_at("key")}")
 }
 
 pub fn monitor_key_ids(operator: TestClient) -> List<Text> {
@@ -58,12 +61,15 @@ pub fn monitor_key_ids(operator: TestClient) -> List<Text> {
 
 // Uploads
 
-pub fn upload(operator: TestClient, network: Str) -> Reply {
-  operator.put("/topology", json.encode(described(network)))
+// `network` and its tunnel routers are written as in src/sketch.tests.
+pub fn upload(operator: TestClient, network: Str, listed: Str? = none) -> Reply {
+  plain = described(network)
+  upload_description(operator, if listed is some(names) { listing(names, plain) } else { plain })
 }
 
-pub fn upload_listing(operator: TestClient, names: Str, network: Str) -> Reply {
-  operator.put("/topology", json.encode(listing(names, described(network))))
+// For a network that a sketch can't give, as when a link's id isn't its ends.
+pub fn upload_description(operator: TestClient, network: Description) -> Reply {
+  operator.put("/topology", json.encode(network))
 }
 
 // Adds enough routers to a network that it's planned in the background.
