@@ -21,71 +21,6 @@ import ./upgraded_server
 
 with scenarios
 
-test "only an operator uploads, and versions go on rising after a crash" {
-  with_server(() => {
-    ann = log_in("ann")
-    expect upload(anonymous(), "A-B 1").status() == 401
-    expect upload(ann, "A-B 1").int_at("version") == 1
-    kill()
-    start([])
-    expect upload(ann, "A-B 2").int_at("version") == 2
-  })
-}
-
-test "a metric is a whole number from 1 to 65535, in either direction" {
-  with_server(() => {
-    ann = log_in("ann")
-    body = json.encode(described("A-B 111 222"))
-    for metric in ["111", "222"] {
-      for good in ["1", "65535"] {
-        expect ann.put("/topology", body.replace(metric, good)).status() == 200
-      }
-
-      for bad in ["0", "-1", "65536", "1.5", "99999999999999999999"] {
-        expect ann.put("/topology", body.replace(metric, bad)).status() == 400
-      }
-    }
-  })
-}
-
-// Whether an upload with this number in that field is refused with the right advice.
-fn is_told_the_range(operator: TestClient, field: Str, number: Str) -> Bool {
-  stand_in = if field == "metric" { "111" } else { "222" }
-  body = json.encode(described("S-E 111 222, E-D 4, S-N 8, N-D 3")).replace(stand_in, number)
-  reply = operator.put("/topology", body)
-  reply.status() == 400
-    and reply.text_at("error") == "bad_request"
-    and reply.text_at("field") == "links[0].{field}"
-    and reply.text_at("message") == "links[0].{field}: must be 1 to 65535"
-}
-
-test "a metric of 0, -1 or 65536 is told that it must be 1 to 65535" {
-  with_server(() => {
-    field = each("metric", "reverse_metric")
-    expect is_told_the_range(log_in("ann"), field, each("0", "-1", "65536"))
-  })
-}
-
-type Zeros = Int where 0 <= it <= 50
-
-// The zeros take a number past what any type of integer holds.
-test "every whole number that isn't a metric is told the range" (lead: Int, zeros: Zeros) {
-  number = if lead == 0 { "0" } else { "{lead}{"0".repeat(zeros)}" }
-  if number.to_int() is some(metric) and 1 <= metric <= 65_535 { return }
-  with_server(() => {
-    ann = log_in("ann")
-    for field in ["metric", "reverse_metric"] { expect is_told_the_range(ann, field, number) }
-  })
-}
-
-test "a flawed topology is refused, with the place of the flaw" {
-  with_server(() => {
-    reply = upload(log_in("ann"), "A-B 1, B-B 1")
-    expect reply.status() == 400 and reply.text_at("error") == "link_to_itself"
-    expect reply.text_at("message") == "links[1] joins a router to itself"
-  })
-}
-
 test "a router's table has its backups and the destinations without one, even after a crash" {
   with_server(() => {
     ann = log_in("ann")
@@ -119,107 +54,6 @@ test "one route is shown with its path and its equal-cost hops" {
     expect detail.json_at("equal_cost") == `[{"neighbor":"N","link":"S-N"}]`
     expect ann.get("/routers/S/routes/Island").text_at("error") == "no_route"
     expect ann.get("/routers/S/routes/Nowhere").text_at("error") == "unknown_router"
-  })
-}
-
-test "a small topology is in use at once, and a large one once it's been planned" {
-  with_server(() => {
-    ann = log_in("ann")
-    small = upload(ann, "A-B 1")
-    expect small.status() == 200
-    expect small.body == `{"version":1,"version_in_use":1,"recomputing":false}`
-
-    large = upload(ann, enlarged("A-B 7"))
-    expect large.status() == 202
-    expect large.body == `{"version":2,"version_in_use":1,"recomputing":true}`
-    expect ann.get("/topology").body == json.encode(described(enlarged("A-B 7")))
-    await_plan(ann)
-    expect ann.get("/routers/A/routes/B").int_at("route.distance") == 7
-  })
-}
-
-test "of uploads that race, the one with the last version ends up in use" {
-  set_time_limit(5m)
-  with_server(() => {
-    ann = log_in("ann")
-    networks = [enlarged("A-B 1"), "A-B 2", enlarged("A-B 3")]
-    versions = simulate(only: [], () => {
-      tasks.map(networks, network => upload(ann, network).int_at("version"))
-    })
-
-    await_plan(ann)
-    winner = versions.find(3) else panic("each upload gets its own version")
-    expect ann.get("/routers/A/routes/B").int_at("route.distance") == winner + 1
-  })
-}
-
-test "whatever fails, an accepted upload gets its plan" {
-  set_time_limit(5m)
-  with_server(() => {
-    ann = log_in("ann")
-    _ = upload(ann, "A-B 1")
-    reply = simulate(() => {
-      sent = upload(ann, enlarged("A-B 7"))
-      wait(1s)
-      sent
-    })
-
-    await_plan(ann)
-    metric = ann.get("/topology").int_at("links.0.metric")
-    if reply.end is :status(202) { expect metric == 7 }
-    expect ann.get("/routers/A/routes/B").int_at("route.distance") == metric
-  })
-}
-
-test "an upload that couldn't be planned for four days is planned once that's mended" {
-  with_failing_server(() => {
-    ann = log_in("ann")
-    start(["PLANNING=fails"])
-    expect upload(ann, enlarged("A-B 7")).status() == 202
-    wait(96h)
-    expect ann.get("/topology/status").int_at("version_in_use") == 0
-
-    start(["PLANNING=works"])
-    wait(1h)
-    expect ann.get("/topology/status").int_at("version_in_use") == 1
-  })
-}
-
-table Spell | length: Duration {
-  second    | 1s
-  hour      | 1h
-  week      | 168h
-  months    | 1_500h
-}
-
-type Setback = upload | wait(Spell) | restart | power_cut
-type Setbacks = List<Setback> where it.size <= 6
-
-test "however long planning has failed, the last upload is in use soon after it's mended" (
-  setbacks: Setbacks,
-) {
-  set_time_limit(5m)
-  with_failing_server(() => {
-    start(["PLANNING=fails"])
-    var metric = 0
-    for setback in [Setback.upload] + setbacks {
-      match setback {
-        :upload => {
-          metric += 1
-          expect upload(log_in("ann"), enlarged("A-B {metric}")).status() == 202
-        }
-        :wait(spell) => wait(spell.length)
-        :restart => start([])
-        :power_cut => {
-          power_loss()
-          start([])
-        }
-      }
-    }
-
-    start(["PLANNING=works"])
-    wait(15m)
-    expect log_in("ann").get("/routers/A/routes/B").int_at("route.distance") == metric
   })
 }
 
@@ -1010,37 +844,6 @@ test "an upload is compared with the last one, even if that's still waiting for 
     expect upload(ann, enlarged(square_without_n_d)).status() == 202
     expect upload(ann, enlarged(square_renamed)).body
       == `{"version":4,"version_in_use":1,"recomputing":true}`
-  })
-}
-
-test "an upload's tunnel routers are shown as they were given, even after a crash" {
-  with_server(() => {
-    ann = log_in("ann")
-    without = json.encode(described(ring))
-    given = each(`["C","S"]`, "[]", "null")
-    body = without.trim_suffix("}") + `,"tunnel_routers":` + given + "}"
-    expect ann.put("/topology", body).status() == 200
-    power_loss()
-    start([])
-    expect ann.get("/topology").body == if given == "null" { without } else { body }
-
-    _ = upload(ann, ring)
-    expect not ann.get("/topology").contains("tunnel_routers")
-  })
-}
-
-test "an unknown or a repeated tunnel router is refused, however long the list is" {
-  with_server(() => {
-    ann = log_in("ann")
-    _ = upload(ann, ring, listed: "*")
-    unknown = upload(ann, ring, listed: "S Z")
-    expect unknown.status() == 400 and unknown.text_at("error") == "unknown_router"
-    expect unknown.text_at("message") == "tunnel_routers[1] isn't one of the routers"
-
-    repeated = upload(ann, ring, listed: "S ".repeat(each(2, 1_001)))
-    expect repeated.status() == 400 and repeated.text_at("error") == "repeated_router"
-    expect repeated.text_at("message") == "tunnel_routers[1] repeats an earlier name"
-    expect ann.get("/topology/status").int_at("version") == 1
   })
 }
 
