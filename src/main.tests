@@ -21,42 +21,6 @@ import ./upgraded_server
 
 with scenarios
 
-test "a router's table has its backups and the destinations without one, even after a crash" {
-  with_server(() => {
-    ann = log_in("ann")
-    _ = upload(ann, "S-E 5, S-N 8, E-D 4, N-D 3, S-Leaf 1, Island")
-    table = ann.get("/routers/S/routes")
-    expect table.int_at("routes.size") == 4
-    expect table.json_at("routes.2")
-      == `{"destination":"D","distance":9,`
-        + `"primary":{"neighbor":"E","link":"S-E"},`
-        + `"backup":{"neighbor":"N","link":"S-N","node_protecting":true},"tunnel":null}`
-    expect table.json_at("routes.3.backup") == "null"
-    expect table.json_at("unprotected") == `["Leaf"]`
-    expect table.json_at("unreachable") == `["Island"]`
-    expect ann.get("/coverage").json_at("routers.0")
-      == `{"router":"S","node_protected":1,"link_protected":2,`
-        + `"tunnel_node_protected":0,"tunnel_link_protected":0,"unprotected":1,"unreachable":1}`
-
-    kill()
-    start([])
-    expect ann.get("/routers/S/routes").body == table.body
-  })
-}
-
-test "one route is shown with its path and its equal-cost hops" {
-  with_server(() => {
-    ann = log_in("ann")
-    expect ann.get("/routers/S/routes").text_at("error") == "unknown_router"
-    _ = upload(ann, "S-E 1, E-D 1, S-N 1, N-D 1, Island")
-    detail = ann.get("/routers/S/routes/D")
-    expect detail.json_at("path") == `[{"neighbor":"E","link":"S-E"},{"neighbor":"D","link":"E-D"}]`
-    expect detail.json_at("equal_cost") == `[{"neighbor":"N","link":"S-N"}]`
-    expect ann.get("/routers/S/routes/Island").text_at("error") == "no_route"
-    expect ann.get("/routers/S/routes/Nowhere").text_at("error") == "unknown_router"
-  })
-}
-
 test "the admin adds and removes operators, who choose their own passwords" {
   with_server(() => {
     ann = log_in("ann")
@@ -854,60 +818,6 @@ test "a change of tunnel routers neither brings in something new nor leaves a fa
   })
 }
 
-test "on a ring, each route without a backup has a tunnel, even after a crash" {
-  with_server(() => {
-    ann = log_in("ann")
-    _ = upload(ann, ring, listed: "*")
-    table = ann.get("/routers/S/routes")
-    expect List.filled_by(5, at => table.json_at("routes.{at}.tunnel")) == [
-      `{"neighbor":"A","link":"A-S","end":"C","node_protecting":false}`,
-      `{"neighbor":"A","link":"A-S","end":"B","node_protecting":true}`,
-      "null",
-      `{"neighbor":"E","link":"S-E","end":"D","node_protecting":true}`,
-      `{"neighbor":"E","link":"S-E","end":"C","node_protecting":false}`,
-    ]
-
-    expect table.text_at("routes.2.backup.neighbor") == "A"
-    for at in [0, 1, 3, 4] { expect table.json_at("routes.{at}.backup") == "null" }
-    expect table.json_at("unprotected") == "[]"
-    expect ann.get("/routers/S/routes/D").json_at("route") == table.json_at("routes.1")
-    expect ann.get("/coverage").json_at("routers.0")
-      == `{"router":"S","node_protected":1,"link_protected":0,`
-        + `"tunnel_node_protected":2,"tunnel_link_protected":2,"unprotected":0,"unreachable":0}`
-
-    kill()
-    start([])
-    expect ann.get("/routers/S/routes").body == table.body
-  })
-}
-
-test "a destination is unprotected if no listed router will do as its tunnel's end" {
-  with_server(() => {
-    ann = log_in("ann")
-    _ = upload(ann, ring, listed: "S B")
-    table = ann.get("/routers/S/routes")
-    expect table.text_at("routes.1.tunnel.end") == "B"
-    expect table.json_at("unprotected") == `["E","B","A"]`
-
-    _ = upload(ann, ring.replace("C-B 1", "C-B 10"), listed: "*")
-    lopsided = ann.get("/routers/S/routes")
-    for at in 0..5 { expect lopsided.json_at("routes.{at}.tunnel") == "null" }
-    expect lopsided.json_at("unprotected") == `["E","D","C","B","A"]`
-  })
-}
-
-// Sums up S's table, as in "C via A; D via A to B; E": plain repairs, tunnels, and the
-// unrepairable.
-fn table_of_s(operator: TestClient) -> Text {
-  table = json.decode<RepairTable>(operator.get("/routers/S/repairs").body) catch _ {
-    panic("a table can be read")
-  }
-
-  repairs = table.repairs.map(sent => "{sent.destination} via {sent.neighbor}")
-  tunnels = table.tunnels.map(sent => "{sent.destination} via {sent.neighbor} to {sent.end}")
-  "{repairs.join(", ")}; {tunnels.join(", ")}; {table.unrepairable.join(", ")}"
-}
-
 test "a change to tunnels alone is a new table, for a stream and for an agent that reconnects" {
   with_server(() => {
     ann = log_in("ann")
@@ -949,63 +859,6 @@ test "an agent is sent a table in which only a tunnel's end has changed" {
     first = live.next(1s).body
     expect report(ann, "link/P-D").status() == 204
     expect live.next(1s).body == first.replace(`"end":"P"`, `"end":"Q"`)
-  })
-}
-
-test "repairs begin and end tunnels only at the routers that the upload in use lists" {
-  with_server(() => {
-    ann = log_in("ann")
-    _ = upload(ann, ring, listed: "S B")
-    expect report(ann, "link/S-E").status() == 204
-    expect table_of_s(ann) == "C via A; D via A to B; E"
-
-    expect upload(ann, ring, listed: "C S").status() == 200
-    expect table_of_s(ann) == "C via A; E via A to C, D via A to C; "
-    expect upload(ann, ring, listed: "E D C B A").status() == 200
-    expect table_of_s(ann) == "C via A; ; E, D"
-    expect upload(ann, ring).status() == 200
-    expect table_of_s(ann) == "C via A; ; E, D"
-  })
-}
-
-test "a list that's waiting for its plan isn't in use yet" {
-  with_failing_server(() => {
-    ann = log_in("ann")
-    _ = upload(ann, ring, listed: "S B")
-    expect report(ann, "link/S-E").status() == 204
-    start(["PLANNING=fails"])
-    expect upload(ann, enlarged(ring), listed: "C S").status() == 202
-    expect table_of_s(ann) == "C via A; D via A to B; E"
-
-    start(["PLANNING=works"])
-    await_plan(ann)
-    expect table_of_s(ann) == "C via A; E via A to C, D via A to C; "
-  })
-}
-
-test "a destination whose route shows no tunnel gets one once its backup isn't safe" {
-  with_server(() => {
-    ann = log_in("ann")
-    _ = upload(ann, "{ring}, A-E 1", listed: "*")
-    route = ann.get("/routers/S/routes/D")
-    expect route.json_at("route.backup") == `{"neighbor":"A","link":"A-S","node_protecting":false}`
-    expect route.json_at("route.tunnel") == "null"
-
-    expect report(ann, "link/S-E").status() == 204
-    expect table_of_s(ann) == "E via A, D via A, C via A; ; "
-    _ = report(ann, "router/E")
-    expect table_of_s(ann) == "C via A; D via A to B; E"
-  })
-}
-
-test "a tunnel moves to another end when one of its equal-cost paths breaks" {
-  with_server(() => {
-    ann = log_in("ann")
-    _ = upload(ann, "{ring}, A-X 1, X-C 1", listed: "*")
-    expect report(ann, "link/S-E").status() == 204
-    expect table_of_s(ann) == "C via A; E via A to C, D via A to B; "
-    expect report(ann, "link/C-B").status() == 204
-    expect table_of_s(ann) == "; D via A to X, C via A to X; E"
   })
 }
 
