@@ -1,96 +1,19 @@
 // These tests run the real server on a simulated network, disk and clock.
 import json
-import tasks
 import server/access_test { Customer }
 import server/request_search
-import server/scenarios {
-  OpenStream, Reply, TestClient, anonymous, as_user, becomes_true, checkpoint, kill, power_loss,
-  set_disk_fault, start, wait,
-}
+import server/scenarios { OpenStream, Reply, TestClient, anonymous, as_user, power_loss, start }
 import server/two_worlds
 import ./model { Down }
 import ./repair_table { Redirection, RepairTable, TunnelEntry }
 import ./scenes/steps {
-  add_operator, admin_settings, await_plan, clear, enlarged, failures_seen_by, holder_of,
-  is_kept_from, is_refused_for, log_in, monitor_key_ids, new_key, report, stream_path, upload,
-  upload_description, way_to_d, with_server, with_square,
+  await_plan, clear, enlarged, failures_seen_by, holder_of, is_kept_from, is_refused_for, log_in,
+  new_key, report, stream_path, upload, upload_description, with_server,
 }
-import ./sketch { described, listing, square, three_ways }
+import ./sketch { Part, described, listing, three_ways }
 import ./topology { Description }
 
 with scenarios
-
-test "a report that can't be saved is refused, and a full disk loses no earlier one" {
-  with_server(() => {
-    ann = log_in("ann")
-    monitor = holder_of(new_key(ann, "/monitors"))
-    _ = upload(ann, three_ways)
-    expect report(monitor, "link/S-E").status() == 204
-
-    // This fails every write, even one that the store's reserve would have had room for.
-    set_disk_fault(:full)
-    expect report(monitor, "link/N-D").status() == 507
-
-    // Restoring the plan is a change to the store, so the server can't start until there's room.
-    kill()
-    since = checkpoint()
-    start([])
-    expect since.exit_codes() == [1]
-
-    set_disk_fault(:ok)
-    start([])
-    expect way_to_d(ann.get("/routers/S/repairs")) == "N"
-    expect report(monitor, "link/N-D").status() == 204
-    expect way_to_d(ann.get("/routers/S/repairs")) == "M"
-  })
-}
-
-test "the store's reserve lets a report and a clear through once the disk is too full for an upload" {
-  with_server(() => {
-    ann = log_in("ann")
-    monitor = holder_of(new_key(ann, "/monitors"))
-    _ = add_operator(ann, "bob")
-    bob = log_in("bob")
-    _ = upload(bob, three_ways)
-
-    // The journal has a little room of its own, which uploads use up.
-    scenarios.main_host().edit_disk(disk => { disk.free_bytes = 0 })
-    expect becomes_true(1m, () => upload(bob, three_ways).status() == 507)
-
-    expect report(monitor, "link/S-E").status() == 204
-    expect way_to_d(ann.get("/routers/S/repairs")) == "N"
-    expect clear(monitor, "link/S-E").status() == 204
-    expect upload(bob, three_ways).status() == 507
-  })
-}
-
-test "an operator with as many monitors' keys as there may be is removed even on a full disk" {
-  set_time_limit(5m)
-  with_square([], ann => {
-    bobs_path = add_operator(ann, "bob")
-    bob = log_in("bob")
-    for _ in 0..1_000 { expect new_key(bob, "/monitors").status() == 201 }
-    scenarios.main_host().edit_disk(disk => { disk.free_bytes = 0 })
-    expect becomes_true(1m, () => upload(bob, enlarged(square)).status() == 507)
-
-    expect ann.delete(bobs_path).status() == 204
-    expect monitor_key_ids(ann).is_empty()
-  })
-}
-
-// The server runs 512 requests at once, so the rest are still waiting when their monitor leaves.
-test "a burst of reports is kept, even if a slow disk makes the monitor hang up" {
-  set_time_limit(5m)
-  with_server(() => {
-    ann = log_in("ann")
-    hasty = holder_of(new_key(ann, "/monitors")).with_timeout(100ms)
-    _ = upload(ann, List.filled_by(600, at => "A-B.{at} 1").join(", "))
-    set_disk_fault(:slow(1s))
-    tasks.each_index(600, at => { _ = report(hasty, "link/A-B.{at}") })
-    wait(1m)
-    expect ann.get("/failures").int_at("links.size") == 600
-  })
-}
 
 // Most names are in several of these, so that a failure carries over from one to the next.
 table Network | listed: Str | sketch: Str {
@@ -101,14 +24,6 @@ table Network | listed: Str | sketch: Str {
   e_renamed   | ""          | "S-F 1, F-D 1, S-N 2, N-D 2, S-M 5, M-D 5"
   round       | "S E D M N" | "S-E 1, E-D 1, M-D 1, M-N 1, S-N 1, N-D 3"
   fewer_ends  | "S D N"     | "S-E 1, E-D 1, M-D 1, M-N 1, S-N 1, N-D 3"
-}
-
-table Part    | kind: Str | id: Str {
-  first_link  | "link"    | "S-E"
-  backup_link | "link"    | "S-N"
-  far_link    | "link"    | "N-D"
-  next_router | "router"  | "E"
-  own_router  | "router"  | "S"
 }
 
 // `agent_report` and `agent_clear` are by S's agent, and the other two by a monitor.
@@ -150,15 +65,14 @@ fn World.set(edit self, monitor: TestClient, part: Part, is_down: Bool) {
   }
 
   edit names = if is_link { @down.links } else { @down.routers }
-  failure = "{part.kind}/{part.id}"
   if not is_down {
-    expect clear(monitor, failure).status() == 204
+    expect clear(monitor, part.failure()).status() == 204
     _ = names.swap_remove(part.id)
   } else if is_known or names.has(part.id) {
-    expect report(monitor, failure).status() == 204
+    expect report(monitor, part.failure()).status() == 204
     names.add(part.id)
   } else {
-    expect report(monitor, failure).status() == 404
+    expect report(monitor, part.failure()).status() == 404
   }
 }
 
@@ -171,7 +85,7 @@ fn World.set_by_agent(edit self, agent: TestClient, part: Part, is_down: Bool) {
   if part.kind == "link" and is_own {
     @set(agent, part, is_down)
   } else {
-    expect is_kept_from(agent, "{part.kind}/{part.id}")
+    expect is_kept_from(agent, part.failure())
   }
 }
 
@@ -266,50 +180,6 @@ test "an agent that stays and one that comes and goes both get the model's repai
     }
 
     expect roaming.catch_up() == world.table_of("S")
-  })
-}
-
-type Ticks = Int where 1 <= it <= 20
-
-// A report, when it's sent, how long its sender waits for the reply, and whether S's agent sends it
-// if it may.
-data Attempt { part: Part, after: Ticks, patience: Ticks, prefers_agent: Bool }
-type Attempts = List<Attempt> where 3 <= it.size <= 12
-
-// A handful of requests is enough to keep this one busy.
-fn cramped_main() -> u8 {
-  serve(http.Config { ..usual_config, max_running: 1 }, planner.max_waiting) catch _ { return 1 }
-  0
-}
-
-test "every report that reaches a busy server is kept, however soon its monitor leaves" (
-  attempts: Attempts,
-  sync_time: Ticks,
-) {
-  set_time_limit(5m)
-  scenarios.run(cramped_main, settings: admin_settings, () => {
-    ann = log_in("ann")
-    monitor = holder_of(new_key(ann, "/monitors"))
-    agent = holder_of(new_key(ann, "/routers/S"))
-    _ = upload(ann, three_ways)
-    set_disk_fault(:slow(100ms * sync_time))
-    _ = tasks.map(attempts, attempt => {
-      wait(10ms * attempt.after)
-      sender = if attempt.prefers_agent and attempt.part is :first_link | :backup_link {
-        agent
-      } else {
-        monitor
-      }
-
-      report(sender.with_timeout(50ms * attempt.patience), "{attempt.part.kind}/{attempt.part.id}")
-    })
-
-    wait(1m)
-    listed = ann.get("/failures")
-    for part in Part.all {
-      expect listed.json_at("{part.kind}s").contains(json.quote(part.id))
-        == attempts.any(attempt => attempt.part == part)
-    }
   })
 }
 

@@ -35,6 +35,17 @@ pub const square = "S-E 5, E-D 4, S-N 8, N-D 3"
 // S reaches D through E. Its backup is N, and M is a dearer way round.
 pub const three_ways = "S-E 1, E-D 1, S-N 2, N-D 2, S-M 5, M-D 5"
 
+// A link or a router of `three_ways`, for generated tests to report.
+pub table Part | kind: Str | id: Str {
+  first_link   | "link"    | "S-E"
+  backup_link  | "link"    | "S-N"
+  far_link     | "link"    | "N-D"
+  next_router  | "router"  | "E"
+  own_router   | "router"  | "S"
+}
+
+pub fn Part.failure(self) -> Text { "{@kind}/{@id}" }
+
 // S has no backup for E or D, since A may send their traffic back, so those need tunnels.
 pub const ring = "S-E 1, E-D 1, D-C 1, C-B 1, B-A 1, A-S 1"
 
