@@ -34,6 +34,21 @@ test "an old session needs the password to make a key" {
   })
 }
 
+test "a router may have 1,000 keys at a time, which leaves the others theirs" {
+  set_time_limit(5m)
+  with_server(() => {
+    ann = log_in("ann")
+    keys = List.filled_by(1_000, _ => new_key(ann, "/routers/S"))
+    expect keys.all(key => key.status() == 201)
+    refused = new_key(ann, "/routers/S")
+    expect refused.status() == 409 and refused.text_at("error") == "too_many_keys"
+    for owner in ["/routers/N", "/monitors"] { expect new_key(ann, owner).status() == 201 }
+
+    expect ann.delete("/routers/S/keys/{keys[0].text_at("id")}").status() == 204
+    expect new_key(ann, "/routers/S").status() == 201
+  })
+}
+
 test "removing an operator revokes the monitors' keys that they made, and no others" {
   with_square([], ann => {
     anns_key = new_key(ann, "/monitors")

@@ -88,6 +88,23 @@ test "a new admin removes the first one, who stays removed" {
   })
 }
 
+test "an operator whom a removed admin added stays, with their session and their keys" {
+  with_square([], ann => {
+    _ = add_operator(ann, "bob")
+    bob = log_in("bob")
+    monitor = holder_of(new_key(bob, "/monitors"))
+    restart_with_admin("zoe")
+    zoe = log_in("zoe")
+    expect zoe.delete(path_of("ann")).status() == 204
+
+    listed = zoe.get("/operators")
+    expect listed.int_at("operators.size") == 2
+    expect listed.text_at("operators.0.name") == "bob" and listed.int_at("operators.0.role") == 0
+    expect listed.text_at("operators.1.name") == "zoe" and listed.int_at("operators.1.role") == 2
+    expect report(monitor, "link/S-E").status() == 204 and clear(bob, "link/S-E").status() == 204
+  })
+}
+
 test "a restart only warns of its ADMIN_NAME if that isn't a working admin's" {
   with_server(() => {
     _ = add_operator(log_in("ann"), "bob")

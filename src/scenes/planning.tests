@@ -23,6 +23,20 @@ test "a small topology is in use at once, and a large one once it's been planned
   })
 }
 
+test "a topology is large once routers × (routers + links) is over 100,000" {
+  with_server(() => {
+    ann = log_in("ann")
+    routers = List.filled_by(250, at => "r{at}")
+    links = List.filled_by(151, at => "r0-r1.{at} 1")
+    small = upload(ann, (routers + links[..150]).join(", "))
+    expect small.status() == 200 and small.int_at("version_in_use") == 1
+
+    large = upload(ann, (routers + links).join(", "))
+    expect large.status() == 202
+    expect large.body == `{"version":2,"version_in_use":1,"recomputing":true}`
+  })
+}
+
 test "of uploads that race, the one with the last version ends up in use" {
   set_time_limit(5m)
   with_server(() => {

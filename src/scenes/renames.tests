@@ -5,8 +5,8 @@ import server/scenarios { start }
 import ../sketch { described, square }
 import ../topology { Link }
 import ./steps {
-  all_through_n, clear, enlarged, is_refused_for, log_in, report, upload, upload_description,
-  with_failing_server, with_square,
+  all_through_n, clear, enlarged, failures_seen_by, is_refused_for, log_in, report, upload,
+  upload_description, with_failing_server, with_square,
 }
 
 with scenarios
@@ -47,6 +47,32 @@ test "an upload can't rename a failed router" {
     expect is_refused_for(upload(ann, "S-E 5, E-D 4, S-M 8, M-D 3"), "router N")
     expect ann.get("/routers/S/repairs").body
       == `{"version":1,"repairs":[],"tunnels":[],"unrepairable":["E","D","N"]}`
+  })
+}
+
+test "of several renamed failures, a refusal names a router before a link, in the upload's order" {
+  with_square(["link/N-D", "link/S-E", "router/N", "router/D"], ann => {
+    for named in ["router D", "router N", "link S-E", "link N-D"] {
+      expect is_refused_for(upload(ann, "A-B 1"), named)
+      expect clear(ann, named.replace(" ", "/")).status() == 204
+    }
+
+    accepted = upload(ann, "A-B 1")
+    expect accepted.status() == 200 and accepted.int_at("version") == 2
+  })
+}
+
+test "two routers may swap names while one has failed, and the failure stays with the name" {
+  with_square(["router/E"], ann => {
+    var swapped = described(square)
+    for at, link in described("S-N 5, N-D 4, S-E 8, E-D 3").links {
+      swapped.links[at] = Link { ..link, id: swapped.links[at].id }
+    }
+
+    expect upload_description(ann, swapped).status() == 200
+    expect failures_seen_by(ann) == ["router/E"]
+    expect ann.get("/routers/S/repairs").body
+      == `{"version":2,"repairs":[],"tunnels":[],"unrepairable":["E"]}`
   })
 }
 

@@ -1,9 +1,12 @@
-// Which tunnels are in a router's table of repairs, as failures and uploads come.
+// What's in a router's table of repairs, as failures and uploads come.
 import json
 import server/scenarios { TestClient, start }
 import ../repair_table { RepairTable }
 import ../sketch { ring }
-import ./steps { await_plan, enlarged, log_in, report, upload, with_failing_server, with_server }
+import ./steps {
+  await_plan, clear, enlarged, failures_seen_by, holder_of, log_in, new_key, report, upload,
+  with_failing_server, with_server,
+}
 
 with scenarios
 
@@ -73,5 +76,26 @@ test "a tunnel moves to another end when one of its equal-cost paths breaks" {
     expect table_of_s(ann) == "C via A; E via A to C, D via A to B; "
     expect report(ann, "link/C-B").status() == 204
     expect table_of_s(ann) == "; D via A to X, C via A to X; E"
+  })
+}
+
+test "traffic that moved off a lasting failure has a repair once that's left out of the upload" {
+  with_server(() => {
+    ann = log_in("ann")
+    agent = holder_of(new_key(ann, "/routers/A"))
+    whole = "S-A 1, A-D 1, S-B 2, B-D 2, S-C 3, C-D 3"
+    _ = upload(ann, whole)
+    for failure in ["link/A-D", "link/S-B"] { expect report(ann, failure).status() == 204 }
+    expect ann.get("/routers/S/repairs").body
+      == `{"version":1,"repairs":[],"tunnels":[],"unrepairable":["B"]}`
+
+    expect upload(ann, whole.replace("A-D 1", "D")).status() == 200
+    expect ann.get("/routers/S/repairs").body
+      == `{"version":2,"repairs":[{"destination":"D","neighbor":"C","link":"S-C"}],`
+        + `"tunnels":[],"unrepairable":["B"]}`
+    expect clear(agent, "link/A-D").status() == 403
+
+    expect upload(ann, whole).status() == 200
+    expect clear(agent, "link/A-D").status() == 204 and failures_seen_by(ann) == ["link/S-B"]
   })
 }

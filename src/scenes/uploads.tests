@@ -2,10 +2,22 @@
 // failure.
 import json
 import server/scenarios { TestClient, anonymous, kill, power_loss, start }
-import ../sketch { described, ring }
-import ./steps { log_in, upload, with_server }
+import ../sketch { described, listing, ring, square }
+import ./steps { log_in, report, upload, with_server }
 
 with scenarios
+
+test "before any upload the topology is empty, and its version is 0" {
+  with_server(() => {
+    ann = log_in("ann")
+    expect ann.get("/topology").body == `{"routers":[],"links":[]}`
+    expect ann.get("/topology/status").body
+      == `{"version":0,"version_in_use":0,"recomputing":false}`
+    expect ann.get("/coverage").body == `{"version":0,"routers":[]}`
+    reported = report(ann, "router/S")
+    expect reported.status() == 404 and reported.text_at("error") == "not_in_topology"
+  })
+}
 
 test "only an operator uploads, and versions go on rising after a crash" {
   with_server(() => {
@@ -64,6 +76,16 @@ test "every whole number that isn't a metric is told the range" (lead: Int, zero
   })
 }
 
+test "a metric that isn't whole, or has an exponent, is told that instead" {
+  with_server(() => {
+    ann = log_in("ann")
+    for (number, advice) in [("1.5", "must be a whole number"), ("1e5", "can't have an exponent")] {
+      reply = ann.put("/topology", json.encode(described(square)).replace("5", number))
+      expect reply.status() == 400 and reply.text_at("message") == "links[0].metric: {advice}"
+    }
+  })
+}
+
 test "a flawed topology is refused, with the place of the flaw" {
   with_server(() => {
     reply = upload(log_in("ann"), "A-B 1, B-B 1")
@@ -100,5 +122,22 @@ test "an unknown or a repeated tunnel router is refused, however long the list i
     expect repeated.status() == 400 and repeated.text_at("error") == "repeated_router"
     expect repeated.text_at("message") == "tunnel_routers[1] repeats an earlier name"
     expect ann.get("/topology/status").int_at("version") == 1
+  })
+}
+
+test "tunnel routers are checked after the links, and are refused for their first bad entry" {
+  with_server(() => {
+    ann = log_in("ann")
+    looped = upload(ann, "{square}, D-D 1", listed: "Z")
+    expect looped.status() == 400 and looped.text_at("error") == "link_to_itself"
+
+    repeated = upload(ann, square, listed: "S S Z")
+    expect repeated.status() == 400 and repeated.text_at("error") == "repeated_router"
+    expect repeated.text_at("message") == "tunnel_routers[1] repeats an earlier name"
+
+    body = json.encode(listing("S Z", described(square))).replace("Z", "a/b")
+    malformed = ann.put("/topology", body)
+    expect malformed.status() == 400 and malformed.text_at("error") == "bad_request"
+    expect malformed.text_at("field") == "tunnel_routers[1]"
   })
 }
