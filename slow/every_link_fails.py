@@ -7,8 +7,9 @@ import os
 import sys
 
 sys.path.insert(0, os.path.join(os.path.dirname(__file__), "..", "test"))
-from crowd import Crowd, current_table, keys_for, report_links, upload_hub
-from harness import NAMES, call, crash_and_restart, serving, size_in_readme
+from crowd import Crowd, current_table, keys_for, report_links
+from harness import call, crash_and_restart, plan, serving, size_in_readme
+from networks import NAMES, hub, network
 
 
 def cut_off(router):
@@ -30,4 +31,4 @@ def every_link_fails_with_a_crash_between(keys, links):
 
 
 with serving(**size_in_readme()):
-    every_link_fails_with_a_crash_between(keys_for(NAMES), upload_hub(NAMES))
+    every_link_fails_with_a_crash_between(keys_for(NAMES), plan(network(hub(), tunnels=True)))

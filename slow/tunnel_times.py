@@ -10,8 +10,8 @@ import time
 from concurrent.futures import ThreadPoolExecutor
 
 sys.path.insert(0, os.path.join(os.path.dirname(__file__), "..", "test"))
-from harness import LINKS, NAMES, ROUTERS, await_plan, call, crash_and_restart, network
-from harness import next_event, send, serving
+from harness import call, crash_and_restart, next_event, plan, send, serving
+from networks import LINKS, NAMES, ROUTERS, hub, network, ring
 
 
 def timed(label, work):
@@ -22,10 +22,10 @@ def timed(label, work):
     return seconds
 
 
-def plan(title, wires):
+def time_plan(title, wires):
     print(title)
-    listed = network(wires) | {"tunnel_routers": NAMES}
-    return timed("planned", lambda: (call("PUT", "/topology", listed, status=202), await_plan()))
+    listed = network(wires, tunnels=True)
+    return timed("planned", lambda: plan(listed))
 
 
 def link(at):
@@ -58,33 +58,27 @@ def fail(label, failure, agents, earlier=()):
     return seconds
 
 
-def ring(order, metric):
-    return [(a, b, metric()) for a, b in zip(order, order[1:] + order[:1])]
-
-
 with serving():
     draw, everyone = random.Random(1), range(ROUTERS)
-    even = ring(list(everyone), lambda: 10)
-    assert plan("a ring", even) < 30
+    even = ring()
+    assert time_plan("a ring", even) < 30
     assert fail("a link", link(0), [0, 1]) < 0.2
     assert fail("a router", router(1), [0, 2]) < 0.2
     timed("a restart", crash_and_restart)
 
     order = draw.sample(everyone, ROUTERS)
-    assert plan("a shuffled, uneven ring", ring(order, lambda: draw.randint(1, 65535))) < 30
+    assert time_plan("a shuffled, uneven ring", ring(order, lambda: draw.randint(1, 65535))) < 30
     assert fail("a link", link(0), order[:2]) < 0.2
     timed("a restart", crash_and_restart)
 
-    plan("a ring with 9,000 parallel links", even + [(0, ROUTERS - 1, 10)] * (LINKS - ROUTERS))
+    time_plan("a ring with 9,000 parallel links", even + [(0, ROUTERS - 1, 10)] * (LINKS - ROUTERS))
     fail("a link", link(0), [0, 1])
 
     leaves = range(700, ROUTERS)
-    core = ring(list(range(700)), lambda: 10)
-    plan("a ring with 300 leaves", core + [(0, at, 1) for at in leaves])
+    core = ring(range(700))
+    time_plan("a ring with 300 leaves", core + [(0, at, 1) for at in leaves])
     fail("a link, after 301 others", link(0), [0], [link(at) for at in [300, *leaves]])
 
-    spokes = [(0, at, 1) for at in range(1, ROUTERS)]
-    rim = [(*draw.sample(range(1, ROUTERS), 2), 1) for _ in range(LINKS - len(spokes))]
-    plan("a hub that borders every router", spokes + rim)
+    time_plan("a hub that borders every router", hub())
     fail("a neighbor, for the hub's agent", router(1), [0])
     fail("the hub, for every agent", router(0), everyone)

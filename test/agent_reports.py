@@ -2,7 +2,8 @@
 """Has agents report their links to the built server, while the largest topologies are planned."""
 import time
 
-from harness import LINKS, NAMES, ROUTERS, await_plan, call, network, send, serving
+from harness import await_plan, call, plan, send, serving
+from networks import LINKS, NAMES, SHORT_NAMES, network, short_ring
 
 
 def agent_of(router):
@@ -12,28 +13,22 @@ def agent_of(router):
     return lambda method, link: send(method, f"/failures/link/{link}", headers=headers).status
 
 
-def link(a, b, metric):
-    return {"id": f"{a}-{b}", "from": a, "to": b, "metric": metric}
-
-
 def failed_links():
     return [failure["name"] for failure in call("GET", "/failures")["links"]]
 
 
 def ring_that_replaces_the_square():
     s, r0 = agent_of("S"), agent_of("r0")
-    square = [link("S", "E", 5), link("E", "D", 4), link("S", "N", 8), link("N", "D", 3)]
-    call("PUT", "/topology", {"routers": ["S", "E", "D", "N"], "links": square})
-    names = [f"r{at}" for at in range(ROUTERS)]
-    ring = [link(a, b, 10) for a, b in zip(names, names[1:] + names[:1])]
-    call("PUT", "/topology", {"routers": names, "links": ring, "tunnel_routers": names}, status=202)
+    square = [(0, 1, 5), (1, 2, 4), (0, 3, 8), (3, 2, 3)]
+    call("PUT", "/topology", network(square, ["S", "E", "D", "N"], ids_from_ends=True))
+    call("PUT", "/topology", short_ring(), status=202)
     assert r0("PUT", "r0-r1") == 204 and s("PUT", "S-E") == 204
     assert call("GET", "/topology/status")["recomputing"]
 
     await_plan()
     table = call("GET", "/routers/r0/repairs")
     assert [repair["destination"] for repair in table["repairs"]] == ["r500"]
-    assert [tunnel["destination"] for tunnel in table["tunnels"]] == names[1:500]
+    assert [tunnel["destination"] for tunnel in table["tunnels"]] == SHORT_NAMES[1:500]
     assert s("DELETE", "S-E") == 403 and failed_links() == ["S-E", "r0-r1"]
     assert r0("DELETE", "r0-r1") == 204
     call("DELETE", "/failures/link/S-E", status=204)
@@ -43,9 +38,7 @@ def last_key_and_last_link():
     for _ in range(1000):
         agent = agent_of(NAMES[0])
     bundle = network([(0, 1, 1)] * (LINKS - 2) + [(1, 2, 1), (2, 0, 1)])
-    others, own = (each["id"] for each in bundle["links"][-2:])
-    call("PUT", "/topology", bundle, status=202)
-    await_plan()
+    others, own = plan(bundle)[-2:]
 
     call("PUT", "/topology", bundle, status=202)
     began = time.monotonic()

@@ -1,8 +1,7 @@
-"""A thousand agents that stream from the built server at once, and the networks that they're on."""
+"""A thousand agents that stream from the built server at once."""
 import ctypes
 import itertools
 import json
-import random
 import selectors
 import socket
 import struct
@@ -11,32 +10,9 @@ import time
 from concurrent.futures import ThreadPoolExecutor
 from contextlib import contextmanager
 
-from harness import LINKS, PORT, ROUTERS, await_plan, call
+from harness import PORT, call
 
-SHORT_NAMES = [f"r{at}" for at in range(ROUTERS)]
 SO_ATTACH_FILTER, BPF_RETURN = 26, 6
-
-
-def upload(names, links):
-    call("PUT", "/topology", {"routers": names, "links": links, "tunnel_routers": names}, 202)
-    await_plan()
-    return [link["id"] for link in links]
-
-
-def upload_hub(names):
-    """Gives the links' ids, which are as long as the names."""
-    draw = random.Random(2)
-    pairs = [(names[0], name) for name in names[1:]]
-    pairs += [draw.sample(names[1:], 2) for _ in range(LINKS - len(pairs))]
-    return upload(names, [
-        {"id": f"L{at}".ljust(len(names[0]), "x"), "from": a, "to": b, "metric": 1}
-        for at, (a, b) in enumerate(pairs)
-    ])
-
-
-def upload_ring(names):
-    pairs = zip(names, names[1:] + names[:1])
-    return upload(names, [{"id": f"{a}-{b}", "from": a, "to": b, "metric": 10} for a, b in pairs])
 
 
 def keys_for(names):

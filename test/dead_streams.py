@@ -1,13 +1,13 @@
 #!/usr/bin/env python3
 """Has every agent leave a dead stream behind, on a server of the size that README.md gives."""
-from crowd import SHORT_NAMES, Crowd, current_table, keys_for, report_links, upload, upload_ring
-from crowd import wait_until
-from harness import LOGIN, NAMES, call, serving, size_in_readme
+from crowd import Crowd, current_table, keys_for, report_links, wait_until
+from harness import LOGIN, call, plan, serving, size_in_readme
+from networks import NAMES, ROUTERS, SHORT_NAMES, network, short_ring
 
 
 def ring_that_reconnects():
     keys = keys_for(SHORT_NAMES)
-    upload_ring(SHORT_NAMES)
+    plan(short_ring())
     with Crowd(keys) as dead:
         dead.stop_reading()
         with Crowd(keys) as live:
@@ -28,18 +28,14 @@ def ring_that_reconnects():
 def dead_streams_that_each_hold_a_full_table():
     """Each router has two links to the first, and loses the one that it sends everything over."""
     keys = keys_for(NAMES)
-    star = [
-        {"id": f"L{at}".ljust(64, "x"), "from": NAMES[0], "to": name, "metric": 2}
-        for at, name in enumerate(NAMES[1:] * 2)
-    ]
-    for inward in star[:999]:
-        inward |= {"metric": 3, "reverse_metric": 1}
-    links = upload(NAMES, star)
+    others = range(1, ROUTERS)
+    star = network([(0, at, 3, 1) for at in others] + [(0, at, 2) for at in others], tunnels=True)
+    links = plan(star)
     with Crowd(keys) as dead:
         dead.go_silent()
         report_links(links[:999])
         with Crowd(keys) as live:
-            upload(NAMES, star)
+            plan(star)
             live.await_tables(current_table)
             assert all(len(agent.table()["repairs"]) == 999 for agent in live.agents[1:])
             call("POST", "/login", LOGIN)

@@ -9,10 +9,10 @@ import subprocess
 import time
 from contextlib import contextmanager
 
-ROUTERS, LINKS = 1000, 10000
+from networks import NAMES
+
 PORT = int(os.environ["PORT"])
 LOGIN = {"name": "ann", "password": "a long password"}
-NAMES = [f"R{at}".ljust(64, "x") for at in range(ROUTERS)]
 server = token = None
 
 
@@ -78,19 +78,18 @@ def next_event(stream):
     return fields["id"], json.loads(fields["data"])
 
 
-def network(wires):
-    links = [
-        {"id": f"L{at}".ljust(64, "x"), "from": NAMES[a], "to": NAMES[b], "metric": metric}
-        for at, (a, b, metric) in enumerate(wires)
-    ]
-    return {"routers": NAMES, "links": links}
-
-
 def await_plan():
     deadline = time.monotonic() + 180
     while call("GET", "/topology/status")["recomputing"]:
         assert time.monotonic() < deadline, "the plan never came"
         time.sleep(0.02)
+
+
+def plan(network):
+    """Uploads a large network, and gives its links' ids once it's in use."""
+    call("PUT", "/topology", network, status=202)
+    await_plan()
+    return [link["id"] for link in network["links"]]
 
 
 def search(links, origin, failed):

@@ -2,8 +2,11 @@
 """Has large outages under a thousand agents, on a server of the size that README.md gives."""
 import random
 
-from crowd import Crowd, at_once, current_table, keys_for, report_links, upload_hub
-from harness import NAMES, call, crash_and_restart, serving, size_in_readme
+from crowd import Crowd, at_once, current_table, keys_for, report_links
+from harness import call, crash_and_restart, plan, serving, size_in_readme
+from networks import NAMES, hub, network
+
+HUB = network(hub(), tunnels=True)
 
 
 def drawn_outage_with_every_other_demand(keys, links, draw):
@@ -13,7 +16,7 @@ def drawn_outage_with_every_other_demand(keys, links, draw):
     with Crowd(keys) as crowd:
         at_once(5, lambda path: call("PUT", path, status=204), failures)
         at_once(200, lambda router: len(current_table(router)), draw.sample(NAMES, 200))
-        upload_hub(NAMES)
+        plan(HUB)
         at_once(5, lambda path: call("DELETE", path, status=204), failures)
         crowd.await_tables(current_table)
 
@@ -31,6 +34,6 @@ def crash_in_an_outage(keys, links):
 
 
 with serving(**size_in_readme()):
-    keys, links = keys_for(NAMES), upload_hub(NAMES)
+    keys, links = keys_for(NAMES), plan(HUB)
     drawn_outage_with_every_other_demand(keys, links, random.Random(1))
     crash_in_an_outage(keys, links)

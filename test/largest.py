@@ -4,8 +4,9 @@ import random
 import time
 from concurrent.futures import ThreadPoolExecutor
 
-from harness import LINKS, NAMES, ROUTERS, await_plan, call, check_repairs, crash_and_restart
-from harness import network, next_event, search, send, serving
+from harness import call, check_repairs, crash_and_restart, next_event, plan, search
+from harness import send, serving
+from networks import LINKS, NAMES, ROUTERS, hub, network
 
 
 def mesh_with_a_failure_and_a_crash(draw):
@@ -38,8 +39,7 @@ def mesh_with_a_failure_and_a_crash(draw):
 
 
 def longest_chain():
-    call("PUT", "/topology", network((at, at + 1, 65535) for at in range(ROUTERS - 1)), status=202)
-    await_plan()
+    plan(network((at, at + 1, 65535) for at in range(ROUTERS - 1)))
     detail = call("GET", f"/routers/{NAMES[0]}/routes/{NAMES[-1]}")
     assert detail["route"]["distance"] == 999 * 65535 and len(detail["path"]) == 999
     assert all(each["unprotected"] == 999 for each in call("GET", "/coverage")["routers"])
@@ -47,9 +47,7 @@ def longest_chain():
 
 def parallel_links():
     bundle = network([(0, 1, 1)] * (LINKS - 998) + [(1, at, 1) for at in range(2, ROUTERS)])
-    call("PUT", "/topology", bundle, status=202)
-    await_plan()
-    first = bundle["links"][0]["id"]
+    first = plan(bundle)[0]
     call("PUT", f"/failures/link/{first}", status=204)
     table = call("GET", f"/routers/{NAMES[0]}/repairs")
     assert len(table["repairs"]) == 999
@@ -57,12 +55,9 @@ def parallel_links():
     call("DELETE", f"/failures/link/{first}", status=204)
 
 
-def hub_that_every_agent_sees_fail(draw):
-    spokes = [(0, at, 1) for at in range(1, ROUTERS)]
-    rim = [(*draw.sample(range(1, ROUTERS), 2), 1) for _ in range(LINKS - len(spokes))]
-    hub = network(spokes + rim)
-    call("PUT", "/topology", hub, status=202)
-    await_plan()
+def hub_that_every_agent_sees_fail():
+    upload = network(hub())
+    plan(upload)
 
     streams = []
     for name in NAMES:
@@ -76,7 +71,7 @@ def hub_that_every_agent_sees_fail(draw):
     tables = [next_event(stream)[1] for stream in streams]
     print(f"every agent had its repairs after {time.monotonic() - began:.1f} s")
     assert all(NAMES[0] in table["unrepairable"] for table in tables[1:])
-    check_repairs(hub["links"], tables[1], {NAMES[0]})
+    check_repairs(upload["links"], tables[1], {NAMES[0]})
 
     # The hub's own repairs take the most work, as it has the most neighbors.
     call("DELETE", f"/failures/router/{NAMES[0]}", status=204)
@@ -86,16 +81,14 @@ def hub_that_every_agent_sees_fail(draw):
 
 def link_that_flaps_far_from_a_busy_hub():
     spokes = [(0, 1 + at % (ROUTERS - 1), 1) for at in range(LINKS - 1)]
-    hub = network(spokes + [(5, 6, 65535)])
-    call("PUT", "/topology", hub, status=202)
-    await_plan()
-    call("PUT", f"/failures/link/{hub['links'][0]['id']}", status=204)
+    links = plan(network(spokes + [(5, 6, 65535)]))
+    call("PUT", f"/failures/link/{links[0]}", status=204)
     live = send("GET", f"/routers/{NAMES[0]}/repairs/stream")
     next_event(live)
 
     # Each flap has the hub's table worked out again, and none changes it. So for longer than a
     # heartbeat, the stream computes and has nothing to send.
-    flapping, until = f"/failures/link/{hub['links'][-1]['id']}", time.monotonic() + 20
+    flapping, until = f"/failures/link/{links[-1]}", time.monotonic() + 20
     while time.monotonic() < until:
         for method in ["PUT", "DELETE"]:
             call(method, flapping, status=204)
@@ -107,9 +100,8 @@ def link_that_flaps_far_from_a_busy_hub():
 
 def rename_with_every_link_failed():
     bundle = network([(0, 1, 1)] * LINKS)
-    call("PUT", "/topology", {"routers": NAMES, "links": []}, status=202)
-    call("PUT", "/topology", bundle, status=202)
-    await_plan()
+    call("PUT", "/topology", network([]), status=202)
+    plan(bundle)
     with ThreadPoolExecutor(32) as monitors:
         paths = [f"/failures/link/{link['id']}" for link in bundle["links"]]
         list(monitors.map(lambda path: call("PUT", path, status=204), paths))
@@ -121,20 +113,19 @@ def rename_with_every_link_failed():
     assert refusal["error"] == "failure_renamed" and last["id"] in refusal["message"], refusal
     assert refusal["message"].endswith("upload the network without it"), refusal
     call("PUT", "/topology", bundle, status=202)
-    call("PUT", "/topology", renamed, status=202)
-    await_plan()
+    plan(renamed)
 
 
 def past_the_limits():
     call("PUT", "/topology", network([(0, 1, 1)] * (LINKS + 1)), status=400)
-    call("PUT", "/topology", {"routers": NAMES + ["extra"], "links": []}, status=400)
+    call("PUT", "/topology", network([], NAMES + ["extra"]), status=400)
 
 
 with serving():
     mesh_with_a_failure_and_a_crash(random.Random(1))
     longest_chain()
     parallel_links()
-    hub_that_every_agent_sees_fail(random.Random(2))
+    hub_that_every_agent_sees_fail()
     link_that_flaps_far_from_a_busy_hub()
     rename_with_every_link_failed()
     past_the_limits()

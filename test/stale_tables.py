@@ -3,9 +3,9 @@
 import random
 import time
 
-from crowd import SHORT_NAMES, Crowd, current_table, flapping, keys_for, upload_hub, upload_ring
-from crowd import wait_until
-from harness import call, serving
+from crowd import Crowd, current_table, flapping, keys_for, wait_until
+from harness import call, plan, serving
+from networks import SHORT_NAMES, hub, network, short_ring
 
 
 def fail_router(crowd, router):
@@ -14,7 +14,7 @@ def fail_router(crowd, router):
 
 
 def routers_fail_one_after_another(keys, draw):
-    upload_hub(SHORT_NAMES)
+    plan(network(hub(), SHORT_NAMES, tunnels=True))
     routers = ["r500"] + draw.sample(SHORT_NAMES, 30)
     with Crowd(keys) as crowd:
         fail_router(crowd, "r0")
@@ -33,7 +33,7 @@ def routers_fail_one_after_another(keys, draw):
 
 def reports_keep_coming(keys):
     """Each of these links is in the way of r500's repairs."""
-    links = upload_ring(SHORT_NAMES)
+    links = plan(short_ring())
     for flappers in [[(links[:1], keys["r0"])], [(links[at:500:8], None) for at in range(8)]]:
         with Crowd(keys) as crowd, flapping(flappers):
             time.sleep(1)

@@ -3,16 +3,13 @@
 
 The gate's build isn't optimized, so their times are checked by slow/tunnel_times.py.
 """
-import random
-
-from harness import LINKS, NAMES, ROUTERS, await_plan, call, network, next_event, search, send
-from harness import serving
+from harness import call, next_event, plan, search, send, serving
+from networks import NAMES, hub, network, ring
 
 
-def plan(wires):
-    listed = network(wires) | {"tunnel_routers": NAMES}
-    call("PUT", "/topology", listed, status=202)
-    await_plan()
+def plan_with_tunnels(wires):
+    listed = network(wires, tunnels=True)
+    plan(listed)
     assert call("GET", "/topology") == listed
     return listed["links"]
 
@@ -37,8 +34,8 @@ def check_tunnels(links, router, table, failed):
             assert search(links, tunnel[start], failed | {router})[tunnel[end]][1], tunnel
 
 
-def ring():
-    links = plan((at, (at + 1) % ROUTERS, 10) for at in range(ROUTERS))
+def ring_that_breaks():
+    links = plan_with_tunnels(ring())
     routes = call("GET", f"/routers/{NAMES[0]}/routes")["routes"]
     for to, end in [(1, 500), (2, 501), (499, 998)]:
         tunnel = routes[to - 1]["tunnel"]
@@ -55,10 +52,8 @@ def ring():
     check_tunnels(links, NAMES[0], table, {links[0]["id"]})
 
 
-def hub_that_fails(draw):
-    spokes = [(0, at, 1) for at in range(1, ROUTERS)]
-    rim = [(*draw.sample(range(1, ROUTERS), 2), 1) for _ in range(LINKS - len(spokes))]
-    links = plan(spokes + rim)
+def hub_that_fails():
+    links = plan_with_tunnels(hub())
     check_tunnels(links, NAMES[1], fail("router", NAMES[0], NAMES[1]), {NAMES[0]})
 
     # The hub has the most first legs to choose from.
@@ -71,6 +66,6 @@ def longest_list():
 
 
 with serving():
-    ring()
-    hub_that_fails(random.Random(2))
+    ring_that_breaks()
+    hub_that_fails()
     longest_list()
