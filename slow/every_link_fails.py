@@ -7,8 +7,9 @@ import os
 import sys
 
 sys.path.insert(0, os.path.join(os.path.dirname(__file__), "..", "test"))
-from crowd import Crowd, current_table, keys_for, report_links
-from harness import call, crash_and_restart, plan, serving, size_in_readme
+from crowd import Crowd
+from harness import clear, crash_and_restart, current_table, keys_for, plan
+from harness import report_links, serving, size_in_readme
 from networks import NAMES, hub, network
 
 
@@ -25,7 +26,7 @@ def every_link_fails_with_a_crash_between(keys, links):
     crash_and_restart()
     with Crowd(keys) as crowd:
         crowd.await_tables(current_table)
-        call("DELETE", f"/failures/link/{links[0]}", status=204)
+        clear(f"link/{links[0]}")
         report_links(links[:1] + links[2000:])
         crowd.await_tables(cut_off)
 

@@ -7,11 +7,10 @@ import os
 import random
 import sys
 import time
-from concurrent.futures import ThreadPoolExecutor
 
 sys.path.insert(0, os.path.join(os.path.dirname(__file__), "..", "test"))
-from harness import call, crash_and_restart, next_event, plan, send, serving
-from networks import LINKS, NAMES, ROUTERS, hub, network, ring
+from harness import agents_streams, at_once, clear, crash_and_restart, plan, report, serving
+from networks import LINKS, NAMES, ROUTERS, hub, link_id, network, ring
 
 
 def timed(label, work):
@@ -29,32 +28,21 @@ def time_plan(title, wires):
 
 
 def link(at):
-    return "/failures/link/" + f"L{at}".ljust(64, "x")
+    return f"link/{link_id(at)}"
 
 
 def router(at):
-    return f"/failures/router/{NAMES[at]}"
-
-
-def call_each(method, paths):
-    with ThreadPoolExecutor(32) as monitors:
-        list(monitors.map(lambda path: call(method, path, status=204), paths))
+    return f"router/{NAMES[at]}"
 
 
 def fail(label, failure, agents, earlier=()):
     """Times a failure from its report until each of these agents has its new table."""
-    call_each("PUT", earlier)
-    streams = []
-    for at in agents:
-        key = call("POST", f"/routers/{NAMES[at]}/keys", {"label": "agent"}, status=201)["key"]
-        headers = {"Authorization": f"Bearer {key}"}
-        streams.append(send("GET", f"/routers/{NAMES[at]}/repairs/stream", headers=headers))
-        next_event(streams[-1])
-
-    seconds = timed(label, lambda: (call_each("PUT", [failure]), list(map(next_event, streams))))
+    at_once(32, report, earlier)
+    streams = agents_streams(NAMES[at] for at in agents)
+    seconds = timed(label, lambda: (report(failure), [stream.next_table() for stream in streams]))
     for stream in streams:
         stream.close()
-    call_each("DELETE", [failure, *earlier])
+    at_once(32, clear, [failure, *earlier])
     return seconds
 
 

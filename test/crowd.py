@@ -6,33 +6,12 @@ import selectors
 import socket
 import struct
 import threading
-import time
 from concurrent.futures import ThreadPoolExecutor
 from contextlib import contextmanager
 
-from harness import PORT, call
+from harness import PORT, at_once, clear, report, wait_until
 
 SO_ATTACH_FILTER, BPF_RETURN = 26, 6
-
-
-def keys_for(names):
-    return {name: call("POST", f"/routers/{name}/keys", {"label": "a"}, 201)["key"] for name in names}
-
-
-def at_once(count, work, items):
-    with ThreadPoolExecutor(count) as callers:
-        return list(callers.map(work, items))
-
-
-def report_links(links):
-    at_once(50, lambda link: call("PUT", f"/failures/link/{link}", status=204), links)
-
-
-def wait_until(is_done, why, seconds=300):
-    deadline = time.monotonic() + seconds
-    while not is_done():
-        assert time.monotonic() < deadline, why
-        time.sleep(0.02)
 
 
 @contextmanager
@@ -42,8 +21,8 @@ def flapping(flappers):
 
     def flap(links, key):
         for link in itertools.takewhile(lambda _: not is_over.is_set(), itertools.cycle(links)):
-            for method in ["PUT", "DELETE"]:
-                call(method, f"/failures/link/{link}", status=204, key=key)
+            report(f"link/{link}", key)
+            clear(f"link/{link}", key)
 
     with ThreadPoolExecutor(len(flappers)) as threads:
         running = [threads.submit(flap, *flapper) for flapper in flappers]
@@ -166,7 +145,3 @@ class Crowd:
 
         at_once(4, await_table, self.agents)
         assert not any(agent.has_ended for agent in self.agents), "a stream ended"
-
-
-def current_table(router):
-    return call("GET", f"/routers/{router}/repairs")

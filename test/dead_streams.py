@@ -1,7 +1,8 @@
 #!/usr/bin/env python3
 """Has every agent leave a dead stream behind, on a server of the size that README.md gives."""
-from crowd import Crowd, current_table, keys_for, report_links, wait_until
-from harness import LOGIN, call, plan, serving, size_in_readme
+from crowd import Crowd
+from harness import clear, current_table, keys_for, log_in, plan, report, report_links
+from harness import serving, size_in_readme, wait_until
 from networks import NAMES, ROUTERS, SHORT_NAMES, network, short_ring
 
 
@@ -11,8 +12,8 @@ def ring_that_reconnects():
     with Crowd(keys) as dead:
         dead.stop_reading()
         with Crowd(keys) as live:
-            call("POST", "/login", LOGIN)
-            call("PUT", "/failures/link/r0-r1", status=204)
+            log_in()
+            report("link/r0-r1")
             wait_until(lambda: live.agents[0].table()["repairs"], "r0 got no repairs")
             table = live.agents[0].table()
             assert [repair["destination"] for repair in table["repairs"]] == ["r500"]
@@ -22,7 +23,7 @@ def ring_that_reconnects():
             dead.start_reading()
             wait_until(lambda: dead.agents[0].table() == table, "r0's first stream got no repairs")
             assert all(agent.table() for agent in dead.agents + live.agents)
-    call("DELETE", "/failures/link/r0-r1", status=204)
+    clear("link/r0-r1")
 
 
 def dead_streams_that_each_hold_a_full_table():
@@ -38,8 +39,8 @@ def dead_streams_that_each_hold_a_full_table():
             plan(star)
             live.await_tables(current_table)
             assert all(len(agent.table()["repairs"]) == 999 for agent in live.agents[1:])
-            call("POST", "/login", LOGIN)
-            call("DELETE", f"/failures/link/{links[0]}", status=204)
+            log_in()
+            clear(f"link/{links[0]}")
 
 
 with serving(**size_in_readme()):

@@ -1,5 +1,4 @@
-"""Runs the built server for the scripts beside this file, and checks its answers independently."""
-import heapq
+"""Runs the built server for the scripts beside this file, and calls it."""
 import http.client
 import json
 import os
@@ -7,9 +6,8 @@ import re
 import resource
 import subprocess
 import time
+from concurrent.futures import ThreadPoolExecutor
 from contextlib import contextmanager
-
-from networks import NAMES
 
 PORT = int(os.environ["PORT"])
 LOGIN = {"name": "ann", "password": "a long password"}
@@ -46,7 +44,7 @@ def serving(megabytes=None, files=None):
     resource.setrlimit(resource.RLIMIT_NOFILE, (min(most_files, 8192), most_files))
     start()
     try:
-        token = call("POST", "/login", LOGIN)["token"]
+        token = log_in()
         yield
         server.terminate()
         assert server.wait(30) == 0, "the server didn't stop cleanly"
@@ -54,67 +52,102 @@ def serving(megabytes=None, files=None):
         server.kill()
 
 
-def send(method, path, body=None, headers={}):
+def at_once(count, work, items):
+    with ThreadPoolExecutor(count) as callers:
+        return list(callers.map(work, items))
+
+
+def wait_until(is_done, why, seconds=300):
+    deadline = time.monotonic() + seconds
+    while not is_done():
+        assert time.monotonic() < deadline, why
+        time.sleep(0.02)
+
+
+def send(method, path, body=None, key=None, headers={}):
+    """Calls as the holder of this key, or else as the operator."""
     connection = http.client.HTTPConnection("127.0.0.1", PORT, timeout=60)
-    signed = {"Authorization": f"Bearer {token}"} if token else {}
+    signed = {"Authorization": f"Bearer {key or token}"} if key or token else {}
     text = None if body is None else json.dumps(body, indent=2)
     connection.request(method, path, text, {"Content-Type": "application/json"} | signed | headers)
     return connection.getresponse()
 
 
 def call(method, path, body=None, status=200, key=None):
-    reply = send(method, path, body, {"Authorization": f"Bearer {key}"} if key else {})
+    reply = send(method, path, body, key)
     text = reply.read()
     assert reply.status == status, (method, path, reply.status, text[:200])
     return json.loads(text) if text else None
 
 
-def next_event(stream):
-    fields = {}
-    while (line := stream.readline()) != b"\n" or "data" not in fields:
-        assert line, "the stream ended"
-        name, _, value = line.decode().strip().partition(": ")
-        fields[name] = value
-    return fields["id"], json.loads(fields["data"])
+def log_in():
+    return call("POST", "/login", LOGIN)["token"]
+
+
+def upload(network, status=202):
+    return call("PUT", "/topology", network, status)
+
+
+def is_planning():
+    return call("GET", "/topology/status")["recomputing"]
 
 
 def await_plan():
-    deadline = time.monotonic() + 180
-    while call("GET", "/topology/status")["recomputing"]:
-        assert time.monotonic() < deadline, "the plan never came"
-        time.sleep(0.02)
+    wait_until(lambda: not is_planning(), "the plan never came", 180)
 
 
 def plan(network):
     """Uploads a large network, and gives its links' ids once it's in use."""
-    call("PUT", "/topology", network, status=202)
+    upload(network)
     await_plan()
     return [link["id"] for link in network["links"]]
 
 
-def search(links, origin, failed):
-    """Gives each router's distance from origin, and whether all of its shortest paths are intact."""
-    ways = {name: [] for name in NAMES}
-    for link in links:
-        ways[link["from"]].append((link["to"], link))
-        ways[link["to"]].append((link["from"], link))
-
-    found, waiting = {}, [(0, origin not in failed, origin)]
-    while waiting:
-        distance, is_intact, router = heapq.heappop(waiting)  # In a tie, a broken path is first.
-        if router not in found:
-            found[router] = (distance, is_intact)
-            for to, link in ways[router]:
-                works = is_intact and to not in failed and link["id"] not in failed
-                heapq.heappush(waiting, (distance + link["metric"], works, to))
-    return found
+def new_key(router):
+    return call("POST", f"/routers/{router}/keys", {"label": "agent"}, status=201)["key"]
 
 
-def check_repairs(links, table, failed):
-    assert table["repairs"], "nothing was repaired"
-    searches = {}
-    for repair in table["repairs"]:
-        neighbor = repair["neighbor"]
-        if neighbor not in searches:
-            searches[neighbor] = search(links, neighbor, failed)
-        assert repair["link"] not in failed and searches[neighbor][repair["destination"]][1], repair
+def keys_for(routers):
+    return {router: new_key(router) for router in routers}
+
+
+def report(failure, key=None, status=204):
+    """A failure is a kind and a name, as in "link/r0-r1"."""
+    call("PUT", f"/failures/{failure}", status=status, key=key)
+
+
+def clear(failure, key=None, status=204):
+    call("DELETE", f"/failures/{failure}", status=status, key=key)
+
+
+def report_links(links, monitors=50):
+    at_once(monitors, lambda link: report(f"link/{link}"), links)
+
+
+def current_table(router):
+    return call("GET", f"/routers/{router}/repairs")
+
+
+class Stream:
+    """A router's stream. Unless it's resuming, it has read its `first` table once it's open."""
+
+    def __init__(self, router, key=None, resuming=None):
+        headers = {"Last-Event-ID": resuming.last_id} if resuming else {}
+        self.reply = send("GET", f"/routers/{router}/repairs/stream", key=key, headers=headers)
+        self.first = None if resuming else self.next_table()
+
+    def next_table(self):
+        fields = {}
+        while (line := self.reply.readline()) != b"\n" or "data" not in fields:
+            assert line, "the stream ended"
+            name, _, value = line.decode().strip().partition(": ")
+            fields[name] = value
+        self.last_id = fields["id"]
+        return json.loads(fields["data"])
+
+    def close(self):
+        self.reply.close()
+
+
+def agents_streams(routers):
+    return [Stream(router, new_key(router)) for router in routers]

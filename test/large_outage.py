@@ -2,8 +2,9 @@
 """Has large outages under a thousand agents, on a server of the size that README.md gives."""
 import random
 
-from crowd import Crowd, at_once, current_table, keys_for, report_links
-from harness import call, crash_and_restart, plan, serving, size_in_readme
+from crowd import Crowd
+from harness import at_once, clear, crash_and_restart, current_table, keys_for, plan, report
+from harness import report_links, serving, size_in_readme
 from networks import NAMES, hub, network
 
 HUB = network(hub(), tunnels=True)
@@ -11,13 +12,13 @@ HUB = network(hub(), tunnels=True)
 
 def drawn_outage_with_every_other_demand(keys, links, draw):
     """The hub's failure makes the largest tables, and an upload needs room for a second plan."""
-    failures = [f"/failures/router/{name}" for name in NAMES[:1] + draw.sample(NAMES, 10)]
-    failures += [f"/failures/link/{link}" for link in draw.sample(links, 100)]
+    failures = [f"router/{name}" for name in NAMES[:1] + draw.sample(NAMES, 10)]
+    failures += [f"link/{link}" for link in draw.sample(links, 100)]
     with Crowd(keys) as crowd:
-        at_once(5, lambda path: call("PUT", path, status=204), failures)
+        at_once(5, report, failures)
         at_once(200, lambda router: len(current_table(router)), draw.sample(NAMES, 200))
         plan(HUB)
-        at_once(5, lambda path: call("DELETE", path, status=204), failures)
+        at_once(5, clear, failures)
         crowd.await_tables(current_table)
 
 
@@ -29,7 +30,7 @@ def crash_in_an_outage(keys, links):
     crash_and_restart()
     with Crowd(keys) as crowd:
         crowd.await_tables(current_table)
-        call("DELETE", f"/failures/link/{links[0]}", status=204)
+        clear(f"link/{links[0]}")
         assert all(agent.table() for agent in crowd.agents)
 
 

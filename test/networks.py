@@ -9,11 +9,15 @@ NAMES = [f"R{at}".ljust(64, "x") for at in range(ROUTERS)]
 SHORT_NAMES = [f"r{at}" for at in range(ROUTERS)]
 
 
+def link_id(at, names=NAMES):
+    return f"L{at}".ljust(len(names[0]), "x")
+
+
 def network(wires, names=NAMES, tunnels=False, ids_from_ends=False):
     """Gives an upload. Its links' ids are as long as the names, or else are like "r0-r1"."""
     links = []
     for at, (a, b, *metrics) in enumerate(wires):
-        id = f"{names[a]}-{names[b]}" if ids_from_ends else f"L{at}".ljust(len(names[0]), "x")
+        id = f"{names[a]}-{names[b]}" if ids_from_ends else link_id(at, names)
         ends = {"id": id, "from": names[a], "to": names[b]}
         links.append(ends | dict(zip(["metric", "reverse_metric"], metrics)))
     return {"routers": names, "links": links} | ({"tunnel_routers": names} if tunnels else {})

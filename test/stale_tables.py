@@ -3,13 +3,13 @@
 import random
 import time
 
-from crowd import Crowd, current_table, flapping, keys_for, wait_until
-from harness import call, plan, serving
+from crowd import Crowd, flapping
+from harness import clear, current_table, keys_for, plan, report, serving, wait_until
 from networks import SHORT_NAMES, hub, network, short_ring
 
 
 def fail_router(crowd, router):
-    call("PUT", f"/failures/router/{router}", status=204)
+    report(f"router/{router}")
     crowd.forbid([f'"{field}":"{router}"'.encode() for field in ["neighbor", "end"]])
 
 
@@ -28,7 +28,7 @@ def routers_fail_one_after_another(keys, draw):
         assert stale == 0, f"{stale} tables went through a router after its report"
 
     for router in ["r0"] + routers:
-        call("DELETE", f"/failures/router/{router}", status=204)
+        clear(f"router/{router}")
 
 
 def reports_keep_coming(keys):
@@ -37,9 +37,9 @@ def reports_keep_coming(keys):
     for flappers in [[(links[:1], keys["r0"])], [(links[at:500:8], None) for at in range(8)]]:
         with Crowd(keys) as crowd, flapping(flappers):
             time.sleep(1)
-            call("PUT", "/failures/link/r500-r501", status=204, key=keys["r500"])
+            report("link/r500-r501", keys["r500"])
             wait_until(lambda: b'"r501"' in crowd.agents[500].last, "r500 got no repairs", 60)
-        call("DELETE", "/failures/link/r500-r501", status=204)
+        clear("link/r500-r501")
 
 
 with serving():

@@ -3,8 +3,9 @@
 
 The gate's build isn't optimized, so their times are checked by slow/tunnel_times.py.
 """
-from harness import call, next_event, plan, search, send, serving
+from harness import Stream, call, clear, plan, report, serving, upload
 from networks import NAMES, hub, network, ring
+from paths import check_tunnels
 
 
 def plan_with_tunnels(wires):
@@ -14,24 +15,14 @@ def plan_with_tunnels(wires):
     return listed["links"]
 
 
-def fail(kind, name, router):
+def table_after(failure, router):
     """Gives the table that a failure brings the router, and clears the failure."""
-    live = send("GET", f"/routers/{router}/repairs/stream")
-    next_event(live)
-    call("PUT", f"/failures/{kind}/{name}", status=204)
-    table = next_event(live)[1]
+    live = Stream(router)
+    report(failure)
+    table = live.next_table()
     live.close()
-    call("DELETE", f"/failures/{kind}/{name}", status=204)
+    clear(failure)
     return table
-
-
-def check_tunnels(links, router, table, failed):
-    """Checks a sample: with the router counted as failed too, both legs have to be intact."""
-    assert table["tunnels"], "nothing was tunneled"
-    for tunnel in table["tunnels"][::25]:
-        assert tunnel["link"] not in failed, tunnel
-        for start, end in [("neighbor", "end"), ("end", "destination")]:
-            assert search(links, tunnel[start], failed | {router})[tunnel[end]][1], tunnel
 
 
 def ring_that_breaks():
@@ -45,7 +36,7 @@ def ring_that_breaks():
     for router in call("GET", "/coverage")["routers"]:
         assert router == router | counts | {"unprotected": 0}, router
 
-    table = fail("link", links[0]["id"], NAMES[0])
+    table = table_after(f"link/{links[0]['id']}", NAMES[0])
     assert [repair["destination"] for repair in table["repairs"]] == [NAMES[500]]
     assert [tunnel["destination"] for tunnel in table["tunnels"]] == NAMES[1:500]
     assert table["unrepairable"] == []
@@ -54,15 +45,15 @@ def ring_that_breaks():
 
 def hub_that_fails():
     links = plan_with_tunnels(hub())
-    check_tunnels(links, NAMES[1], fail("router", NAMES[0], NAMES[1]), {NAMES[0]})
+    check_tunnels(links, NAMES[1], table_after(f"router/{NAMES[0]}", NAMES[1]), {NAMES[0]})
 
     # The hub has the most first legs to choose from.
-    assert fail("router", NAMES[1], NAMES[0])["unrepairable"] == [NAMES[1]]
+    assert table_after(f"router/{NAMES[1]}", NAMES[0])["unrepairable"] == [NAMES[1]]
 
 
 def longest_list():
     too_many = network([]) | {"tunnel_routers": NAMES * 100}
-    assert call("PUT", "/topology", too_many, status=400)["error"] == "repeated_router"
+    assert upload(too_many, status=400)["error"] == "repeated_router"
 
 
 with serving():
