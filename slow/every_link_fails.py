@@ -7,9 +7,8 @@ import os
 import sys
 
 sys.path.insert(0, os.path.join(os.path.dirname(__file__), "..", "test"))
-from crowd import Crowd
-from harness import clear, crash_and_restart, current_table, keys_for, plan
-from harness import report_links, serving, size_in_readme
+from crowd import Crowd, crash_in_an_outage
+from harness import keys_for, plan, report_links, serving, size_in_readme
 from networks import NAMES, hub, network
 
 
@@ -19,14 +18,7 @@ def cut_off(router):
 
 
 def every_link_fails_with_a_crash_between(keys, links):
-    with Crowd(keys) as crowd:
-        report_links(links[:2000])
-        crowd.await_tables(current_table)
-
-    crash_and_restart()
-    with Crowd(keys) as crowd:
-        crowd.await_tables(current_table)
-        clear(f"link/{links[0]}")
+    with crash_in_an_outage(keys, links, before_crash=Crowd.await_tables) as crowd:
         report_links(links[:1] + links[2000:])
         crowd.await_tables(cut_off)
 

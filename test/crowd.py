@@ -9,7 +9,8 @@ import threading
 from concurrent.futures import ThreadPoolExecutor
 from contextlib import contextmanager
 
-from harness import PORT, at_once, clear, report, wait_until
+from harness import PORT, at_once, clear, crash_and_restart, current_table, report, report_links
+from harness import wait_until
 
 SO_ATTACH_FILTER, BPF_RETURN = 26, 6
 
@@ -138,10 +139,28 @@ class Crowd:
             agent.is_excused = bool(agent.unread or agent.body)
         self.start_reading()
 
-    def await_tables(self, table_of):
+    def check_streams(self):
+        """Every stream is still open and has had a table, though maybe not the latest."""
+        assert all(agent.table() for agent in self.agents)
+
+    def await_tables(self, table_of=current_table):
         def await_table(agent):
             table = table_of(agent.router)
             wait_until(lambda: agent.table() == table, f"{agent.router}'s agent is out of date")
 
         at_once(4, await_table, self.agents)
         assert not any(agent.has_ended for agent in self.agents), "a stream ended"
+
+
+@contextmanager
+def crash_in_an_outage(keys, links, before_crash):
+    """Fails 2,000 links and crashes. Gives the agents once they're back and one link is cleared."""
+    with Crowd(keys) as crowd:
+        report_links(links[:2000])
+        before_crash(crowd)
+
+    crash_and_restart()
+    with Crowd(keys) as crowd:
+        crowd.await_tables()
+        clear(f"link/{links[0]}")
+        yield crowd

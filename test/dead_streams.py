@@ -1,8 +1,8 @@
 #!/usr/bin/env python3
 """Has every agent leave a dead stream behind, on a server of the size that README.md gives."""
 from crowd import Crowd
-from harness import clear, current_table, keys_for, log_in, plan, report, report_links
-from harness import serving, size_in_readme, wait_until
+from harness import clear, keys_for, log_in, plan, report, report_links, serving, size_in_readme
+from harness import wait_until
 from networks import NAMES, ROUTERS, SHORT_NAMES, network, short_ring
 
 
@@ -22,7 +22,8 @@ def ring_that_reconnects():
             # Had they only been quiet, each router would now have two live streams.
             dead.start_reading()
             wait_until(lambda: dead.agents[0].table() == table, "r0's first stream got no repairs")
-            assert all(agent.table() for agent in dead.agents + live.agents)
+            dead.check_streams()
+            live.check_streams()
     clear("link/r0-r1")
 
 
@@ -37,7 +38,7 @@ def dead_streams_that_each_hold_a_full_table():
         report_links(links[:999])
         with Crowd(keys) as live:
             plan(star)
-            live.await_tables(current_table)
+            live.await_tables()
             assert all(len(agent.table()["repairs"]) == 999 for agent in live.agents[1:])
             log_in()
             clear(f"link/{links[0]}")

@@ -4,7 +4,7 @@ import random
 import time
 
 from crowd import Crowd, flapping
-from harness import clear, current_table, keys_for, plan, report, serving, wait_until
+from harness import clear, keys_for, plan, report, serving, wait_until
 from networks import SHORT_NAMES, hub, network, short_ring
 
 
@@ -23,7 +23,7 @@ def routers_fail_one_after_another(keys, draw):
             fail_router(crowd, router)
             time.sleep(draw.random() / 20)
 
-        crowd.await_tables(current_table)
+        crowd.await_tables()
         stale = sum(agent.stale for agent in crowd.agents)
         assert stale == 0, f"{stale} tables went through a router after its report"
 
