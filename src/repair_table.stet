@@ -4,7 +4,8 @@ must only panic explicitly
 import json { Json }
 import ./outage { Outage }
 import ./plan { Plan }
-import ./repairs { Repair, is_best_repair, needs_repair, repairs_at }
+import ./repair_rules { Repair, is_best_repair, needs_repair }
+import ./repairs { repairs_at }
 import ./topology { Name }
 import ./tunnels { Tunnel }
 

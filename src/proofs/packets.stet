@@ -1,7 +1,7 @@
 // Why plain repairs and tunnels together never loop, and keep a packet away from failures.
 //
 // A packet may pass a router again inside a tunnel, so this shows that it can't go on for ever.
-part of repairs
+part of repair_rules
 
 // `targets` has the packet's destination, and then the end of each tunnel that it's in.
 pub spec data Packet { at: Int, targets: List<Size> }

@@ -1,8 +1,8 @@
 // Why traffic that's been repaired meets no failure, and never comes back.
-part of repairs
+part of repair_rules
 
 // Danger to a router is a danger to any other that has a shortest path through it.
-proof fn danger_reaches_back(
+pub proof fn danger_reaches_back(
   distances: Distances,
   outage: Outage,
   from: Int,
@@ -46,7 +46,7 @@ proof fn danger_on(
   paths_join(distances.topology, from, via, to, lead, rest)
 }
 
-proof fn repairer_is_endangered(
+pub proof fn repairer_is_endangered(
   distances: Distances,
   outage: Outage,
   router: Int,
@@ -64,7 +64,12 @@ proof fn repairer_is_endangered(
   danger_reaches_back(distances, outage, router, hop.to, destination, [hop])
 }
 
-proof fn safe_is_loop_free(distances: Distances, outage: Outage, router: Int, destination: Int) {
+pub proof fn safe_is_loop_free(
+  distances: Distances,
+  outage: Outage,
+  router: Int,
+  destination: Int,
+) {
   require needs_repair(distances, outage, router, destination)
   claim every hop in distances.topology.hops {
     if hop.from == router and is_safe(distances, outage, hop, destination) {
