@@ -2,10 +2,10 @@
 //
 // A plain repair hands traffic to a neighbor whose shortest paths to the destination are all
 // intact. Failing that, a tunnel takes it by intact paths to another router whose own are. So
-// neither relies on another router's repair.
+// neither relies on another router's repair, and proofs/loops.stet shows that they never loop.
 must only panic explicitly
 
-part proofs/packets, proofs/repairs
+part proofs/danger, proofs/loops
 
 import ./alternates { Route, is_first_hop, is_loop_free, is_preferred }
 import ./distances { Distances, max_distance }
@@ -140,95 +140,4 @@ pub spec fn is_best_repair(plan: Plan, outage: Outage, router: Int, repair: Repa
       :tunnel(tunnel) => is_first_tunnel(distances, outage, route.primary, destination, tunnel)
       :unrepairable => true
     }
-}
-
-// Whether a router may send the destination's traffic over this hop, by routing or by a repair.
-// Either is allowed, since its agent may not have installed the repair yet.
-pub spec fn may_forward(distances: Distances, outage: Outage, destination: Size, hop: Hop) -> Bool {
-  is_first_hop(distances, hop, destination)
-    or is_right_repair(distances, outage, hop.from, Repair { destination, way: :plain(hop) })
-}
-
-// Agents don't hear of a failure at the same moment. So each hop of a packet's trail has an outage
-// of its own: the one that its router's repairs were for as the packet passed.
-pub spec fn is_forwarded(
-  distances: Distances,
-  known: [Outage],
-  destination: Size,
-  trail: [Hop],
-) -> Bool {
-  known.size == trail.size
-    and every at in 0..trail.size { may_forward(distances, known[at], destination, trail[at]) }
-}
-
-// While failures only add up, one of any two outages has all of the other's failures.
-pub spec fn are_nested(one: Outage, other: Outage) -> Bool {
-  one.is_within(other) or other.is_within(one)
-}
-
-// A packet that's been repaired meets none of the failures that the repair was for, however far
-// behind or ahead the routers are that forward it from there.
-pub proof fn repaired_traffic_is_spared(
-  distances: Distances,
-  outage: Outage,
-  known: [Outage],
-  destination: Size,
-  repaired: Hop,
-  trail: [Hop],
-  end: Int,
-) {
-  require is_right_repair(distances, outage, repaired.from, Repair {
-    destination,
-    way: :plain(repaired),
-  })
-
-  require is_path(distances.topology, repaired.to, end, trail)
-  require is_forwarded(distances, known, destination, trail)
-  require every other in known { are_nested(outage, other) }
-  claim outage.spares(distances.topology, repaired)
-  claim every hop in trail { outage.spares(distances.topology, hop) }
-
-  trail_stays_clear(distances, outage, known, destination, repaired.to, end, trail)
-}
-
-// Without tunnels, no packet comes back to a router that it has left, however far behind each agent
-// is. proofs/packets.stet has the same two rules for packets that tunnels carry.
-pub proof fn traffic_never_loops(
-  distances: Distances,
-  known: [Outage],
-  destination: Size,
-  start: Int,
-  end: Int,
-  trail: [Hop],
-) {
-  require not trail.is_empty(), is_path(distances.topology, start, end, trail)
-  require is_forwarded(distances, known, destination, trail)
-  require every one in known {
-    every other in known { are_nested(one, other) }
-  }
-
-  claim end != start
-
-  at = trail.find_where(hop => not is_first_hop(distances, hop, destination)) else {
-    routing_gets_nearer(distances, destination, start, end, trail)
-    return
-  }
-
-  if end != start { return }
-
-  // A repair takes the packet from a router that's in danger to one that isn't. A loop would take
-  // it back into danger.
-  (repaired, outage) = (trail[at], known[at])
-  repairer_is_endangered(distances, outage, repaired.from, destination)
-  path_splits(distances.topology, start, end, trail, at)
-  trail_stays_clear(
-    distances,
-    outage,
-    known[at + 1..],
-    destination,
-    repaired.to,
-    end,
-    trail[at + 1..],
-  )
-  trail_stays_clear(distances, outage, known[..at], destination, start, repaired.from, trail[..at])
 }
