@@ -5,7 +5,8 @@ import ./alternates { Route, is_right_route, route_for }
 import ./distances { Distances }
 import ./packed { Glossary }
 import ./topology { Topology }
-import ./tunnels { Tunnel, are_right_tunnels, is_right_tunnel, tunnels_from }
+import ./tunnel_rules { Tunnel, are_right_tunnels, is_right_tunnel }
+import ./tunnels { tunnels_from }
 
 // Tunnels are kept apart from the routes, so that a router with none can have an empty row.
 pub type Plan {

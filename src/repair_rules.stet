@@ -12,7 +12,7 @@ import ./distances { Distances, max_distance }
 import ./outage { Outage }
 import ./plan { Plan }
 import ./topology { Hop }
-import ./tunnels { Tunnel, is_tunnel }
+import ./tunnel_rules { Tunnel, is_tunnel }
 import ./walks { Walk, is_path, length, path_splits, paths_join }
 
 pub type Way = plain(Hop) | tunnel(Tunnel) | unrepairable

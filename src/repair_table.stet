@@ -7,7 +7,7 @@ import ./plan { Plan }
 import ./repair_rules { Repair, is_best_repair, needs_repair }
 import ./repairs { repairs_at }
 import ./topology { Name }
-import ./tunnels { Tunnel }
+import ./tunnel_rules { Tunnel }
 
 pub data Redirection is Json { destination: Name, neighbor: Name, link: Name }
 pub data TunnelEntry is Json { destination: Name, neighbor: Name, link: Name, end: Name }

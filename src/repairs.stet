@@ -17,8 +17,9 @@ import ./repair_rules {
   is_safe, is_safe_tunnel, needs_repair, repairer_is_endangered, safe_is_loop_free,
 }
 import ./topology { Hop, is_in_link_order }
+import ./tunnel_rules { is_first_leg }
 import ./tunnels {
-  are_first_legs, best_is_preferred, best_tunnel, first_legs, is_first_leg, shortlist, stands_in,
+  are_first_legs, best_is_preferred, best_tunnel, first_legs, shortlist, stands_in,
 }
 import ./walks { Walk, path_splits, paths_join }
 
