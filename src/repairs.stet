@@ -10,6 +10,7 @@ import ./alternates {
 }
 import ./damage { Damage }
 import ./distances { Distances }
+import ./first_legs { are_first_legs, first_legs, stands_in }
 import ./outage { Outage }
 import ./plan { Plan }
 import ./repair_rules {
@@ -18,9 +19,7 @@ import ./repair_rules {
 }
 import ./topology { Hop, is_in_link_order }
 import ./tunnel_rules { is_first_leg }
-import ./tunnels {
-  are_first_legs, best_is_preferred, best_tunnel, first_legs, shortlist, stands_in,
-}
+import ./tunnels { best_is_preferred, best_tunnel, shortlist }
 import ./walks { Walk, path_splits, paths_join }
 
 // Returns one repair for each destination that needs one at this router, in the routers' order.
