@@ -143,6 +143,18 @@ pub spec fn is_best_of(
     }
 }
 
+// The lowest is the best, and the fields are compared in this order.
+data Rank { protects_only_link: Bool, cost: Int, reach: u32, link: u16, end: u16 }
+Rank is Ordered
+
+spec fn Rank.is_of(self, distances: Distances, destination: Int, tunnel: Tunnel) -> Bool {
+  @protects_only_link == not tunnel.is_node_protecting
+    and distances.at(tunnel.end, destination) == some(@cost - @reach)
+    and distances.at(tunnel.hop.to, tunnel.end) == some(Int(@reach) - tunnel.hop.metric)
+    and @link == tunnel.hop.link
+    and @end == tunnel.end
+}
+
 // Picks the best of the candidates whose second leg is loop-free and stays off the `obstacles`.
 pub fn best_tunnel(
   distances: Distances,
@@ -159,23 +171,27 @@ pub fn best_tunnel(
 
   from_router = distance(distances, primary.from, destination)
   from_next = distance(distances, primary.to, destination)
-  var best: Tunnel? = none, best_rank = (true, 0, u32(0), u16(0), u16(0))
+  var best: Tunnel? = none, best_rank: Rank? = none
   for at, candidate in candidates {
     invariant is_best_of(distances, primary, destination, candidates[..at], obstacles, best)
-    invariant if best is some(tunnel) {
-      best_rank.0 == not tunnel.is_node_protecting
-        and distances.at(tunnel.end, destination) == some(best_rank.1 - best_rank.2)
-        and distances.at(tunnel.hop.to, tunnel.end) == some(Int(best_rank.2) - tunnel.hop.metric)
-        and best_rank.3 == tunnel.hop.link
-        and best_rank.4 == tunnel.end
+    invariant match best {
+      some(tunnel) => best_rank is some(rank) and rank.is_of(distances, destination, tunnel)
+      none => best_rank is none
     }
 
     Candidate { hop, end, reach, avoids_next, end_to_router, end_to_next } = candidate
     rest = distance(distances, end, destination)
     if rest >= end_to_router + from_router { continue }
     is_node_protecting = avoids_next and rest < end_to_next + from_next
-    rank = (not is_node_protecting, reach + rest, reach, hop.link, end)
-    if best is not none and rank >= best_rank { continue }
+    rank = Rank {
+      protects_only_link: not is_node_protecting,
+      cost: reach + rest,
+      reach,
+      link: hop.link,
+      end,
+    }
+
+    if best_rank is some(to_beat) and rank >= to_beat { continue }
     if obstacles.all(obstacle => avoids(distances, end, obstacle, destination)) {
       (best, best_rank) = (Tunnel { hop, end, is_node_protecting }, rank)
     }
