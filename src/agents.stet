@@ -1,24 +1,17 @@
 // The routes by which each router's agent gets its repairs.
-//
-// An event has all of a router's repairs as they are now. There's no log of earlier events to
-// replay, since one of those may use something that has failed since.
-part proofs/agents
-
-import codec
 import error
-import json
-import sha256
 import tasks
 import server/http { Request }
 import server/saved_state
 import server/slots
 import server/verbs { Verbs }
 import ./access { Agent, for_machines }
+import ./events { Position, next_event, table_for }
 import ./feed
 import ./holds { Hold }
 import ./packed { Packed }
 import ./repair_table { RepairTable }
-import ./state { State, database }
+import ./state { database }
 import ./topology { Name }
 
 // A router with a thousand neighbors searches the network once for each.
@@ -38,22 +31,6 @@ pub fn add_routes(edit router: http.Router<Text>) {
   })
 }
 
-fn table_for(state: State, router: Name) -> RepairTable {
-  claim result.version == state.version_in_use
-  claim result.is_right(state.plan(), state.outage(), router)
-
-  // `is_right` speaks for the rest of each path.
-  claim every sent in result.repairs {
-    not state.has_failed(:link, sent.link) and not state.has_failed(:router, sent.neighbor)
-  }
-
-  claim every sent in result.tunnels {
-    not state.has_failed(:link, sent.link) and not state.has_failed(:router, sent.neighbor)
-  }
-
-  RepairTable.of(state.version_in_use, state.plan(), state.outage(), router)
-}
-
 // In a large outage a table takes megabytes to work out, and every agent wants one at once.
 const max_tables_at_once = 8
 
@@ -63,11 +40,6 @@ fn show(agent: Agent, request: Request) -> RepairTable {
     database.read(request, state => table_for(state, agent.router))
   }) else fail error.unavailable()
 }
-
-// How far a stream has got: the revision that it last looked at, and the event that its agent has.
-data Position { revision: Int? = none, event_id: Text? }
-
-fn Position.resuming(last_event_id: Text?) -> Position { Position { event_id: last_event_id } }
 
 // With none, the streams that are waiting give up, and so don't delay a shutdown.
 fn turns_for_streams() -> Int? {
@@ -93,8 +65,7 @@ fn look(request: Request, router: Name, edit position: Position) -> (Hold, Packe
 
   hold = Hold.after(database.state().revision)
   (event, reached) = database.read(request, state => {
-    var moved = position
-    news = next_event(state, router, edit moved)
+    (news, moved) = next_event(state, router, position)
     (news.map(found => Packed.of(found.text(), state.plan().router_names)), moved)
   })
 
@@ -115,32 +86,4 @@ fn send(edit to: http.BodyWriter, event: Packed, hold: Hold) {
       _ = tasks.sleep(forever)  // To return would cancel the write.
     },
   )
-}
-
-data Event { id: Text, data: Text }
-
-// A table's JSON has no line breaks, so it fits in one field.
-fn Event.text(self) -> Text { "id: {@id}\nevent: repairs\ndata: {@data}\n\n" }
-
-// An event's id is a hash of its table, so it says what the agent has even after a restart or a
-// restore from a backup.
-fn id_of(table: Str) -> Text { codec.hex(sha256.sha256(table)[..16]) }
-
-// Returns none if the agent is up to date.
-fn next_event(state: State, router: Name, edit position: Position) -> Event? {
-  claim if result is some(event) { json.means(event.data, table_for(state, router)) }
-
-  // The position only moves to a table that the agent is sent.
-  claim match result {
-    some(event) => event.id == id_of(event.data) and position.event_id == event.id
-    none => position.event_id == old position.event_id
-  }
-
-  if position.revision == state.revision { return none }
-  position.revision = state.revision
-  table = json.encode(table_for(state, router))
-  id = id_of(table)
-  if position.event_id == id { return none }
-  position.event_id = id
-  Event { id, data: table }
 }

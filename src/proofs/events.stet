@@ -1,5 +1,5 @@
 // Why an agent ends up with the right repairs, however often it reconnects. Nothing calls these.
-part of agents
+part of events
 
 // Where a stream is once its agent has this state's table.
 fn up_to_date(state: State, router: Name) -> Position {
@@ -10,9 +10,8 @@ fn up_to_date(state: State, router: Name) -> Position {
 pub fn a_new_stream_catches_up(state: State, router: Name, last_event_id: Text?) -> Bool {
   claim result
 
-  var position = Position.resuming(last_event_id)
-  _ = next_event(state, router, edit position)
-  position == up_to_date(state, router)
+  (_, reached) = next_event(state, router, Position.resuming(last_event_id))
+  reached == up_to_date(state, router)
 }
 
 // Each later look keeps it so, whatever was saved in between. So the two end in the same place.
@@ -20,7 +19,6 @@ pub fn an_open_stream_keeps_up(earlier: State, later: State, router: Name) -> Bo
   proved require later.follows(earlier)
   claim result
 
-  var position = up_to_date(earlier, router)
-  _ = next_event(later, router, edit position)
-  position == up_to_date(later, router)
+  (_, reached) = next_event(later, router, up_to_date(earlier, router))
+  reached == up_to_date(later, router)
 }
