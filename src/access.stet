@@ -1,5 +1,8 @@
-// Who may do what. A route that takes a plain `SignedIn` is for operators, since a machine's key
-// only works on routes under `for_machines`.
+// Who may do what. Each route names its caller by one of the types here:
+// - an `Operator` may use any route but those for admins, who are `Staff`
+// - a `Monitor` may list the failures
+// - a `Reporter` may report and clear the failure in the path
+// - an `Agent` may read the repairs of the router in the path
 import error
 import server/api_keys
 import server/http { SignedIn }
@@ -7,6 +10,9 @@ import server/members { Members }
 import server/verbs
 import ./state { Kind, Role, State, database }
 import ./topology { Name }
+
+// A machine's key can't pass for one, since it only works on routes under `for_machines`.
+pub type Operator = SignedIn<Text>
 
 pub const for_machines = http.Options { caller_kinds: ["_", "team_key"] }
 
@@ -17,10 +23,17 @@ const agent_prefix = "router:"
 
 pub fn agent_team(router: Name) -> Text { "{agent_prefix}{router}" }
 
+// Only operators have accounts. An admin is one too.
+fn is_operator(accounts: Members, id: Str) -> Bool { accounts.get(id) is not none }
+
+// A machine has no account, so server/api_keys makes its id from its key's.
+fn caller_id(key: api_keys.Key) -> Text { "key:{key.id}" }
+
 fn require_operator_or(team: Str, by: SignedIn<Text>) {
   accounts = database.members()
-  is_operator = accounts.get(by.id) is not none
-  if not is_operator and api_keys.team_of(accounts, by) != team { fail error.forbidden() }
+  if not is_operator(accounts, by.id) and api_keys.team_of(accounts, by) != team {
+    fail error.forbidden()
+  }
 }
 
 // A caller who may list the failures.
@@ -37,13 +50,13 @@ pub Monitor is verbs.Caller<Text> {
 // Removing an operator leaves their agents' keys, so that those go on reading their repairs.
 fn is_maker_an_operator(accounts: Members, team: Str, by: SignedIn<Text>) -> Bool {
   api_keys.list(accounts, :team(team)).any(key => {
-    by.id == "key:{key.id}" and key.creator is some(maker) and accounts.get(maker) is not none
+    by.id == caller_id(key) and key.creator is some(maker) and is_operator(accounts, maker)
   })
 }
 
 // Refuses a caller who may not report or clear anything.
 fn role_of(accounts: Members, by: SignedIn<Text>) -> Role {
-  if accounts.get(by.id) is not none { return :monitor }
+  if is_operator(accounts, by.id) { return :monitor }
   team = api_keys.team_of(accounts, by) else fail error.forbidden()
   if team == monitors_team { return :monitor }
   router = team.strip_prefix(agent_prefix) else fail error.forbidden()
@@ -96,6 +109,6 @@ pub Agent is verbs.Caller<Text> {
 pub fn Agent.is_still_allowed(self, stream: http.BodyWriter) -> Bool {
   // `still_signed_in` would notice these too, but it breaks the stream off where this lets it end.
   accounts = database.members()
-  if accounts.get(@by.id) is none and api_keys.team_of(accounts, @by) is none { return false }
+  if not is_operator(accounts, @by.id) and api_keys.team_of(accounts, @by) is none { return false }
   stream.still_signed_in() is :yes
 }

@@ -2,15 +2,13 @@
 import json { Json }
 import server/account
 import server/api_keys
-import server/http { Request, Response, SignedIn }
+import server/http { Request, Response }
 import server/members
 import server/saved_state { Tx }
 import server/verbs { Verbs }
-import ./access { agent_team, monitors_team }
+import ./access { Operator, agent_team, monitors_team }
 import ./state { database }
 import ./topology { Name }
-
-type Operator = SignedIn<Text>
 
 // A router needn't be in the topology, so that its agent can be set up first, or shut out later.
 pub fn add_routes(edit routes: http.Router<Text>) {

@@ -3,9 +3,10 @@ import error
 import json { Json }
 import settings
 import server/account
-import server/http { Anyone, NoLimit, Request, Response, SignedIn, Staff }
+import server/http { Anyone, NoLimit, Request, Response, Staff }
 import server/members { Members }
 import server/verbs { Verbs }
+import ./access { Operator }
 import ./keys
 import ./state { database }
 
@@ -39,11 +40,11 @@ fn log_in(_: Anyone<NoLimit>, request: Request) -> Response {
   members.log_in_by_name(request, database)
 }
 
-fn log_out(operator: SignedIn<Text>, request: Request) -> Response {
+fn log_out(operator: Operator, request: Request) -> Response {
   members.log_out(request, operator, database)
 }
 
-fn change_password(operator: SignedIn<Text>, request: Request) -> Response {
+fn change_password(operator: Operator, request: Request) -> Response {
   current = account.password_in(request)
   wanted = account.password_in(request, "new_password")
   members.new_password(request, operator, current, wanted, database, (_, member) => {
@@ -52,7 +53,7 @@ fn change_password(operator: SignedIn<Text>, request: Request) -> Response {
 }
 
 // What `Member.to_response` sends. A Member's own JSON is its saved form, which has other names.
-data Operator is Json {
+data OperatorView is Json {
   id: Text,
   name: Text,
   role: Int,
@@ -62,15 +63,15 @@ data Operator is Json {
   unconfirmed: Bool,
 }
 
-fn Operator.of(member: members.Member) -> Operator {
+fn OperatorView.of(member: members.Member) -> OperatorView {
   members.Member { id, name, role, disabled, invited, guest, unconfirmed } = member
-  Operator { id, name, role, disabled, invited, guest, unconfirmed }
+  OperatorView { id, name, role, disabled, invited, guest, unconfirmed }
 }
 
-data OperatorList is Json { operators: List<Operator> }
+data OperatorList is Json { operators: List<OperatorView> }
 
 fn list(_: Staff<Text>) -> OperatorList {
-  OperatorList { operators: database.members().list().items.map(member => Operator.of(member)) }
+  OperatorList { operators: database.members().list().items.map(member => OperatorView.of(member)) }
 }
 
 data NewOperator is Json { name: Text, password: Text }

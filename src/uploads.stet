@@ -1,8 +1,9 @@
 // The routes by which operators upload the topology.
 import error
 import json { Json }
-import server/http { Request, Response, SignedIn }
+import server/http { Request, Response }
 import server/verbs { Verbs }
+import ./access { Operator }
 import ./planner
 import ./state { RenamedFailure, State, database }
 import ./topology { Description, Flaw, Topology, max_metric }
@@ -63,7 +64,7 @@ fn status_of(state: State) -> Status {
   }
 }
 
-fn upload(operator: SignedIn<Text>, request: Request, description: Description) -> Response {
+fn upload(operator: Operator, request: Request, description: Description) -> Response {
   topology = Topology.of(description) catch flaw { fail refusal(flaw) }
   ready = if planner.is_large(topology) { none } else { some(planner.plan_now(topology)) }
   database.write(request, operator, (state, tx) => {
@@ -77,10 +78,10 @@ fn upload(operator: SignedIn<Text>, request: Request, description: Description) 
   })
 }
 
-fn show_topology(_: SignedIn<Text>, request: Request) -> Description {
+fn show_topology(_: Operator, request: Request) -> Description {
   database.read(request, state => state.description(state.last_version))
 }
 
-fn show_status(_: SignedIn<Text>, request: Request) -> Status {
+fn show_status(_: Operator, request: Request) -> Status {
   database.read(request, state => status_of(state))
 }
