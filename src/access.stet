@@ -8,7 +8,7 @@ import server/api_keys
 import server/http { SignedIn }
 import server/members { Members }
 import server/verbs
-import ./state { Kind, Role, State, database }
+import ./state { Kind, State, database }
 import ./topology { Name }
 
 // A machine's key can't pass for one, since it only works on routes under `for_machines`.
@@ -47,6 +47,25 @@ pub Monitor is verbs.Caller<Text> {
   }
 }
 
+// Which failures a caller may report and clear. An operator has a monitor's authority.
+pub type Authority = monitor | agent(router: Text)
+
+// `State.report` and `State.clear` both require this.
+pub fn Authority.allows(self, state: State, kind: Kind, name: Str) -> Bool {
+  claim result == match self {
+    :monitor => true
+    :agent(router) => kind == :link
+      and (state.has_link_at(state.version_in_use, router, name)
+        or state.has_link_at(state.last_version, router, name))
+  }
+
+  // So an agent that's let through is never told that its link isn't in the topology.
+  claim if result and self is :agent(_) { state.knows(kind, name) }
+
+  :agent(router) = self else return true
+  kind == :link and state.is_own_link(router, name)
+}
+
 // Removing an operator leaves their agents' keys, so that those go on reading their repairs.
 fn is_maker_an_operator(accounts: Members, team: Str, by: SignedIn<Text>) -> Bool {
   api_keys.list(accounts, :team(team)).any(key => {
@@ -55,7 +74,7 @@ fn is_maker_an_operator(accounts: Members, team: Str, by: SignedIn<Text>) -> Boo
 }
 
 // Refuses a caller who may not report or clear anything.
-fn role_of(accounts: Members, by: SignedIn<Text>) -> Role {
+fn authority_of(accounts: Members, by: SignedIn<Text>) -> Authority {
   if is_operator(accounts, by.id) { return :monitor }
   team = api_keys.team_of(accounts, by) else fail error.forbidden()
   if team == monitors_team { return :monitor }
@@ -73,24 +92,30 @@ pub data OfFailure { kind: Text, name: Text }
 pub Reporter is verbs.Caller<Text> {
   checks = ["operator, monitor or an agent of the link"]
   fn admit(take by: SignedIn<Text>, given: OfFailure, edit _tx: verbs.NoDatabase) -> Reporter {
-    if role_of(database.members(), by) is :agent(router) {
-      is_link = given.kind == Kind.link.name
-      if not (is_link and database.state().is_own_link(router, given.name)) {
-        fail error.forbidden()
-      }
+    authority = authority_of(database.members(), by)
+    is_allowed = match Kind.from_name(given.kind) {
+      some(kind) => authority.allows(database.state(), kind, given.name)
+      none => authority is :monitor  // The route then tells them 404.
     }
 
+    if not is_allowed { fail error.forbidden() }
     Reporter { by }
   }
 }
 
 // Call this in the change, since an upload or an operator's removal may have come after `admit`.
-pub fn Reporter.confirm(self, state: State, accounts: Members, kind: Kind, name: Name) -> Role {
-  claim if succeeds { state.allows(result, kind, name) }
+pub fn Reporter.confirm(
+  self,
+  state: State,
+  accounts: Members,
+  kind: Kind,
+  name: Name,
+) -> Authority {
+  claim if succeeds { result.allows(state, kind, name) }
 
-  role = role_of(accounts, @by)
-  if not state.allows(role, kind, name) { fail error.forbidden() }
-  role
+  authority = authority_of(accounts, @by)
+  if not authority.allows(state, kind, name) { fail error.forbidden() }
+  authority
 }
 
 // A caller who may read the repairs of the router in the path.

@@ -43,13 +43,13 @@ fn report(reporter: Reporter, request: Request, kind: Kind, name: Name) -> Respo
   }
 
   reply = database.write(request, reporter.by, (state, tx) => {
-    role = reporter.confirm(state, tx.members, kind, name)
+    authority = reporter.confirm(state, tx.members, kind, name)
     if not state.has_failed(kind, name) and not state.knows(kind, name) {
       fail error.new(404, code: "not_in_topology")
     }
 
     tx.allow_when_full()  // Traffic depends on it, and the topology limits how many there are.
-    state.report(role, kind, name, tx.now)
+    state.report(authority, kind, name, tx.now)
     http.empty(204)
   })
 
@@ -59,8 +59,8 @@ fn report(reporter: Reporter, request: Request, kind: Kind, name: Name) -> Respo
 
 fn clear(reporter: Reporter, request: Request, kind: Kind, name: Name) -> Response {
   database.write(request, reporter.by, (state, tx) => {
-    role = reporter.confirm(state, tx.members, kind, name)
-    state.clear(role, kind, name)
+    authority = reporter.confirm(state, tx.members, kind, name)
+    state.clear(authority, kind, name)
     http.empty(204)
   })
 }

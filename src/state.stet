@@ -3,6 +3,7 @@ import json { Json }
 import server/rules
 import server/saved_state { Tx }
 import server/store
+import ./access { Authority }
 import ./outage { Outage }
 import ./plan { Plan }
 import ./renames { brings_in_new, has_link, links_only_in, routers_only_in }
@@ -111,55 +112,32 @@ pub fn State.adopt(edit self, version: Int, plan: Frozen<Plan>) {
 pub type Kind = link | router
 pub Kind is Json
 
-// Whether the topology in use has this link or router, or the one that's being planned does.
+// Whether this is true of the topology in use, or of the one that's being planned.
+fn State.any_upload(self, test: pure fn(Description) -> Bool) -> Bool {
+  [@version_in_use, @last_version].any(version => @uploads.read(version, test) == true)
+}
+
 pub fn State.knows(self, kind: Kind, name: Str) -> Bool {
-  [@version_in_use, @last_version].any(version => {
-    found = @uploads.read(version, upload => match kind {
-      :link => upload.links.any(link => link.id[..] == name)
-      :router => upload.routers.any(router => router[..] == name)
-    })
-
-    found == true
+  @any_upload(upload => match kind {
+    :link => upload.links.any(link => link.id[..] == name)
+    :router => upload.routers.any(router => router[..] == name)
   })
 }
 
-// Who reports a failure or clears it. An operator may do all that a monitor may.
-pub type Role = monitor | agent(router: Text)
-
-// Whether the router is at either end of this link, in the topology in use or the one that's being
-// planned.
+// Whether the router is at either end of this link.
 pub fn State.is_own_link(self, router: Str, id: Str) -> Bool {
-  [@version_in_use, @last_version].any(version => {
-    found = @uploads.read(version, upload => {
-      upload.links.any(
-        link => (link.from[..] == router or link.to[..] == router) and link.id[..] == id
-      )
-    })
-
-    found == true
+  @any_upload(upload => {
+    upload.links.any(
+      link => (link.from[..] == router or link.to[..] == router) and link.id[..] == id
+    )
   })
 }
 
-spec fn State.has_link_at(self, version: Int, router: Str, id: Str) -> Bool {
+pub spec fn State.has_link_at(self, version: Int, router: Str, id: Str) -> Bool {
   upload = @uploads.row(version) else return false
   any link in upload.links {
     link.id[..] == id and (link.from[..] == router or link.to[..] == router)
   }
-}
-
-// Whether someone in this role may report this failure, and clear it.
-pub fn State.allows(self, role: Role, kind: Kind, name: Str) -> Bool {
-  claim result == match role {
-    :monitor => true
-    :agent(router) => kind == :link
-      and (@has_link_at(@version_in_use, router, name) or @has_link_at(@last_version, router, name))
-  }
-
-  // So an agent that's let through is never told that its link isn't in the topology.
-  claim if result and role is :agent(_) { @knows(kind, name) }
-
-  :agent(router) = role else return true
-  kind == :link and @is_own_link(router, name)
 }
 
 pub fn State.has_failed(self, kind: Kind, name: Str) -> Bool {
@@ -179,8 +157,8 @@ spec fn State.has_other_failures_of(self, before: State, kind: Kind, name: Str) 
   }
 }
 
-pub fn State.report(edit self, by: Role, kind: Kind, name: Str, now: Moment) {
-  proved require @allows(by, kind, name)
+pub fn State.report(edit self, by: Authority, kind: Kind, name: Str, now: Moment) {
+  proved require by.allows(self, kind, name)
   claim @has_failed(kind, name)
   claim @has_other_failures_of(old self, kind, name)
 
@@ -193,8 +171,8 @@ pub fn State.report(edit self, by: Role, kind: Kind, name: Str, now: Moment) {
   @revision += 1
 }
 
-pub fn State.clear(edit self, by: Role, kind: Kind, name: Str) {
-  proved require @allows(by, kind, name)
+pub fn State.clear(edit self, by: Authority, kind: Kind, name: Str) {
+  proved require by.allows(self, kind, name)
   claim not @has_failed(kind, name)
   claim @has_other_failures_of(old self, kind, name)
 

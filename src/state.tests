@@ -67,7 +67,7 @@ test "a failure may name what's in use or what's being planned, and outlasts bot
 
 // The links that a router's agent may report, of all those that the next tests name.
 fn links_of(state: State, router: Str) -> List<Str> {
-  ["A-B", "B-C", "A-C", "A-D"].filter(id => state.allows(:agent(router), :link, id))
+  ["A-B", "B-C", "A-C", "A-D"].filter(id => Authority.agent(router).allows(state, :link, id))
 }
 
 test "a router's own links are those in use or being planned, and not an overtaken upload's" {
