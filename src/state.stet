@@ -1,4 +1,8 @@
 // The stored data, and the rules that it follows.
+must only panic explicitly
+
+part renames
+
 import json { Json }
 import server/rules
 import server/saved_state { Tx }
@@ -6,8 +10,7 @@ import server/store
 import ./access { Authority }
 import ./outage { Outage }
 import ./plan { Plan }
-import ./renames { brings_in_new, has_link, links_only_in, routers_only_in }
-import ./topology { Description, Name, Topology }
+import ./topology { Description, Link, Name, Topology }
 
 // Uploads are numbered from 1, in the order that they're accepted. Version 0 is the empty network.
 // While the last one is being planned, an earlier one stays in use. Only those two are kept.
@@ -40,51 +43,6 @@ pub fn State.topology(self, version: Int) -> Topology {
 
 pub fn State.plan(self) -> Frozen<Plan> {
   @plans.get(@version_in_use) else panic("main restores the plan before it serves")
-}
-
-// Whether `next` leaves out something of the last upload that's failed, and brings in something
-// new.
-spec fn State.is_renamed_by(self, next: Description) -> Bool {
-  last = @uploads.row(@last_version) else return false
-  leaves_out_router = any router in last.routers {
-    @has_failed(:router, router) and not next.routers.has(router)
-  }
-
-  leaves_out_link = any link in last.links {
-    @has_failed(:link, link.id) and not has_link(next, link)
-  }
-
-  (leaves_out_router or leaves_out_link) and brings_in_new(last, next)
-}
-
-// No upload that's accepted has a healthy link take a failure over from the dead one.
-pub proof fn State.leaves_failures_in_place(self, last: Description, next: Description) {
-  require @uploads.row(@last_version) == some(last), not @is_renamed_by(next)
-  require last.links.all_distinct(link => link.id), next.links.all_distinct(link => link.id)
-  claim every dead in last.links {
-    every link in next.links {
-      if link.id == dead.id and @has_failed(:link, dead.id) {
-        [link.from, link.to].has(dead.from) and [link.from, link.to].has(dead.to)
-      }
-    }
-  }
-}
-
-pub data RenamedFailure { kind: Kind, name: Name }
-
-fn State.failure_renamed_by(self, next: Description) -> RenamedFailure? {
-  claim (result is not none) == @is_renamed_by(next)
-  claim if result is some(found) { @has_failed(found.kind, found.name) }
-
-  last = try @uploads.get(@last_version)
-  if routers_only_in(next, last).is_empty() and links_only_in(next, last).is_empty() { return none }
-  if routers_only_in(last, next).first_where(name => @has_failed(:router, name)) is some(name) {
-    return RenamedFailure { kind: :router, name }
-  }
-
-  gone = links_only_in(last, next)
-  link = try gone.first_where(link => @has_failed(:link, link.id))
-  RenamedFailure { kind: :link, name: link.id }
 }
 
 // Saves a new topology, in place of any that's still waiting for its plan. Returns its version.
