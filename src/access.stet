@@ -1,4 +1,4 @@
-// Who may do what. Each route names its caller by one of the types here:
+// Who may do what. A route that needs a caller to be signed in names them by one of these types:
 // - an `Operator` may use any route but those for admins, who are `Staff`
 // - a `Monitor` may list the failures
 // - a `Reporter` may report and clear the failure in the path
