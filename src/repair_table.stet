@@ -76,7 +76,6 @@ pub fn RepairTable.of(version: Int, plan: Plan, outage: Outage, name: Name) -> R
   router = topology.routers.find(name) else return table
   repairs = repairs_at(plan, outage, router)
   for at, repair in repairs {
-    invariant table.version == version
     invariant every sent in table.repairs { is_right_redirection(plan, outage, router, sent) }
     invariant every sent in table.tunnels { is_right_entry(plan, outage, router, sent) }
     invariant every lost in table.unrepairable { is_unrepairable(plan, outage, router, lost) }

@@ -15,7 +15,7 @@ proof fn Outage.danger_spreads(self, distances: Distances, origin: Int, hop: Hop
       @endangers(distances, origin, hop.to)
     }
   } by {
-    @path_extends(distances, origin, hop, walk.hops)
+    @path_extends(distances, origin, hop, walk.hops)  // The longer path is shortest, and broken.
   }
 }
 
