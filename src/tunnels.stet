@@ -171,13 +171,13 @@ pub fn best_tunnel(
 
   from_router = distance(distances, primary.from, destination)
   from_next = distance(distances, primary.to, destination)
-  var best: Tunnel? = none, best_rank: Rank? = none
+  var best: Tunnel? = none
+
+  // This means nothing until there's a `best`. An optional would slow planning's hottest loop.
+  var best_rank = Rank { protects_only_link: true, cost: 0, reach: 0, link: 0, end: 0 }
   for at, candidate in candidates {
     invariant is_best_of(distances, primary, destination, candidates[..at], obstacles, best)
-    invariant match best {
-      some(tunnel) => best_rank is some(rank) and rank.is_of(distances, destination, tunnel)
-      none => best_rank is none
-    }
+    invariant if best is some(tunnel) { best_rank.is_of(distances, destination, tunnel) }
 
     Candidate { hop, end, reach, avoids_next, end_to_router, end_to_next } = candidate
     rest = distance(distances, end, destination)
@@ -191,7 +191,7 @@ pub fn best_tunnel(
       end,
     }
 
-    if best_rank is some(to_beat) and rank >= to_beat { continue }
+    if best is not none and rank >= best_rank { continue }
     if obstacles.all(obstacle => avoids(distances, end, obstacle, destination)) {
       (best, best_rank) = (Tunnel { hop, end, is_node_protecting }, rank)
     }
