@@ -1,7 +1,7 @@
 #!/usr/bin/env python3
 """Runs the largest topologies that need tunnels through the built server.
 
-The gate's build isn't optimized, so their times are checked by slow/tunnel_times.py.
+The gate runs its scripts side by side, so the times are checked by slow/tunnel_times.py.
 """
 from harness import Stream, call, clear, plan, report, serving, upload
 from networks import NAMES, hub, network, ring
